@@ -2,10 +2,11 @@
 import cli
 import io
 import system
-import ./logs { CryoLog }
+import ./comparison { Disagreement }
+import ./logs { CryoLog, Damage }
 import ./report
 
-// Reads a cryostat log.
+// Reads a cryostat log, and checks its rows against the old Python reader's.
 data Options { command: Command }
 
 type Command =
@@ -13,10 +14,11 @@ type Command =
 
 Options is cli.Cli { command as "COMMAND" }
 
-table Trouble | exit_code: u8 {
-  damaged_log | 1
-  unreadable  | 2
-  output_lost | 101
+table Trouble    | exit_code: u8 {
+  damaged_log    | 1
+  unreadable     | 2
+  readers_differ | 3
+  output_lost    | 101
 }
 
 type Failure { trouble: Trouble, message: Text }
@@ -24,8 +26,11 @@ type Failure { trouble: Trouble, message: Text }
 fn load(file: cli.File) -> CryoLog {
   contents = io.read(file.path()) catch e { fail Failure { trouble: :unreadable, message: "{e}" } }
 
-  logs.parse(contents) catch damage {
-    fail Failure { trouble: :damaged_log, message: "line {damage.line}: {damage.problem.message}" }
+  comparison.parse_with_both(contents) catch e {
+    fail match e {
+      Damage(damage) => Failure { trouble: :damaged_log, message: report.damage(damage) }
+      Disagreement(how) => Failure { trouble: :readers_differ, message: report.disagreement(how) }
+    }
   }
 }
 

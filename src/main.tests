@@ -1,5 +1,6 @@
 // These tests run the real main on a simulated machine.
 import server/scenarios { CommandResult, run_command }
+import ./old_reader { OldReader, OldRow }
 
 // Runs a test's commands on a machine that has this text in a file named "log".
 fn with_log(log: Str, scene: fn()) {
@@ -34,5 +35,15 @@ test "a damaged or missing log gives no output" with scenarios {
       == CommandResult { exit_code: 1, stderr: "untangle: line 4: a column is given twice\n" }
     expect run_command("rows x")
       == CommandResult { exit_code: 2, stderr: "untangle: \"x\": no such file or folder\n" }
+  })
+}
+
+test "nothing is printed if the readers disagree" with scenarios {
+  row = OldRow { time: 0.0, temperature: 10.5, field: 0.0, current: 0.001, voltage: none }
+  OldReader.read.answer_next([row, row])
+  with_log(short_log, () => {
+    stderr = "untangle: the readers disagree: "
+      + "the old one reads line 2 as t=0 T=10.5 B=0 I=0.001 V=OVER\n"
+    expect run_command("rows log") == CommandResult { exit_code: 3, stderr }
   })
 }

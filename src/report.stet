@@ -1,5 +1,6 @@
 // The text that the commands print.
-import ./logs { Row }
+import ./comparison { Disagreement }
+import ./logs { Damage, Row }
 
 fn plain<D: Decimal>(number: D) -> Text { number.text().without_trailing_zeros() }
 
@@ -13,4 +14,26 @@ pub fn rows_as_csv(rows: [Row]) -> Text {
   }
 
   csv
+}
+
+pub fn damage(found: Damage) -> Text { "line {found.line}: {found.problem.message}" }
+
+fn verdict(refused_line: Int?) -> Text {
+  if refused_line is some(line) { "refuses line {line}" } else { "accepts the log" }
+}
+
+pub fn disagreement(how: Disagreement) -> Text {
+  detail = match how {
+    :row(line, row) => {
+      voltage = row.voltage.map(volts => "{volts}") else "OVER"
+      "the old one reads line {line} as "
+        + "t={row.time} T={row.temperature} B={row.field} I={row.current} V={voltage}"
+    }
+    :row_count(new_count, old_count) =>
+      "the new one finds {new_count.with_noun("row", "rows")}, and the old one {old_count}"
+    :refusal(new_line, old_line) =>
+      "the new one {verdict(new_line)}, and the old one {verdict(old_line)}"
+  }
+
+  "the readers disagree: {detail}"
 }

@@ -1,0 +1,57 @@
+// Reads a log with both readers, and only passes on what they agree about.
+import ./logs { CryoLog, Row }
+import ./old_reader { OldReader, OldRow }
+
+pub type Disagreement =
+  | row(line: Int, old_row: OldRow)
+  | row_count(new_count: Int, old_count: Int)
+  | refusal(new_line: Int?, old_line: Int?)  // Where each found damage, if it did.
+
+// The old reader rounds each number to the nearest float. No two numbers of 15 digits share one, so
+// this comparison needs no tolerance.
+fn nearest_float<D: Decimal>(number: D) -> F64 { F64.from_decimal(number.units, -D.places) }
+
+fn as_old_row(row: Row) -> OldRow {
+  OldRow {
+    time: nearest_float(row.time),
+    temperature: nearest_float(row.temperature),
+    field: nearest_float(row.field),
+    current: nearest_float(row.current),
+    voltage: row.voltage.map(volts => nearest_float(volts)),
+  }
+}
+
+fn find_disagreement(rows: [Row], old_rows: [OldRow]) -> Disagreement? {
+  claim (result is none)
+    == (rows.size == old_rows.size
+      and every i in 0..rows.size { as_old_row(rows[i]) == old_rows[i] })
+
+  if rows.size != old_rows.size { return :row_count(rows.size, old_rows.size) }
+  for i, row in rows {
+    if as_old_row(row) != old_rows[i] { return :row(row.line, old_rows[i]) }
+  }
+
+  none
+}
+
+fn line_refused_by_old_reader(contents: [u8]) -> Int? {
+  _ = OldReader.read(contents) catch refused { return refused.line }
+  none
+}
+
+// Fails with the Damage if both readers refuse the same line, and with a Disagreement if they
+// differ in any way.
+pub fn parse_with_both(contents: [u8]) -> CryoLog {
+  log = logs.parse(contents) catch damage {
+    old_line = line_refused_by_old_reader(contents)
+    if old_line == damage.line { fail damage }
+    fail Disagreement.refusal(damage.line, old_line)
+  }
+
+  old_rows = OldReader.read(contents) catch refused {
+    fail Disagreement.refusal(none, refused.line)
+  }
+
+  if find_disagreement(log.rows, old_rows) is some(disagreement) { fail disagreement }
+  log
+}
