@@ -1,0 +1,139 @@
+// Finds where each sweep begins.
+//
+// A stretch of rows is named for the first quantity to move by its tolerance. It goes on until that
+// quantity turns back by its tolerance, or the other one moves by its own. Unless that happened in
+// one jump, the next sweep is under way by then, so the cut is made earlier.
+import ./logs { Level, Micro, Row }
+
+pub type Axis = temperature | field
+
+pub table Direction | swept: Axis  | held: Axis   | is_rising: Bool {
+  cooling           | :temperature | :field       | false
+  warming           | :temperature | :field       | true
+  field_down        | :field       | :temperature | false
+  field_up          | :field       | :temperature | true
+}
+
+pub type Tolerance = Micro where it > 0, "must be more than 0"
+pub data Tolerances { temperature: Tolerance, field: Tolerance }
+
+pub type Reason = steady | both_move | too_short
+pub type Role = sweep(Direction) | unused(Reason)
+
+// The rows from `start` up to, but not including, `end`.
+pub data Stretch { start: Size, end: Size, role: Role }
+
+pub fn Axis.level(self, row: Row) -> Level {
+  match self {
+    :temperature => row.temperature
+    :field => row.field
+  }
+}
+
+pub fn Tolerances.along(self, axis: Axis) -> Tolerance {
+  match axis {
+    :temperature => @temperature
+    :field => @field
+  }
+}
+
+// Grows as the sweep goes on, whichever way it runs.
+fn Direction.progress(self, row: Row) -> Level {
+  if @is_rising { @swept.level(row) } else { -@swept.level(row) }
+}
+
+// The lowest and highest values that a quantity has had.
+data Band { low: Level, high: Level }
+
+fn Band.at(level: Level) -> Band { Band { low: level, high: level } }
+
+fn Band.include(edit self, level: Level) {
+  @low = min(@low, level)
+  @high = max(@high, level)
+}
+
+fn Band.width(self) -> Micro { @high - @low }
+
+// Whether one step is enough to end a sweep.
+fn is_jump(from: Row, to: Row, direction: Direction, tolerances: Tolerances) -> Bool {
+  retreat = direction.progress(from) - direction.progress(to)
+  drift = (direction.held.level(to) - direction.held.level(from)).abs()
+  retreat >= tolerances.along(direction.swept) or drift >= tolerances.along(direction.held)
+}
+
+// Walks back from the row that showed the held quantity to have moved, to where it set off. Only
+// rows in which the swept quantity stands still are given up. Any others could carry a wobble, on
+// top of this sweep's last steps, into the next sweep, and cut that one in two.
+fn departure(rows: [Row], start: Size, noticed: Size, direction: Direction) -> Size {
+  (swept, held) = (direction.swept, direction.held)
+  var end = noticed
+  while end - 1 > start and swept.level(rows[end - 1]) == swept.level(rows[end - 2]) {
+    (a, b, c) = (held.level(rows[end - 2]), held.level(rows[end - 1]), held.level(rows[end]))
+    if not (a < b < c or a > b > c) { break }
+    end -= 1
+  }
+
+  end
+}
+
+fn sweep_end(rows: [Row], start: Size, direction: Direction, tolerances: Tolerances) -> Size {
+  var held = Band.at(direction.held.level(rows[start])), farthest = start
+  for at in start + 1..rows.size {
+    if is_jump(rows[at - 1], rows[at], direction, tolerances) { return at }
+
+    retreat = direction.progress(rows[farthest]) - direction.progress(rows[at])
+    if retreat >= tolerances.along(direction.swept) { return farthest + 1 }
+
+    // A tie goes to the later row, so that all the readings at the last step stay together.
+    if retreat <= 0 { farthest = at }
+
+    held.include(direction.held.level(rows[at]))
+    if held.width() >= tolerances.along(direction.held) {
+      return departure(rows, start, at, direction)
+    }
+  }
+
+  rows.size
+}
+
+fn next_stretch(rows: [Row], start: Size, tolerances: Tolerances) -> Stretch {
+  var temperatures = Band.at(rows[start].temperature), fields = Band.at(rows[start].field)
+  for at in start + 1..rows.size {
+    row = rows[at]
+    temperatures.include(row.temperature)
+    fields.include(row.field)
+    temperature_moved = temperatures.width() >= tolerances.temperature
+    field_moved = fields.width() >= tolerances.field
+    if not temperature_moved and not field_moved { continue }
+    if temperature_moved and field_moved {
+      return Stretch { start, end: at, role: :unused(:both_move) }
+    }
+
+    direction: Direction = if temperature_moved {
+      if row.temperature == temperatures.high { :warming } else { :cooling }
+    } else {
+      if row.field == fields.high { :field_up } else { :field_down }
+    }
+
+    end = sweep_end(rows, start, direction, tolerances)
+    return Stretch { start, end, role: :sweep(direction) }
+  }
+
+  Stretch { start, end: rows.size, role: :unused(:steady) }
+}
+
+// Cuts the log into stretches, in order. A sweep of fewer than `min_rows` rows is left unused.
+pub fn split(rows: [Row], tolerances: Tolerances, min_rows: Int) -> List<Stretch> {
+  var stretches = List<Stretch>(), start: Size = 0
+  while start < rows.size {
+    var stretch = next_stretch(rows, start, tolerances)
+    if stretch.role is :sweep(_) and stretch.end - start < min_rows {
+      stretch.role = :unused(:too_short)
+    }
+
+    start = stretch.end
+    stretches.push(stretch)
+  }
+
+  stretches
+}
