@@ -1,0 +1,81 @@
+// A sweep's resistance curve, and where it crosses the threshold.
+import ./logs { Level, Micro, Row, Signal }
+import ./pairs
+import ./sweeps { Axis, Direction, Tolerances }
+
+pub type Threshold = F64 where it > 0.0 and it.is_finite(), "must be more than 0"
+
+// One pair of readings, at the mean of their temperatures and fields.
+pub data Point { temperature: Level, field: Level, current: Signal, ohms: F64 }
+pub data Curve { direction: Direction, points: List<Point>, unpaired_lines: List<Int> }
+pub data Crossing { level: Level, falls: Bool }
+
+fn Point.level(self, axis: Axis) -> Level {
+  match axis {
+    :temperature => @temperature
+    :field => @field
+  }
+}
+
+fn mean(a: Micro, b: Micro) -> Level { (a + b).div(2, :half_even) }
+
+fn Point.of(a: Row, b: Row) -> Point {
+  require pairs.are_partners(a, b)
+
+  Point {
+    temperature: mean(a.temperature, b.temperature),
+    field: mean(a.field, b.field),
+    current: a.current.abs(),
+    ohms: pairs.resistance(a, b),
+  }
+}
+
+pub fn Curve.of(sweep: [Row], direction: Direction, tolerances: Tolerances) -> Curve {
+  pairing = pairs.pair_up(sweep, direction.swept, tolerances.along(direction.swept))
+  Curve {
+    direction,
+    points: pairing.firsts.map(first => Point.of(sweep[first], sweep[first + 1])),
+    unpaired_lines: pairing.unpaired.map(at => sweep[at].line),
+  }
+}
+
+pub fn Point.is_below(self, threshold: Threshold) -> Bool { @ohms < threshold }
+
+// A superconductor is normal at the warm end of a curve, or at the end with the stronger field.
+fn Curve.ends_normal(self) -> Bool {
+  (some(first), some(last)) = (@points.first(), @points.last()) else return false
+  match @direction.swept {
+    :temperature => @direction.is_rising
+    :field => last.field.abs() > first.field.abs()
+  }
+}
+
+// The position of each point that's on the other side of the threshold from the one before it.
+fn side_changes(points: [Point], threshold: Threshold) -> List<Size> {
+  var changes = List<Size>()
+  for at in 1..points.size {
+    if points[at - 1].is_below(threshold) != points[at].is_below(threshold) { changes.push(at) }
+  }
+
+  changes
+}
+
+// Where a straight line between two points on opposite sides of the threshold meets it.
+fn interpolate(a: Point, b: Point, axis: Axis, threshold: Threshold) -> Level {
+  claim min(a.level(axis), b.level(axis)) <= result <= max(a.level(axis), b.level(axis))
+
+  span = (b.level(axis) - a.level(axis)).units
+  share = (threshold - a.ohms) / (b.ohms - a.ohms)
+  offset = (F64(span) * share).round().to_int(min(span, 0), max(span, 0))
+    else panic("the threshold is between the two resistances")
+  a.level(axis) + Micro.units(offset)
+}
+
+// Lists every crossing, starting from the curve's normal end.
+pub fn Curve.crossings(self, threshold: Threshold) -> List<Crossing> {
+  points = if @ends_normal() { @points.reversed() } else { @points }
+  side_changes(points, threshold).map(at => Crossing {
+    level: interpolate(points[at - 1], points[at], @direction.swept, threshold),
+    falls: points[at].is_below(threshold),
+  })
+}

@@ -1,0 +1,65 @@
+// Makes a curve from each point's swept level and its resistance.
+fn curve(direction: Direction, values: [(Level, F64)]) -> Curve {
+  points = values.map(((level, ohms)) => match direction.swept {
+    :temperature => Point { temperature: level, field: 0, current: 1, ohms }
+    :field => Point { temperature: 2, field: level, current: 1, ohms }
+  })
+
+  Curve { direction, points, unpaired_lines: [] }
+}
+
+fn falls_at(level: Level) -> Crossing { Crossing { level, falls: true } }
+fn rises_at(level: Level) -> Crossing { Crossing { level, falls: false } }
+
+test "a point is midway between its readings" {
+  sweep = [
+    Row { line: 2, time: 0, temperature: 9, field: 0.1, current: -0.5, voltage: -0.75 },
+    Row { line: 3, time: 1, temperature: 8, field: 0.2, current: 0.5, voltage: 1.25 },
+    Row { line: 7, time: 2, temperature: 7, field: 0.1, current: -0.5, voltage: 0 },
+  ]
+
+  found = Curve.of(sweep, :cooling, Tolerances { temperature: 0.5, field: 0.5 })
+  expect found.points == [Point { temperature: 8.5, field: 0.15, current: 0.5, ohms: 2.0 }]
+  expect found.unpaired_lines == [7]
+}
+
+test "cooling and warming through a transition give the same temperature" {
+  expect curve(:cooling, [(9, 4.0), (8, 4.0), (7, 0.0)]).crossings(1.0) == [falls_at(7.25)]
+  expect curve(:warming, [(7, 0.0), (8, 4.0), (9, 4.0)]).crossings(1.0) == [falls_at(7.25)]
+}
+
+test "a point that's exactly at the threshold isn't below it" {
+  expect curve(:cooling, [(9, 4.0), (8, 1.0)]).crossings(1.0).is_empty()
+  expect curve(:cooling, [(9, 4.0), (8, 1.0), (7, 1.0), (6, 0.0)]).crossings(1.0) == [falls_at(7)]
+}
+
+test "a curve that stays on one side has no crossing" {
+  expect curve(each(Direction.all), []).crossings(1.0).is_empty()
+  expect curve(:cooling, [(9, 0.5), (8, -0.1)]).crossings(1.0).is_empty()
+}
+
+test "every crossing of a noisy curve is given, warmest first" {
+  expect curve(:warming, [(6, 0.0), (7, 2.0), (8, 0.0), (9, 2.0)]).crossings(1.0)
+    == [falls_at(8.5), rises_at(7.5), falls_at(6.5)]
+}
+
+test "a magnet sweep is read from its stronger field, of either sign" {
+  expect curve(:field_up, [(0, 0.0), (2, 4.0)]).crossings(1.0) == [falls_at(0.5)]
+  expect curve(:field_down, [(0, 0.0), (-2, 4.0)]).crossings(1.0) == [falls_at(-0.5)]
+  expect curve(:field_up, [(-2, 4.0), (0, 0.0), (2, 4.0)]).crossings(1.0)
+    == [falls_at(-0.5), rises_at(0.5)]
+}
+
+test "any readings and any threshold give crossings that fall and rise in turn" (
+  readings: List<(Level, Signal, Signal, Signal)>,
+  threshold: Threshold,
+) {
+  var sweep = List<Row>()
+  for (temperature, current, forward, reversed) in readings {
+    row = Row { line: 0, time: 0, temperature, field: 0, current, voltage: forward }
+    sweep.extend([row, Row { ..row, current: -current, voltage: reversed }])
+  }
+
+  found = Curve.of(sweep, :cooling, Tolerances { temperature: 1, field: 1 }).crossings(threshold)
+  for at in 1..found.size { expect found[at].falls != found[at - 1].falls }
+}
