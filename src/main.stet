@@ -1,18 +1,49 @@
+// untangle curves LOG --threshold OHMS
 // untangle rows LOG
 import cli
 import io
 import system
 import ./comparison { Disagreement }
+import ./curves { Threshold }
 import ./logs { CryoLog, Damage }
 import ./report
+import ./sweep_report { Request }
+import ./sweeps { Tolerance, Tolerances }
 
 // Reads a cryostat log, and checks its rows against the old Python reader's.
 data Options { command: Command }
 
 type Command =
+  | curves(log: cli.File, CurveOptions)  // print each sweep's resistance curve
   | rows(log: cli.File)  // print every row as CSV, with the omitted columns filled in
 
+data CurveOptions {
+  threshold: Threshold,  // say where each curve falls below this resistance
+  tolerance: Tolerance = 0.05,  // a smaller temperature wobble, peak to trough, starts no sweep
+  field_tolerance: Tolerance = 0.001,  // the same for the field
+  min_rows: RowCount = 4,  // list a shorter sweep as unused
+  summary: Bool,  // leave out the curves' points
+}
+
+type RowCount = Int where it >= 1, "must be at least 1"
+
 Options is cli.Cli { command as "COMMAND" }
+
+CurveOptions is cli.Cli {
+  threshold as "--threshold OHMS",
+  tolerance as "--tolerance KELVINS",
+  field_tolerance as "--field-tolerance TESLAS",
+  min_rows as "--min-rows N"
+}
+
+fn CurveOptions.request(self) -> Request {
+  Request {
+    threshold: @threshold,
+    tolerances: Tolerances { temperature: @tolerance, field: @field_tolerance },
+    min_rows: @min_rows,
+    shows_points: not @summary,
+  }
+}
 
 table Trouble    | exit_code: u8 {
   damaged_log    | 1
@@ -36,6 +67,7 @@ fn load(file: cli.File) -> CryoLog {
 
 fn run(command: Command) {
   output = match command {
+    :curves(file, options) => sweep_report.write(load(file), options.request())
     :rows(file) => {
       log = load(file)
       if log.unfinished_line is some(line) {

@@ -47,3 +47,79 @@ test "nothing is printed if the readers disagree" with scenarios {
     expect run_command("rows log") == CommandResult { exit_code: 3, stderr }
   })
 }
+
+// The sample has 2 ohms when it's normal, and there's a stray 3 microvolts.
+const two_sweeps = """
+  CRYOLOG 1
+  t=0 T=9 B=0 I=0.001 V=0.002003
+  t=1 I=-0.001 V=-0.001997
+  t=2 T=7 I=0.001 V=0.000003
+  t=3 I=-0.001
+  # The magnet is on.
+  t=4 T=6 B=0.5
+  t=5 T=5 B=1
+  t=6 T=4 B=2 I=0.001
+  t=7 I=-0.001
+  t=8 B=3 I=0.001 V=OVER
+  t=9 I=-0.001 V=-0.000997
+  t=10 I=0.001 V=0.001003
+  t=11 B=
+  """
+
+test "curves prints each sweep, and lists the unused rows" with scenarios {
+  stdout = """
+    # Sweep 1, lines 2-5 (4 rows): cooling from 9 K to 7 K at 0 T
+    #   falls below 0.5 ohm at 7.5 K
+    # temperature_K       field_T       current_A  resistance_ohm
+           9.000000      0.000000           0.001    2.000000e+00
+           7.000000      0.000000           0.001    0.000000e+00
+
+    # Unused, lines 7-8 (2 rows): temperature and field move together
+    # Sweep 2, lines 9-13 (5 rows): field up from 2 T to 3 T at 4 K
+    #   falls below 0.5 ohm at 2.5 T
+    #   unpaired lines: 11
+    # temperature_K       field_T       current_A  resistance_ohm
+           4.000000      2.000000           0.001    0.000000e+00
+           4.000000      3.000000           0.001    1.000000e+00
+
+    # Unused, line 14: it has no line ending, so it may be cut short
+    # 12 rows: 9 in 2 sweeps, 3 unused
+
+    """
+
+  with_log(two_sweeps, () => {
+    expect run_command("curves log --threshold 0.5") == CommandResult { stdout }
+  })
+}
+
+test "each option has its effect" with scenarios {
+  with_log(two_sweeps, () => {
+    expect run_command("curves log --threshold 1e1 --summary --min-rows 5").stdout == """
+      # Unused, lines 2-5 (4 rows): too few rows for a sweep
+      # Unused, lines 7-8 (2 rows): temperature and field move together
+      # Sweep 1, lines 9-13 (5 rows): field up from 2 T to 3 T at 4 K
+      #   is always below 10 ohm
+      #   unpaired lines: 11
+      # Unused, line 14: it has no line ending, so it may be cut short
+      # 12 rows: 5 in 1 sweep, 7 unused
+
+      """
+
+    expect run_command("curves log --threshold 1 --tolerance 6").stdout
+      .starts_with("# Sweep 1, lines 2-13 (11 rows): field up")
+    expect run_command("curves log --threshold 1 --field-tolerance 4").stdout
+      .starts_with("# Sweep 1, lines 2-13 (11 rows): cooling")
+  })
+}
+
+test "a threshold or a tolerance that makes no sense is refused" with scenarios {
+  with_log(two_sweeps, () => {
+    for threshold in ["0", "-1", "nan", "inf", "1e999"] {
+      expect run_command("curves log --threshold={threshold}").exit_code == 2
+    }
+
+    for option in ["--tolerance 0", "--field-tolerance=-1", "--tolerance 1e-7", "--min-rows 0"] {
+      expect run_command("curves log --threshold 1 {option}").exit_code == 2
+    }
+  })
+}

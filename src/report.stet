@@ -1,8 +1,8 @@
-// The text that the commands print.
+// The text of a log's rows, and of what can go wrong in reading them.
 import ./comparison { Disagreement }
 import ./logs { Damage, Row }
 
-fn plain<D: Decimal>(number: D) -> Text { number.text().without_trailing_zeros() }
+pub fn plain<D: Decimal>(number: D) -> Text { number.text().without_trailing_zeros() }
 
 // An overloaded voltage is an empty cell.
 pub fn rows_as_csv(rows: [Row]) -> Text {

@@ -1,0 +1,120 @@
+// The report of a log's sweeps. Every line but a curve's points begins with "#", so that a plotting
+// program can read the report as it is.
+import printf
+import ./curves { Curve, Threshold }
+import ./logs { CryoLog, Level, Row }
+import ./report { plain }
+import ./sweeps { Axis, Direction, Reason, Role, Stretch, Tolerances }
+
+pub data Request { threshold: Threshold, tolerances: Tolerances, min_rows: Int, shows_points: Bool }
+
+table title(direction: Direction) -> Str {
+  :cooling    => "cooling"
+  :warming    => "warming"
+  :field_down => "field down"
+  :field_up   => "field up"
+}
+
+table explanation(reason: Reason) -> Str {
+  :steady    => "neither temperature nor field moves by its tolerance"
+  :both_move => "temperature and field move together"
+  :too_short => "too few rows for a sweep"
+}
+
+fn with_unit(level: Level, axis: Axis) -> Text {
+  match axis {
+    :temperature => "{plain(level)} K"
+    :field => "{plain(level)} T"
+  }
+}
+
+fn line_range(rows: [Row]) -> Text {
+  (first, last) = (rows[0].line, rows[rows.size - 1].line)
+  if first == last { "line {first}" } else { "lines {first}-{last} ({rows.size} rows)" }
+}
+
+fn heading(number: Int, rows: [Row], direction: Direction) -> Text {
+  (swept, held) = (direction.swept, direction.held)
+  from = with_unit(swept.level(rows[0]), swept)
+  to = with_unit(swept.level(rows[rows.size - 1]), swept)
+  median = with_unit(rows.map(row => held.level(row)).sorted()[rows.size / 2], held)
+  "Sweep {number}, {line_range(rows)}: {title(direction)} from {from} to {to} at {median}"
+}
+
+fn transition(curve: Curve, threshold: Threshold) -> Text {
+  first = curve.points.first() else return "has no paired readings"
+  crossings = curve.crossings(threshold)
+  if crossings.is_empty() {
+    side = if first.is_below(threshold) { "always" } else { "never" }
+    return "is {side} below {threshold} ohm"
+  }
+
+  phrases = crossings.map(crossing => {
+    verb = if crossing.falls { "falls below" } else { "rises to" }
+    "{verb} {threshold} ohm at {with_unit(crossing.level, curve.direction.swept)}"
+  })
+
+  phrases.join(", then ")
+}
+
+fn add_points(edit text: Text, curve: Curve) {
+  text.add("# temperature_K       field_T       current_A  resistance_ohm\n")
+  for point in curve.points {
+    ohms = printf.format_double(point.ohms, 'e', 6)
+    text.add("{point.temperature.text().pad_start(15)} {point.field.text().pad_start(13)} ")
+    text.add("{plain(point.current).pad_start(15)} {ohms.pad_start(15)}\n")
+  }
+
+  text.add("\n")
+}
+
+fn describe_sweep(number: Int, rows: [Row], direction: Direction, request: Request) -> Text {
+  curve = Curve.of(rows, direction, request.tolerances)
+  var text = "# {heading(number, rows, direction)}\n#   {transition(curve, request.threshold)}\n"
+  if not curve.unpaired_lines.is_empty() {
+    text.add("#   unpaired lines: {curve.unpaired_lines.map(line => "{line}").join(", ")}\n")
+  }
+
+  if request.shows_points and not curve.points.is_empty() { add_points(edit text, curve) }
+  text
+}
+
+// Neighbors that are unused for the same reason are listed as one.
+fn merge_unused(stretches: [Stretch]) -> List<Stretch> {
+  var merged = List<Stretch>()
+  for stretch in stretches {
+    if stretch.role is :unused(_) and merged.last() is some(last) and last.role == stretch.role {
+      merged[merged.size - 1].end = stretch.end
+    } else {
+      merged.push(stretch)
+    }
+  }
+
+  merged
+}
+
+pub fn write(log: CryoLog, request: Request) -> Text {
+  var text = "", sweep_count = 0, used = 0, unused = 0
+  for stretch in merge_unused(sweeps.split(log.rows, request.tolerances, request.min_rows)) {
+    rows = log.rows[stretch.start..stretch.end]
+    match stretch.role {
+      :sweep(direction) => {
+        sweep_count += 1
+        used += rows.size
+        text.add(describe_sweep(sweep_count, rows, direction, request))
+      }
+      :unused(reason) => {
+        unused += rows.size
+        text.add("# Unused, {line_range(rows)}: {explanation(reason)}\n")
+      }
+    }
+  }
+
+  if log.unfinished_line is some(line) {
+    unused += 1
+    text.add("# Unused, line {line}: it has no line ending, so it may be cut short\n")
+  }
+
+  total = (used + unused).with_noun("row", "rows")
+  text + "# {total}: {used} in {sweep_count.with_noun("sweep", "sweeps")}, {unused} unused\n"
+}
