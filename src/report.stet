@@ -4,6 +4,11 @@ import ./logs { Damage, Row }
 
 pub fn plain<D: Decimal>(number: D) -> Text { number.text().without_trailing_zeros() }
 
+// Unlike `with_noun`, this adds no commas, which the numbers beside it don't have either.
+pub fn counted(count: Int, noun: Str) -> Text {
+  if count == 1 { "1 {noun}" } else { "{count} {noun}s" }
+}
+
 // An overloaded voltage is an empty cell.
 pub fn rows_as_csv(rows: [Row]) -> Text {
   var csv = "line,time_s,temperature_K,field_T,current_A,voltage_V\n"
@@ -30,7 +35,7 @@ pub fn disagreement(how: Disagreement) -> Text {
         + "t={row.time} T={row.temperature} B={row.field} I={row.current} V={voltage}"
     }
     :row_count(new_count, old_count) =>
-      "the new one finds {new_count.with_noun("row", "rows")}, and the old one {old_count}"
+      "the new one finds {counted(new_count, "row")}, and the old one {old_count}"
     :refusal(new_line, old_line) =>
       "the new one {verdict(new_line)}, and the old one {verdict(old_line)}"
   }

@@ -3,7 +3,7 @@
 import printf
 import ./curves { Curve, Threshold }
 import ./logs { CryoLog, Level, Row }
-import ./report { plain }
+import ./report { counted, plain }
 import ./sweeps { Axis, Direction, Reason, Role, Stretch, Tolerances }
 
 pub data Request { threshold: Threshold, tolerances: Tolerances, min_rows: Int, shows_points: Bool }
@@ -30,7 +30,7 @@ fn with_unit(level: Level, axis: Axis) -> Text {
 
 fn line_range(rows: [Row]) -> Text {
   (first, last) = (rows[0].line, rows[rows.size - 1].line)
-  if first == last { "line {first}" } else { "lines {first}-{last} ({rows.size} rows)" }
+  if first == last { "line {first}" } else { "lines {first}-{last} ({counted(rows.size, "row")})" }
 }
 
 fn heading(number: Int, rows: [Row], direction: Direction) -> Text {
@@ -115,6 +115,6 @@ pub fn write(log: CryoLog, request: Request) -> Text {
     text.add("# Unused, line {line}: it has no line ending, so it may be cut short\n")
   }
 
-  total = (used + unused).with_noun("row", "rows")
-  text + "# {total}: {used} in {sweep_count.with_noun("sweep", "sweeps")}, {unused} unused\n"
+  total = counted(used + unused, "row")
+  text + "# {total}: {used} in {counted(sweep_count, "sweep")}, {unused} unused\n"
 }

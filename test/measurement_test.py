@@ -1,0 +1,61 @@
+#!/usr/bin/env python3
+"""Runs the built program, $PROGRAM, on simulated measurements whose true answers are known."""
+
+import os
+import re
+import subprocess
+import sys
+import unittest
+from pathlib import Path
+
+sys.path.insert(0, str(Path(__file__).resolve().parent.parent / "demo"))
+from simulate import LEGS, resistance, simulate, write_log
+
+KINDS = ["cooling", "field up", "field down", "warming"]
+TRANSITIONS = [7.2, 3.2, 3.2, 5.2]
+SWEEP = re.compile(
+    r"# Sweep \d+, lines (\d+)-(\d+) .*: (.*) from .*\n#   falls below 1 ohm at (\S+) [KT]"
+)
+
+
+def report_on(rows):
+    with open("run.cryo", "w") as file:
+        write_log(file, rows)
+    command = [os.environ["PROGRAM"], "curves", "run.cryo", "--threshold", "1"]
+    return subprocess.run(command, check=True, capture_output=True, text=True).stdout
+
+
+class MeasurementTest(unittest.TestCase):
+    def check(self, rows_per_leg, repeats, max_rows_off):
+        legs = [*LEGS, (10, 0)] * repeats
+        report = report_on(simulate(rows_per_leg, legs))
+        total = rows_per_leg * len(legs)
+        self.assertTrue(report.endswith(f"# {total} rows: {total} in {len(legs)} sweeps, 0 unused\n"))
+
+        # The fifth leg only takes the field back to zero, and has no transition.
+        sweeps = SWEEP.findall(report)
+        self.assertEqual([kind for _, _, kind, _ in sweeps], KINDS * repeats)
+        for index, (first, last, _, transition) in enumerate(sweeps):
+            repeat, leg = divmod(index, len(KINDS))
+            true_first = 2 + (repeat * 5 + leg) * rows_per_leg
+            self.assertAlmostEqual(int(first), true_first, delta=max_rows_off)
+            self.assertAlmostEqual(int(last), true_first + rows_per_leg - 1, delta=max_rows_off)
+            self.assertAlmostEqual(float(transition), TRANSITIONS[leg], delta=0.02)
+
+        # The stray voltage alone would look like 0.5 ohm. The wobble can account for 0.07.
+        points = [line.split() for line in report.splitlines() if line.startswith(" ")]
+        self.assertGreaterEqual(2 * len(points), total - 2 * len(legs))
+        for temperature, field, _, ohms in points:
+            true_ohms = resistance(float(temperature), float(field))
+            self.assertAlmostEqual(float(ohms), true_ohms, delta=0.07)
+
+    # A sweep may be cut early or late by the rows that 0.05 K of tolerance and 0.02 K of wobble take.
+    def test_a_short_run(self):
+        self.check(rows_per_leg=200, repeats=1, max_rows_off=3)
+
+    def test_a_long_run(self):
+        self.check(rows_per_leg=2000, repeats=50, max_rows_off=24)
+
+
+if __name__ == "__main__":
+    unittest.main()
