@@ -13,6 +13,6 @@ SPEC.md is a brief, so these were decided without the owner.
 1. Every row that I logged is in exactly one sweep, or is listed as unused.
 2. Two readings are only paired if their currents are opposite and they're in the same sweep, and no reading is used twice.
 3. A temperature wobble smaller than my tolerance never starts a new sweep.
-4. The new reader gives me the rows that the old one did. If it doesn't, I'm told, and I get no curves.
+4. The new reader gives me the rows that the old one did. If it doesn't, I'm told, and I get no curves, unless I've turned the comparison off.
 5. A steady stray voltage doesn't change my resistances.
 6. The temperature that I'm given lies between two neighboring points, one at or above my threshold and one below it.

@@ -11,7 +11,10 @@ import ./sweep_report { Request }
 import ./sweeps { Tolerance, Tolerances }
 
 // Reads a cryostat log, and checks its rows against the old Python reader's.
-data Options { command: Command }
+data Options {
+  no_compare: Bool,  // skip the old reader, which takes most of the time
+  command: Command,
+}
 
 type Command =
   | curves(log: cli.File, CurveOptions)  // print each sweep's resistance curve
@@ -54,10 +57,14 @@ table Trouble    | exit_code: u8 {
 
 type Failure { trouble: Trouble, message: Text }
 
-fn load(file: cli.File) -> CryoLog {
+fn parse(contents: [u8], no_compare: Bool) -> CryoLog {
+  if no_compare { logs.parse(contents) } else { comparison.parse_with_both(contents) }
+}
+
+fn load(file: cli.File, no_compare: Bool) -> CryoLog {
   contents = io.read(file.path()) catch e { fail Failure { trouble: :unreadable, message: "{e}" } }
 
-  comparison.parse_with_both(contents) catch e {
+  parse(contents, no_compare) catch e {
     fail match e {
       Damage(damage) => Failure { trouble: :damaged_log, message: report.damage(damage) }
       Disagreement(how) => Failure { trouble: :readers_differ, message: report.disagreement(how) }
@@ -65,11 +72,11 @@ fn load(file: cli.File) -> CryoLog {
   }
 }
 
-fn run(command: Command) {
-  output = match command {
-    :curves(file, options) => sweep_report.write(load(file), options.request())
+fn run(options: Options) {
+  output = match options.command {
+    :curves(file, chosen) => sweep_report.write(load(file, options.no_compare), chosen.request())
     :rows(file) => {
-      log = load(file)
+      log = load(file, options.no_compare)
       if log.unfinished_line is some(line) {
         io.print_error("untangle: line {line} is left out, since it has no line ending")
       }
@@ -85,7 +92,7 @@ fn run(command: Command) {
 
 fn main() -> u8 {
   options = cli.read<Options>("untangle") catch e { return cli.report(e) }
-  run(options.command) catch failure {
+  run(options) catch failure {
     return io.report(failure.trouble.exit_code, "untangle: {system.unquoted_line(failure.message)}")
   }
 

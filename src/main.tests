@@ -48,6 +48,15 @@ test "nothing is printed if the readers disagree" with scenarios {
   })
 }
 
+test "--no-compare leaves the old reader out" with scenarios {
+  with_log(short_log, () => {
+    expect run_command("rows log --no-compare") == CommandResult { stdout: short_csv }
+    expect run_command("curves log --threshold 1 --no-compare").exit_code == 0
+  })
+
+  expect OldReader.read never called
+}
+
 // The sample has 2 ohms when it's normal, and there's a stray 3 microvolts.
 const two_sweeps = """
   CRYOLOG 1
