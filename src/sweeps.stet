@@ -3,6 +3,8 @@
 // A stretch of rows is named for the first quantity to move by its tolerance. It goes on until that
 // quantity turns back by its tolerance, or the other one moves by its own. Unless that happened in
 // one jump, the next sweep is under way by then, so the cut is made earlier.
+part sweep_rules
+
 import ./logs { Level, Micro, Row }
 
 pub type Axis = temperature | field
@@ -54,6 +56,14 @@ fn Band.include(edit self, level: Level) {
 
 fn Band.width(self) -> Micro { @high - @low }
 
+spec fn Band.spans(self, rows: [Row], start: Int, end: Int, axis: Axis) -> Bool {
+  0 <= start
+    and end <= rows.size
+    and (every at in start..end { @low <= axis.level(rows[at]) <= @high })
+    and (any at in start..end { axis.level(rows[at]) == @low })
+    and (any at in start..end { axis.level(rows[at]) == @high })
+}
+
 // Whether one step is enough to end a sweep.
 fn is_jump(from: Row, to: Row, direction: Direction, tolerances: Tolerances) -> Bool {
   retreat = direction.progress(from) - direction.progress(to)
@@ -65,9 +75,16 @@ fn is_jump(from: Row, to: Row, direction: Direction, tolerances: Tolerances) -> 
 // rows in which the swept quantity stands still are given up. Any others could carry a wobble, on
 // top of this sweep's last steps, into the next sweep, and cut that one in two.
 fn departure(rows: [Row], start: Size, noticed: Size, direction: Direction) -> Size {
+  require start < noticed < rows.size
+  claim start < result <= noticed
+  claim every at in result..noticed { advance(rows[result - 1], rows[at], direction) == 0 }
+
   (swept, held) = (direction.swept, direction.held)
   var end = noticed
   while end - 1 > start and swept.level(rows[end - 1]) == swept.level(rows[end - 2]) {
+    invariant start < end <= noticed
+    invariant every at in end..noticed { advance(rows[end - 1], rows[at], direction) == 0 }
+
     (a, b, c) = (held.level(rows[end - 2]), held.level(rows[end - 1]), held.level(rows[end]))
     if not (a < b < c or a > b > c) { break }
     end -= 1
@@ -77,8 +94,19 @@ fn departure(rows: [Row], start: Size, noticed: Size, direction: Direction) -> S
 }
 
 fn sweep_end(rows: [Row], start: Size, direction: Direction, tolerances: Tolerances) -> Size {
+  require start < rows.size
+  claim start < result <= rows.size
+  claim on_course(rows, start, result, direction, tolerances)
+  claim outlasts_wobbles(rows, start, result, direction, tolerances)
+
   var held = Band.at(direction.held.level(rows[start])), farthest = start
   for at in start + 1..rows.size {
+    invariant start <= farthest < at
+    invariant every i in start..at { advance(rows[i], rows[farthest], direction) >= 0 }
+    invariant held.spans(rows, start, at, direction.held)
+    invariant held.width() < tolerances.along(direction.held)
+    invariant on_course(rows, start, at, direction, tolerances)
+
     if is_jump(rows[at - 1], rows[at], direction, tolerances) { return at }
 
     retreat = direction.progress(rows[farthest]) - direction.progress(rows[at])
@@ -97,8 +125,15 @@ fn sweep_end(rows: [Row], start: Size, direction: Direction, tolerances: Toleran
 }
 
 fn next_stretch(rows: [Row], start: Size, tolerances: Tolerances) -> Stretch {
+  require start < rows.size
+  claim result.start == start and is_right(result, rows, tolerances, 0)
+
   var temperatures = Band.at(rows[start].temperature), fields = Band.at(rows[start].field)
   for at in start + 1..rows.size {
+    invariant temperatures.spans(rows, start, at, :temperature)
+    invariant fields.spans(rows, start, at, :field)
+    invariant temperatures.width() < tolerances.temperature and fields.width() < tolerances.field
+
     row = rows[at]
     temperatures.include(row.temperature)
     fields.include(row.field)
@@ -124,8 +159,30 @@ fn next_stretch(rows: [Row], start: Size, tolerances: Tolerances) -> Stretch {
 
 // Cuts the log into stretches, in order. A sweep of fewer than `min_rows` rows is left unused.
 pub fn split(rows: [Row], tolerances: Tolerances, min_rows: Int) -> List<Stretch> {
+  // Every row is in exactly one stretch.
+  claim every at in 0..rows.size {
+    result.count(stretch => stretch.start <= at < stretch.end) == 1
+  }
+
+  claim every i in 1..result.size { result[i].start == result[i - 1].end }
+  claim every stretch in result { is_right(stretch, rows, tolerances, min_rows) }
+
+  // A thermometer that only wobbles never gives a temperature sweep.
+  claim if temperature_only_wobbles(rows, tolerances.temperature) {
+    every stretch in result { stretch.role is not :sweep(:cooling | :warming) }
+  }
+
   var stretches = List<Stretch>(), start: Size = 0
   while start < rows.size {
+    invariant start <= rows.size and start == (stretches.last()?.end else 0)
+    invariant every at in 0..rows.size {
+      stretches.count(stretch => stretch.start <= at < stretch.end)
+        == if at < start { 1 } else { 0 }
+    }
+
+    invariant every i in 1..stretches.size { stretches[i].start == stretches[i - 1].end }
+    invariant every stretch in stretches { is_right(stretch, rows, tolerances, min_rows) }
+
     var stretch = next_stretch(rows, start, tolerances)
     if stretch.role is :sweep(_) and stretch.end - start < min_rows {
       stretch.role = :unused(:too_short)
