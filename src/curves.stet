@@ -20,7 +20,7 @@ fn Point.level(self, axis: Axis) -> Level {
 fn mean(a: Micro, b: Micro) -> Level { (a + b).div(2, :half_even) }
 
 fn Point.of(a: Row, b: Row) -> Point {
-  require pairs.are_partners(a, b)
+  proved require pairs.are_partners(a, b)
 
   Point {
     temperature: mean(a.temperature, b.temperature),
@@ -50,16 +50,6 @@ fn Curve.ends_normal(self) -> Bool {
   }
 }
 
-// The position of each point that's on the other side of the threshold from the one before it.
-fn side_changes(points: [Point], threshold: Threshold) -> List<Size> {
-  var changes = List<Size>()
-  for at in 1..points.size {
-    if points[at - 1].is_below(threshold) != points[at].is_below(threshold) { changes.push(at) }
-  }
-
-  changes
-}
-
 // Where a straight line between two points on opposite sides of the threshold meets it.
 fn interpolate(a: Point, b: Point, axis: Axis, threshold: Threshold) -> Level {
   claim min(a.level(axis), b.level(axis)) <= result <= max(a.level(axis), b.level(axis))
@@ -71,11 +61,45 @@ fn interpolate(a: Point, b: Point, axis: Axis, threshold: Threshold) -> Level {
   a.level(axis) + Micro.units(offset)
 }
 
+spec fn changes_side(points: [Point], at: Int, threshold: Threshold) -> Bool {
+  1 <= at < points.size and (points[at - 1].ohms < threshold) != (points[at].ohms < threshold)
+}
+
+spec fn lies_before(
+  crossing: Crossing,
+  points: [Point],
+  at: Int,
+  axis: Axis,
+  threshold: Threshold,
+) -> Bool {
+  if not changes_side(points, at, threshold) { return false }
+  (a, b) = (points[at - 1].level(axis), points[at].level(axis))
+  min(a, b) <= crossing.level <= max(a, b) and crossing.falls == (points[at].ohms < threshold)
+}
+
+fn find_crossings(points: [Point], axis: Axis, threshold: Threshold) -> List<Crossing> {
+  // Each crossing lies between neighbors on opposite sides of the threshold, and none is missed.
+  claim every crossing in result {
+    any at in 1..points.size { lies_before(crossing, points, at, axis, threshold) }
+  }
+
+  claim result.size == range_list(1, points.size).count(at => changes_side(points, at, threshold))
+
+  var crossings = List<Crossing>()
+  for at in 1..points.size {
+    (a, b) = (points[at - 1], points[at])
+    if a.is_below(threshold) == b.is_below(threshold) { continue }
+    crossings.push(Crossing {
+      level: interpolate(a, b, axis, threshold),
+      falls: b.is_below(threshold),
+    })
+  }
+
+  crossings
+}
+
 // Lists every crossing, starting from the curve's normal end.
 pub fn Curve.crossings(self, threshold: Threshold) -> List<Crossing> {
   points = if @ends_normal() { @points.reversed() } else { @points }
-  side_changes(points, threshold).map(at => Crossing {
-    level: interpolate(points[at - 1], points[at], @direction.swept, threshold),
-    falls: points[at].is_below(threshold),
-  })
+  find_crossings(points, @direction.swept, threshold)
 }
