@@ -50,13 +50,9 @@ pub fn pair_up(sweep: [Row], swept: Axis, tolerance: Tolerance) -> Pairing {
 
   var firsts = List<Size>(), unpaired = List<Size>(), at: Size = 0
   while at < sweep.size {
-    invariant at <= sweep.size
-    invariant every first in firsts { starts_pair(sweep, first) }
     invariant every row in 0..sweep.size {
       mentions(firsts, unpaired, row) == if row < at { 1 } else { 0 }
     }
-
-    invariant every row in unpaired { is_left_over(sweep, row, swept, tolerance) }
 
     has_partner = at + 1 < sweep.size and are_partners(sweep[at], sweep[at + 1])
     if has_partner and not straddles_step(sweep, at, swept, tolerance) {

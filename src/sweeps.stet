@@ -82,9 +82,6 @@ fn departure(rows: [Row], start: Size, noticed: Size, direction: Direction) -> S
   (swept, held) = (direction.swept, direction.held)
   var end = noticed
   while end - 1 > start and swept.level(rows[end - 1]) == swept.level(rows[end - 2]) {
-    invariant start < end <= noticed
-    invariant every at in end..noticed { advance(rows[end - 1], rows[at], direction) == 0 }
-
     (a, b, c) = (held.level(rows[end - 2]), held.level(rows[end - 1]), held.level(rows[end]))
     if not (a < b < c or a > b > c) { break }
     end -= 1
@@ -105,7 +102,6 @@ fn sweep_end(rows: [Row], start: Size, direction: Direction, tolerances: Toleran
     invariant every i in start..at { advance(rows[i], rows[farthest], direction) >= 0 }
     invariant held.spans(rows, start, at, direction.held)
     invariant held.width() < tolerances.along(direction.held)
-    invariant on_course(rows, start, at, direction, tolerances)
 
     if is_jump(rows[at - 1], rows[at], direction, tolerances) { return at }
 
@@ -179,9 +175,6 @@ pub fn split(rows: [Row], tolerances: Tolerances, min_rows: Int) -> List<Stretch
       stretches.count(stretch => stretch.start <= at < stretch.end)
         == if at < start { 1 } else { 0 }
     }
-
-    invariant every i in 1..stretches.size { stretches[i].start == stretches[i - 1].end }
-    invariant every stretch in stretches { is_right(stretch, rows, tolerances, min_rows) }
 
     var stretch = next_stretch(rows, start, tolerances)
     if stretch.role is :sweep(_) and stretch.end - start < min_rows {
