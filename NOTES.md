@@ -16,3 +16,15 @@ SPEC.md is a brief, so these were decided without the owner.
 4. The new reader gives me the rows that the old one did. If it doesn't, I'm told, and I get no curves, unless I've turned the comparison off.
 5. A steady stray voltage doesn't change my resistances.
 6. The temperature that I'm given lies between two neighboring points, one at or above my threshold and one below it.
+
+## Other rules
+- A sweep is named for the first quantity to move by its tolerance. It ends when that one turns back by its tolerance, or the other moves by its own. So a magnet sweep is cut in two if the temperature drifts that far.
+- After a gradual turn, the next sweep begins after the farthest row. After a jump of at least the tolerance, it begins at the jump.
+- When the held quantity starts to ramp, the old sweep may keep the ramp's first rows, up to the tolerance.
+- A pause belongs to a sweep beside it. Time plays no part in finding sweeps or pairs.
+- Rows in which both quantities move by their tolerances at once are unused. If both ramp more slowly, they give short sweeps, which `--min-rows` can set aside.
+- Only neighboring rows are paired, earliest first, and never an overloaded one. Two aren't paired across a step: a gap in the swept quantity of at least its tolerance, and more than twice the next gap.
+- A point is at the mean temperature and field of its pair. A heading gives the median of the held quantity.
+- A crossing is interpolated on a straight line. A resistance equal to the threshold isn't below it, and a negative one is. A curve that crosses several times has them all listed.
+- A last row with no line ending isn't read, since it may be cut short. `curves` lists it as unused, and `rows` warns of it.
+- Any other damage stops the run, since every later row could inherit a wrong value.
