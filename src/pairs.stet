@@ -1,17 +1,15 @@
 // Pairs neighboring readings that were taken with opposite currents. Only neighbors are paired,
 // since both the sample and the stray voltage change as time goes on.
+part pair_rules
+
 import ./logs { Pico, Row }
 import ./sweeps { Axis, Tolerance }
 
 // Positions in the sweep's rows. Each of `firsts` is paired with the row after it.
 pub data Pairing { firsts: List<Size>, unpaired: List<Size> }
 
-pub spec fn have_opposite_currents(a: Row, b: Row) -> Bool {
-  a.current + b.current == 0 and a.current != b.current
-}
-
 pub fn are_partners(a: Row, b: Row) -> Bool {
-  claim result == (have_opposite_currents(a, b) and a.voltage is not none and b.voltage is not none)
+  claim result == can_pair(a, b)
 
   a.current != 0 and a.current == -b.current and a.voltage is not none and b.voltage is not none
 }
@@ -20,33 +18,32 @@ pub fn are_partners(a: Row, b: Row) -> Bool {
 // halves from two steps. A step shows as a gap of at least the tolerance that's more than twice the
 // next gap, which a steady ramp doesn't have, however fast it is.
 fn straddles_step(sweep: [Row], first: Size, swept: Axis, tolerance: Tolerance) -> Bool {
+  claim result == step_follows(sweep, first, swept, tolerance)
+
   third = sweep.get(first + 2) else return false
   gap = (swept.level(sweep[first + 1]) - swept.level(sweep[first])).abs()
   next_gap = (swept.level(third) - swept.level(sweep[first + 1])).abs()
   gap >= tolerance and gap > next_gap * 2
 }
 
-spec fn starts_pair(sweep: [Row], first: Size) -> Bool {
-  first + 1 < sweep.size and are_partners(sweep[first], sweep[first + 1])
-}
-
-spec fn is_left_over(sweep: [Row], row: Size, swept: Axis, tolerance: Tolerance) -> Bool {
-  row < sweep.size and (not starts_pair(sweep, row) or straddles_step(sweep, row, swept, tolerance))
-}
-
-spec fn mentions(firsts: [Size], unpaired: [Size], row: Int) -> Int {
-  firsts.count(first => first <= row <= first + 1) + unpaired.count(other => other == row)
-}
-
 // Takes the rows of just one sweep, so that no pair can reach outside it.
 pub fn pair_up(sweep: [Row], swept: Axis, tolerance: Tolerance) -> Pairing {
-  claim every first in result.firsts { starts_pair(sweep, first) }
+  claim every first in result.firsts { suits_next(sweep, first, swept, tolerance) }
+  claim ascends(result.firsts) and ascends(result.unpaired)
 
   // Each reading is in exactly one pair, or else is listed as unpaired.
   claim every row in 0..sweep.size { mentions(result.firsts, result.unpaired, row) == 1 }
+  claim 2 * result.firsts.size + result.unpaired.size == sweep.size
 
   // A reading that could be paired with the next is only left over at a step.
-  claim every row in result.unpaired { is_left_over(sweep, row, swept, tolerance) }
+  claim every row in result.unpaired {
+    row < sweep.size and not suits_next(sweep, row, swept, tolerance)
+  }
+
+  // Whatever counts as a step, a clean measurement loses no reading but an odd one at its end.
+  claim if is_clean_ramp(sweep, swept) or is_clean_staircase(sweep, swept, tolerance) {
+    result.firsts.size == sweep.size / 2
+  }
 
   var firsts = List<Size>(), unpaired = List<Size>(), at: Size = 0
   while at < sweep.size {

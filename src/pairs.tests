@@ -39,6 +39,16 @@ test "a fast, uneven ramp is still paired" {
   expect paired([(30, 1), (24, -1), (21, 1), (15, -1)]) == Pairing { firsts: [0, 2], unpaired: [] }
 }
 
+test "a step is at least the tolerance, and more than twice the next gap" {
+  expect paired([(30, 1), (27, -1), (26, 1)]) == Pairing { firsts: [1], unpaired: [0] }
+  expect paired([(30, 1), (28, -1), (28, 1)]) == Pairing { firsts: [0], unpaired: [2] }
+  expect paired([(30, 1), (26, -1), (24, 1)]) == Pairing { firsts: [0], unpaired: [2] }
+}
+
+test "a sweep's last gap is never a step, since there's no next one to compare it with" {
+  expect paired([(30, 1), (30, -1), (20, 1), (10, -1)]) == Pairing { firsts: [0, 2], unpaired: [] }
+}
+
 test "a stray voltage cancels" {
   (forward, reversed) = (reading(0.001, 0.002003), reading(-0.001, -0.001997))
   expect resistance(forward, reversed) == 2.0 and resistance(reversed, forward) == 2.0

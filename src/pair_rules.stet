@@ -1,0 +1,55 @@
+// The terms that the claims about pairs use. They share no helper with the code that they judge.
+part of pairs
+
+pub spec fn have_opposite_currents(a: Row, b: Row) -> Bool {
+  a.current + b.current == 0 and a.current != b.current
+}
+
+pub spec fn can_pair(a: Row, b: Row) -> Bool {
+  have_opposite_currents(a, b) and a.voltage is not none and b.voltage is not none
+}
+
+// In millionths of a kelvin or a tesla.
+spec fn distance(a: Row, b: Row, axis: Axis) -> Int {
+  match axis {
+    :temperature => (a.temperature.units - b.temperature.units).abs()
+    :field => (a.field.units - b.field.units).abs()
+  }
+}
+
+spec fn step_follows(sweep: [Row], row: Int, swept: Axis, tolerance: Tolerance) -> Bool {
+  if row < 0 or row + 2 >= sweep.size { return false }
+  gap = distance(sweep[row], sweep[row + 1], swept)
+  gap >= tolerance.units and gap > 2 * distance(sweep[row + 1], sweep[row + 2], swept)
+}
+
+spec fn suits_next(sweep: [Row], row: Int, swept: Axis, tolerance: Tolerance) -> Bool {
+  0 <= row < sweep.size - 1
+    and can_pair(sweep[row], sweep[row + 1])
+    and not step_follows(sweep, row, swept, tolerance)
+}
+
+spec fn mentions(firsts: [Size], unpaired: [Size], row: Int) -> Int {
+  firsts.count(first => first <= row <= first + 1) + unpaired.count(other => other == row)
+}
+
+spec fn ascends(positions: [Size]) -> Bool {
+  every i in 1..positions.size { positions[i - 1] < positions[i] }
+}
+
+// The current is reversed at every reading, and no gap is more than twice the next.
+spec fn is_clean_ramp(sweep: [Row], swept: Axis) -> Bool {
+  (every at in 1..sweep.size { can_pair(sweep[at - 1], sweep[at]) }) and every at in 2..sweep.size {
+    distance(sweep[at - 2], sweep[at - 1], swept) <= 2 * distance(sweep[at - 1], sweep[at], swept)
+  }
+}
+
+// The readings come in twos, with opposite currents and only a wobble between them.
+spec fn is_clean_staircase(sweep: [Row], swept: Axis, tolerance: Tolerance) -> Bool {
+  every at in 0..sweep.size - 1 {
+    if at % 2 == 0 {
+      can_pair(sweep[at], sweep[at + 1])
+        and distance(sweep[at], sweep[at + 1], swept) < tolerance.units
+    }
+  }
+}
