@@ -53,3 +53,20 @@ spec fn is_clean_staircase(sweep: [Row], swept: Axis, tolerance: Tolerance) -> B
     }
   }
 }
+
+// The change in voltage between two readings, over the change in current.
+spec fn is_slope(ohms: F64, from: Row, to: Row) -> Bool {
+  (some(before), some(after)) = (from.voltage, to.voltage) else return false
+  ohms == F64(after.units - before.units) / F64(to.current.units - from.current.units)
+}
+
+// V = IR + the stray voltage, exactly.
+spec fn is_ohmic(row: Row, ohms: Micro, stray: Pico) -> Bool {
+  volts = row.voltage else return false
+  (volts.units - stray.units) * 1_000_000 == row.current.units * ohms.units
+}
+
+spec fn is_shifted(row: Row, shifted: Row, stray: Pico) -> Bool {
+  (some(volts), some(shifted_volts)) = (row.voltage, shifted.voltage) else return false
+  shifted.current == row.current and shifted_volts - volts == stray
+}

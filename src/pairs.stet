@@ -2,7 +2,7 @@
 // since both the sample and the stray voltage change as time goes on.
 part pair_rules
 
-import ./logs { Pico, Row }
+import ./logs { Micro, Pico, Row }
 import ./sweeps { Axis, Tolerance }
 
 // Positions in the sweep's rows. Each of `firsts` is paired with the row after it.
@@ -68,6 +68,7 @@ pub fn pair_up(sweep: [Row], swept: Axis, tolerance: Tolerance) -> Pairing {
 // differences are exact, and small enough for a float, so only the division rounds.
 pub fn resistance(a: Row, b: Row) -> F64 {
   proved require are_partners(a, b)
+  claim is_slope(result, a, b) or is_slope(result, b, a)
 
   (forward, reversed) = if a.current > 0 { (a, b) } else { (b, a) }
   (some(high), some(low)) = (forward.voltage, reversed.voltage) else panic("partners have voltages")
@@ -80,7 +81,19 @@ pub proof fn stray_voltage_cancels(a: Row, b: Row, stray_a: Row, stray_b: Row, s
   claim identical(resistance(stray_a, stray_b), resistance(a, b))
 }
 
-spec fn is_shifted(row: Row, shifted: Row, stray: Pico) -> Bool {
-  (some(volts), some(shifted_volts)) = (row.voltage, shifted.voltage) else return false
-  shifted.current == row.current and shifted_volts - volts == stray
+// The sample's own resistance comes back to 14 digits, whichever current comes first.
+pub proof fn ohms_law_holds(a: Row, b: Row, ohms: Micro, stray: Pico) {
+  require 0 <= ohms <= 1_000_000_000
+  require can_pair(a, b), is_ohmic(a, ohms, stray), is_ohmic(b, ohms, stray)
+  claim (resistance(a, b) * 1e6 - F64(ohms.units)).abs() <= F64(ohms.units) * 1e-14 + 1e-30
+
+  (forward, reversed) = if a.current > 0 { (a, b) } else { (b, a) }
+  (some(high), some(low)) = (forward.voltage, reversed.voltage) else return
+  division_is_close((high - low).units, (forward.current - reversed.current).units, ohms.units)
+}
+
+proof fn division_is_close(volts: Int, amperes: Int, micro_ohms: Int) {
+  require 1 <= amperes <= 2_000_000_000_000_000, 0 <= volts <= 2_000_000_000_000_000
+  require 0 <= micro_ohms <= 1_000_000_000_000_000, volts * 1_000_000 == amperes * micro_ohms
+  claim (F64(volts) / F64(amperes) * 1e6 - F64(micro_ohms)).abs() <= F64(micro_ohms) * 1e-14 + 1e-30
 }
