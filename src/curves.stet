@@ -1,6 +1,8 @@
 // A sweep's resistance curve, and where it crosses the threshold.
+part curve_rules
+
 import ./logs { Level, Micro, Row, Signal }
-import ./pairs
+import ./pairs { Pairing }
 import ./sweeps { Axis, Direction, Tolerances }
 
 pub type Threshold = F64 where it > 0.0 and it.is_finite(), "must be more than 0"
@@ -21,6 +23,7 @@ fn mean(a: Micro, b: Micro) -> Level { (a + b).div(2, :half_even) }
 
 fn Point.of(a: Row, b: Row) -> Point {
   proved require pairs.are_partners(a, b)
+  claim result.stands_for(a, b)
 
   Point {
     temperature: mean(a.temperature, b.temperature),
@@ -31,6 +34,14 @@ fn Point.of(a: Row, b: Row) -> Point {
 }
 
 pub fn Curve.of(sweep: [Row], direction: Direction, tolerances: Tolerances) -> Curve {
+  claim result.direction == direction
+  claim result.follows(
+    pairs.pair_up(sweep, direction.swept, tolerances.along(direction.swept)),
+    sweep,
+  )
+  claim result.stays_within(sweep)
+  claim 2 * result.points.size + result.unpaired_lines.size == sweep.size
+
   pairing = pairs.pair_up(sweep, direction.swept, tolerances.along(direction.swept))
   Curve {
     direction,

@@ -23,6 +23,18 @@ test "a point is midway between its readings" {
   expect found.unpaired_lines == [7]
 }
 
+test "a magnet sweep's steps are judged by the field and its tolerance" {
+  row = Row { line: 2, time: 0, temperature: 4, field: 0, current: -1, voltage: -2 }
+  sweep = [
+    row,
+    Row { ..row, line: 3, field: -1, current: 1, voltage: 3 },
+    Row { ..row, line: 4, field: -1, voltage: -3 },
+  ]
+  found = Curve.of(sweep, :field_down, Tolerances { temperature: 5, field: 0.5 })
+  expect found.points == [Point { temperature: 4, field: -1, current: 1, ohms: 3.0 }]
+  expect found.unpaired_lines == [2]
+}
+
 test "cooling and warming through a transition give the same temperature" {
   expect curve(:cooling, [(9, 4.0), (8, 4.0), (7, 0.0)]).crossings(1.0) == [falls_at(7.25)]
   expect curve(:warming, [(7, 0.0), (8, 4.0), (9, 4.0)]).crossings(1.0) == [falls_at(7.25)]
