@@ -29,3 +29,57 @@ pub spec fn Curve.stays_within(self, sweep: [Row]) -> Bool {
     any first in 0..sweep.size - 1 { point.stands_for(sweep[first], sweep[first + 1]) }
   }
 }
+
+// The points, starting from the warm end, or from the end with the stronger field.
+spec fn Curve.from_normal_end(self) -> [Point] {
+  (some(first), some(last)) = (@points.first(), @points.last()) else return @points
+  is_backward = match @direction {
+    :cooling => false
+    :warming => true
+    :field_down | :field_up => last.field.units.abs() > first.field.units.abs()
+  }
+
+  if is_backward { @points.reversed() } else { @points }
+}
+
+spec fn changes_side(points: [Point], at: Int, threshold: Threshold) -> Bool {
+  1 <= at < points.size and (points[at - 1].ohms < threshold) != (points[at].ohms < threshold)
+}
+
+spec fn lies_before(
+  crossing: Crossing,
+  points: [Point],
+  at: Int,
+  axis: Axis,
+  threshold: Threshold,
+) -> Bool {
+  if not changes_side(points, at, threshold) { return false }
+  (a, b) = match axis {
+    :temperature => (points[at - 1].temperature, points[at].temperature)
+    :field => (points[at - 1].field, points[at].field)
+  }
+
+  min(a, b) <= crossing.level <= max(a, b) and crossing.falls == (points[at].ohms < threshold)
+}
+
+// The first crossing lies at the first change of side, the second at the second, and so on.
+spec fn are_crossings_of(
+  crossings: [Crossing],
+  points: [Point],
+  axis: Axis,
+  threshold: Threshold,
+) -> Bool {
+  changes = range_list(1, points.size).filter(at => changes_side(points, at, threshold))
+  crossings.size == changes.size and every i, crossing in crossings {
+    lies_before(crossing, points, changes[i], axis, threshold)
+  }
+}
+
+spec fn fall_and_rise_in_turn(crossings: [Crossing]) -> Bool {
+  every i in 1..crossings.size { crossings[i].falls != crossings[i - 1].falls }
+}
+
+spec fn stay_on_one_side(points: [Point], threshold: Threshold) -> Bool {
+  (every point in points { point.ohms < threshold })
+    or (every point in points { not (point.ohms < threshold) })
+}

@@ -72,32 +72,18 @@ fn interpolate(a: Point, b: Point, axis: Axis, threshold: Threshold) -> Level {
   a.level(axis) + Micro.units(offset)
 }
 
-spec fn changes_side(points: [Point], at: Int, threshold: Threshold) -> Bool {
-  1 <= at < points.size and (points[at - 1].ohms < threshold) != (points[at].ohms < threshold)
-}
-
-spec fn lies_before(
-  crossing: Crossing,
-  points: [Point],
-  at: Int,
-  axis: Axis,
-  threshold: Threshold,
-) -> Bool {
-  if not changes_side(points, at, threshold) { return false }
-  (a, b) = (points[at - 1].level(axis), points[at].level(axis))
-  min(a, b) <= crossing.level <= max(a, b) and crossing.falls == (points[at].ohms < threshold)
-}
-
 fn find_crossings(points: [Point], axis: Axis, threshold: Threshold) -> List<Crossing> {
-  // Each crossing lies between neighbors on opposite sides of the threshold, and none is missed.
-  claim every crossing in result {
-    any at in 1..points.size { lies_before(crossing, points, at, axis, threshold) }
-  }
-
-  claim result.size == range_list(1, points.size).count(at => changes_side(points, at, threshold))
+  claim are_crossings_of(result, points, axis, threshold)
+  claim fall_and_rise_in_turn(result)
+  claim result.is_empty() == stay_on_one_side(points, threshold)
 
   var crossings = List<Crossing>()
   for at in 1..points.size {
+    invariant if crossings.last() is some(last) { last.falls == (points[at - 1].ohms < threshold) }
+    invariant if crossings.is_empty() {
+      every i in 1..at { (points[i].ohms < threshold) == (points[0].ohms < threshold) }
+    }
+
     (a, b) = (points[at - 1], points[at])
     if a.is_below(threshold) == b.is_below(threshold) { continue }
     crossings.push(Crossing {
@@ -111,6 +97,12 @@ fn find_crossings(points: [Point], axis: Axis, threshold: Threshold) -> List<Cro
 
 // Lists every crossing, starting from the curve's normal end.
 pub fn Curve.crossings(self, threshold: Threshold) -> List<Crossing> {
+  claim are_crossings_of(result, @from_normal_end(), @direction.swept, threshold)
+  claim fall_and_rise_in_turn(result)
+
+  // A transition is never missed, and never made up.
+  claim result.is_empty() == stay_on_one_side(@points, threshold)
+
   points = if @ends_normal() { @points.reversed() } else { @points }
   find_crossings(points, @direction.swept, threshold)
 }
