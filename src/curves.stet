@@ -2,13 +2,13 @@
 part curve_rules
 
 import ./logs { Level, Micro, Row, Signal }
-import ./pairs { Pairing }
+import ./pairs { Ohms, Pairing }
 import ./sweeps { Axis, Direction, Tolerances }
 
 pub type Threshold = F64 where it > 0.0 and it.is_finite(), "must be more than 0"
 
 // One pair of readings, at the mean of their temperatures and fields.
-pub data Point { temperature: Level, field: Level, current: Signal, ohms: F64 }
+pub data Point { temperature: Level, field: Level, current: Signal, ohms: Ohms }
 pub data Curve { direction: Direction, points: List<Point>, unpaired_lines: List<Int> }
 pub data Crossing { level: Level, falls: Bool }
 
@@ -63,13 +63,31 @@ fn Curve.ends_normal(self) -> Bool {
 
 // Where a straight line between two points on opposite sides of the threshold meets it.
 fn interpolate(a: Point, b: Point, axis: Axis, threshold: Threshold) -> Level {
+  proved require a.is_below(threshold) != b.is_below(threshold)
+  claim never panics
   claim min(a.level(axis), b.level(axis)) <= result <= max(a.level(axis), b.level(axis))
 
   span = (b.level(axis) - a.level(axis)).units
   share = (threshold - a.ohms) / (b.ohms - a.ohms)
+  prove 0.0 <= share <= 1.0 by { cases a.ohms < threshold }
+  proof share_of_span_fits(span, share)
   offset = (F64(span) * share).round().to_int(min(span, 0), max(span, 0))
     else panic("the threshold is between the two resistances")
   a.level(axis) + Micro.units(offset)
+}
+
+// Rounding can't carry a share of a span past either of its ends.
+proof fn share_of_span_fits(span: Int, share: F64) {
+  require -2_000_000_000_000_000 <= span <= 2_000_000_000_000_000, 0.0 <= share <= 1.0
+  claim (F64(span) * share).round().to_int(min(span, 0), max(span, 0)) is not none
+
+  if span >= 0 {
+    prove 0.0 <= F64(span) * share <= F64(span)
+    prove 0.0 <= (F64(span) * share).round()
+  } else {
+    prove F64(span) <= F64(span) * share <= 0.0
+    prove (F64(span) * share).round() <= 0.0
+  }
 }
 
 fn find_crossings(points: [Point], axis: Axis, threshold: Threshold) -> List<Crossing> {

@@ -5,6 +5,9 @@ part pair_rules
 import ./logs { Micro, Pico, Row }
 import ./sweeps { Axis, Tolerance }
 
+// The format's largest voltage over its smallest current is within this range.
+pub type Ohms = F64 where it.abs() <= 1e16
+
 // Positions in the sweep's rows. Each of `firsts` is paired with the row after it.
 pub data Pairing { firsts: List<Size>, unpaired: List<Size> }
 
@@ -64,10 +67,11 @@ pub fn pair_up(sweep: [Row], swept: Axis, tolerance: Tolerance) -> Pairing {
   Pairing { firsts, unpaired }
 }
 
-// In ohms. A stray voltage is the same in both readings, so it drops out of their difference. The
+// A stray voltage is the same in both readings, so it drops out of their difference. The
 // differences are exact, and small enough for a float, so only the division rounds.
-pub fn resistance(a: Row, b: Row) -> F64 {
+pub fn resistance(a: Row, b: Row) -> Ohms {
   proved require are_partners(a, b)
+  claim never panics
   claim is_slope(result, a, b) or is_slope(result, b, a)
 
   (forward, reversed) = if a.current > 0 { (a, b) } else { (b, a) }
