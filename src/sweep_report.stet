@@ -79,10 +79,33 @@ fn describe_sweep(number: Int, rows: [Row], direction: Direction, request: Reque
   text
 }
 
+spec fn only_sweeps(stretches: [Stretch]) -> [Stretch] {
+  stretches.filter(stretch => stretch.role is :sweep(_))
+}
+
+// The role of each stretch that has this row.
+spec fn roles_of(stretches: [Stretch], at: Int) -> [Role] {
+  claim result.size == stretches.count(stretch => stretch.start <= at < stretch.end)
+
+  stretches.filter(stretch => stretch.start <= at < stretch.end).map(stretch => stretch.role)
+}
+
 // Neighbors that are unused for the same reason are listed as one.
 fn merge_unused(stretches: [Stretch]) -> List<Stretch> {
+  spec row_count = stretches.last()?.end else 0
+  proved require sweeps.tile(stretches, row_count)
+  claim sweeps.tile(result, row_count)
+  claim only_sweeps(result) == only_sweeps(stretches)
+
+  // Each row keeps its role, and is listed as often as it was.
+  claim every at in 0..row_count { roles_of(result, at) == roles_of(stretches, at) }
+
   var merged = List<Stretch>()
-  for stretch in stretches {
+  for done, stretch in stretches {
+    invariant sweeps.tile(merged, stretches[..done].last()?.end else 0)
+    invariant only_sweeps(merged) == only_sweeps(stretches[..done])
+    invariant every at in 0..row_count { roles_of(merged, at) == roles_of(stretches[..done], at) }
+
     if stretch.role is :unused(_) and merged.last() is some(last) and last.role == stretch.role {
       merged[merged.size - 1].end = stretch.end
     } else {
@@ -93,9 +116,23 @@ fn merge_unused(stretches: [Stretch]) -> List<Stretch> {
   merged
 }
 
+// The stretches that the report lists.
+fn outline(rows: [Row], request: Request) -> List<Stretch> {
+  spec found = sweeps.split(rows, request.tolerances, request.min_rows)
+  claim sweeps.tile(result, rows.size)
+  claim only_sweeps(result) == only_sweeps(found)
+
+  // Every row is in exactly one sweep or is listed as unused, for the reason that `split` gave.
+  claim every at in 0..rows.size {
+    roles_of(result, at).size == 1 and roles_of(result, at) == roles_of(found, at)
+  }
+
+  merge_unused(sweeps.split(rows, request.tolerances, request.min_rows))
+}
+
 pub fn write(log: CryoLog, request: Request) -> Text {
   var text = "", sweep_count = 0, used = 0, unused = 0
-  for stretch in merge_unused(sweeps.split(log.rows, request.tolerances, request.min_rows)) {
+  for stretch in outline(log.rows, request) {
     rows = log.rows[stretch.start..stretch.end]
     match stretch.role {
       :sweep(direction) => {

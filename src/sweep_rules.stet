@@ -107,3 +107,11 @@ spec fn temperature_only_wobbles(rows: [Row], tolerance: Tolerance) -> Bool {
     every b in rows { a.temperature - b.temperature < tolerance }
   }
 }
+
+// The stretches run end to end from the first row to the last, and none is empty.
+pub spec fn tile(stretches: [Stretch], row_count: Int) -> Bool {
+  (stretches.first()?.start else 0) == 0
+    and (stretches.last()?.end else 0) == row_count
+    and (every i in 1..stretches.size { stretches[i].start == stretches[i - 1].end })
+    and (every stretch in stretches { stretch.start < stretch.end <= row_count })
+}

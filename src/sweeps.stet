@@ -160,7 +160,7 @@ pub fn split(rows: [Row], tolerances: Tolerances, min_rows: Int) -> List<Stretch
     result.count(stretch => stretch.start <= at < stretch.end) == 1
   }
 
-  claim every i in 1..result.size { result[i].start == result[i - 1].end }
+  claim tile(result, rows.size)
   claim every stretch in result { is_right(stretch, rows, tolerances, min_rows) }
 
   // A thermometer that only wobbles never gives a temperature sweep.
