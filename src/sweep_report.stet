@@ -1,5 +1,7 @@
 // The report of a log's sweeps. Every line but a curve's points begins with "#", so that a plotting
 // program can read the report as it is.
+part sweep_report_rules
+
 import printf
 import ./curves { Curve, Threshold }
 import ./logs { CryoLog, Level, Row }
@@ -68,9 +70,14 @@ fn add_points(edit text: Text, curve: Curve) {
   text.add("\n")
 }
 
-fn describe_sweep(number: Int, rows: [Row], direction: Direction, request: Request) -> Text {
-  curve = Curve.of(rows, direction, request.tolerances)
-  var text = "# {heading(number, rows, direction)}\n#   {transition(curve, request.threshold)}\n"
+fn describe_sweep(number: Int, rows: [Row], curve: Curve, request: Request) -> Text {
+  // Both readings of each printed point are among the rows that the heading names, and each of
+  // those rows is accounted for.
+  proved require curve.stays_within(rows)
+  proved require 2 * curve.points.size + curve.unpaired_lines.size == rows.size
+
+  var text = "# {heading(number, rows, curve.direction)}\n"
+  text.add("#   {transition(curve, request.threshold)}\n")
   if not curve.unpaired_lines.is_empty() {
     text.add("#   unpaired lines: {curve.unpaired_lines.map(line => "{line}").join(", ")}\n")
   }
@@ -79,15 +86,34 @@ fn describe_sweep(number: Int, rows: [Row], direction: Direction, request: Reque
   text
 }
 
-spec fn only_sweeps(stretches: [Stretch]) -> [Stretch] {
-  stretches.filter(stretch => stretch.role is :sweep(_))
+// `number` is that of the latest sweep.
+fn describe(stretch: Stretch, number: Int, log: CryoLog, request: Request) -> Text {
+  require stretch.start < stretch.end <= log.rows.size
+
+  // A sweep's entry is made from its own rows, and no others.
+  claim if stretch.role is :sweep(direction) {
+    own = log.rows[stretch.start..stretch.end]
+    result == describe_sweep(number, own, Curve.of(own, direction, request.tolerances), request)
+  }
+
+  rows = log.rows[stretch.start..stretch.end]
+  match stretch.role {
+    :sweep(direction) =>
+      describe_sweep(number, rows, Curve.of(rows, direction, request.tolerances), request)
+    :unused(reason) => "# Unused, {line_range(rows)}: {explanation(reason)}\n"
+  }
 }
 
-// The role of each stretch that has this row.
-spec fn roles_of(stretches: [Stretch], at: Int) -> [Role] {
-  claim result.size == stretches.count(stretch => stretch.start <= at < stretch.end)
+// Lists a last line that's unfinished, and gives the totals.
+fn ending(log: CryoLog, sweep_count: Int, used: Int) -> Text {
+  var text = "", unused = log.rows.size - used
+  if log.unfinished_line is some(line) {
+    unused += 1
+    text.add("# Unused, line {line}: it has no line ending, so it may be cut short\n")
+  }
 
-  stretches.filter(stretch => stretch.start <= at < stretch.end).map(stretch => stretch.role)
+  total = counted(used + unused, "row")
+  text + "# {total}: {used} in {counted(sweep_count, "sweep")}, {unused} unused\n"
 }
 
 // Neighbors that are unused for the same reason are listed as one.
@@ -131,27 +157,26 @@ fn outline(rows: [Row], request: Request) -> List<Stretch> {
 }
 
 pub fn write(log: CryoLog, request: Request) -> Text {
-  var text = "", sweep_count = 0, used = 0, unused = 0
-  for stretch in outline(log.rows, request) {
-    rows = log.rows[stretch.start..stretch.end]
-    match stretch.role {
-      :sweep(direction) => {
-        sweep_count += 1
-        used += rows.size
-        text.add(describe_sweep(sweep_count, rows, direction, request))
-      }
-      :unused(reason) => {
-        unused += rows.size
-        text.add("# Unused, {line_range(rows)}: {explanation(reason)}\n")
-      }
+  spec listed = outline(log.rows, request)
+
+  // The report is each stretch's entry, once and in order, and then their totals.
+  claim result
+    == entries(listed, listed.size, log, request)
+      + ending(log, only_sweeps(listed).size, rows_in_sweeps(listed)).bytes
+
+  var text = "", sweep_count = 0, used = 0
+  for done, stretch in outline(log.rows, request) {
+    invariant sweep_count == only_sweeps(listed[..done]).size
+    invariant used == rows_in_sweeps(listed[..done])
+    invariant text == entries(listed, done, log, request)
+
+    if stretch.role is :sweep(_) {
+      sweep_count += 1
+      used += stretch.end - stretch.start
     }
+
+    text.add(describe(stretch, sweep_count, log, request))
   }
 
-  if log.unfinished_line is some(line) {
-    unused += 1
-    text.add("# Unused, line {line}: it has no line ending, so it may be cut short\n")
-  }
-
-  total = counted(used + unused, "row")
-  text + "# {total}: {used} in {counted(sweep_count, "sweep")}, {unused} unused\n"
+  text + ending(log, sweep_count, used)
 }
