@@ -21,10 +21,12 @@ fn as_old_row(row: Row) -> OldRow {
   }
 }
 
+pub spec fn are_same(rows: [Row], old_rows: [OldRow]) -> Bool {
+  rows.size == old_rows.size and every i in 0..rows.size { as_old_row(rows[i]) == old_rows[i] }
+}
+
 fn find_disagreement(rows: [Row], old_rows: [OldRow]) -> Disagreement? {
-  claim (result is none)
-    == (rows.size == old_rows.size
-      and every i in 0..rows.size { as_old_row(rows[i]) == old_rows[i] })
+  claim (result is none) == are_same(rows, old_rows)
 
   if rows.size != old_rows.size { return :row_count(rows.size, old_rows.size) }
   for i, row in rows {
@@ -42,6 +44,21 @@ fn line_refused_by_old_reader(contents: [u8]) -> Int? {
 // Fails with the Damage if both readers refuse the same line, and with a Disagreement if they
 // differ in any way.
 pub fn parse_with_both(contents: [u8]) -> CryoLog {
+  claim if succeeds {
+    logs.parse(contents) returns parsed
+      and result == parsed
+      and any OldReader.read(given) returned old_rows {
+        given == contents and are_same(result.rows, old_rows)
+      }
+  }
+
+  // Readers that agree are never refused.
+  claim if logs.parse(contents) returns parsed {
+    every OldReader.read(_) returned old_rows {
+      if are_same(parsed.rows, old_rows) { succeeds }
+    }
+  }
+
   log = logs.parse(contents) catch damage {
     old_line = line_refused_by_old_reader(contents)
     if old_line == damage.line { fail damage }

@@ -74,3 +74,11 @@ test "a log that only one reader refuses is a disagreement" {
   OldReader.read.answer_next(Refused { line: 2 })
   expect parse_with_both(one_row) fails Disagreement.refusal(none, some(2))
 }
+
+test "damage is only agreed on if both readers refuse the same line" {
+  OldReader.read.answer_next(Refused { line: 3 })
+  expect parse_with_both(one_row + "X=1\n") fails Damage { line: 3, problem: :unknown_column }
+
+  OldReader.read.answer_next(Refused { line: 2 })
+  expect parse_with_both(one_row + "X=1\n") fails Disagreement.refusal(some(3), some(2))
+}

@@ -5,7 +5,8 @@ import io
 import system
 import ./comparison { Disagreement }
 import ./curves { Threshold }
-import ./logs { CryoLog, Damage }
+import ./logs { CryoLog, Damage, Row }
+import ./old_reader { OldReader }
 import ./report
 import ./sweep_report { Request }
 import ./sweeps { Tolerance, Tolerances }
@@ -72,7 +73,17 @@ fn load(file: cli.File, no_compare: Bool) -> CryoLog {
   }
 }
 
+spec fn old_reader_gave(rows: [Row]) -> Bool {
+  any OldReader.read(_) returned old_rows { comparison.are_same(rows, old_rows) }
+}
+
 fn run(options: Options) {
+  // Unless the comparison is turned off, only rows that the old reader also gave are reported.
+  claim before sweep_report.write(log, _) { options.no_compare or old_reader_gave(log.rows) }
+  claim before report.rows_as_csv(rows) { options.no_compare or old_reader_gave(rows) }
+  claim before io.with_stdout(_) { options.no_compare or comparison.parse_with_both returned _ }
+  claim if succeeds { options.no_compare or comparison.parse_with_both returned _ }
+
   output = match options.command {
     :curves(file, chosen) => sweep_report.write(load(file, options.no_compare), chosen.request())
     :rows(file) => {

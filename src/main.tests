@@ -39,12 +39,13 @@ test "a damaged or missing log gives no output" with scenarios {
 }
 
 test "nothing is printed if the readers disagree" with scenarios {
+  command = each("rows log", "curves log --threshold 1")
   row = OldRow { time: 0.0, temperature: 10.5, field: 0.0, current: 0.001, voltage: none }
   OldReader.read.answer_next([row, row])
   with_log(short_log, () => {
     stderr = "untangle: the readers disagree: "
       + "the old one reads line 2 as t=0 T=10.5 B=0 I=0.001 V=OVER\n"
-    expect run_command("rows log") == CommandResult { exit_code: 3, stderr }
+    expect run_command(command) == CommandResult { exit_code: 3, stderr }
   })
 }
 
