@@ -71,6 +71,8 @@ fn Row.set(edit self, column: Column, text: [u8]) {
 
 // Returns the row that a line stands for, taking the columns that it omits from the previous row.
 fn expand(text: [u8], line: Int, previous: Row?) -> Row {
+  claim if succeeds { result.line == line }
+
   var row = previous else Row { line, time: 0, temperature: 0, field: 0, current: 0, voltage: none }
   row.line = line
 
@@ -93,12 +95,33 @@ fn without_return(text: [u8]) -> [u8] { text.strip_suffix("\r") else text }
 
 fn is_row(text: [u8]) -> Bool { not text.is_empty() and not text.starts_with("#") }
 
+spec fn is_logged_row(line: [u8]) -> Bool { line.size > 0 and line != "\r" and line[0] != '#' }
+
+// The numbers of the lines that hold rows, among the first `count`. Line 1 is the header.
+spec fn row_lines(lines: [[u8]], count: Int) -> [Int] {
+  range_list(2, count + 1)
+    .filter(number => lines.get(number - 1) is some(line) and is_logged_row(line))
+}
+
 pub fn parse(contents: [u8]) -> CryoLog {
+  // Each logged row is read once, under its own line's number, or else is the unfinished one. The
+  // old reader gives no line numbers to compare with.
+  claim if succeeds {
+    contents.cut_last('\n') is (whole, some(rest))
+      and result.rows.map(row => row.line) == row_lines(whole.parts('\n'), whole.parts('\n').size)
+      and (result.unfinished_line is not none) == is_logged_row(rest)
+      and (if result.unfinished_line is some(last) { last == whole.parts('\n').size + 1 })
+  }
+
   (finished, some(unfinished)) = contents.cut_last('\n')
     else fail Damage { line: 1, problem: :not_a_log }
 
+  spec lines = finished.parts('\n')
   var rows = List<Row>(), line = 0
   for raw in finished.split('\n') {
+    invariant 0 <= line <= lines.size and _rest.remaining() == lines[line..]
+    invariant rows.map(row => row.line) == row_lines(lines, line)
+
     line += 1
     text = without_return(raw)
     if line == 1 {
