@@ -34,6 +34,8 @@ fn Point.of(a: Row, b: Row) -> Point {
 }
 
 pub fn Curve.of(sweep: [Row], direction: Direction, tolerances: Tolerances) -> Curve {
+  claim never panics
+  claim terminates
   claim result.direction == direction
   claim result.follows(
     pairs.pair_up(sweep, direction.swept, tolerances.along(direction.swept)),
@@ -115,6 +117,8 @@ fn find_crossings(points: [Point], axis: Axis, threshold: Threshold) -> List<Cro
 
 // Lists every crossing, starting from the curve's normal end.
 pub fn Curve.crossings(self, threshold: Threshold) -> List<Crossing> {
+  claim never panics
+  claim terminates
   claim are_crossings_of(result, @from_normal_end(), @direction.swept, threshold)
   claim fall_and_rise_in_turn(result)
 

@@ -145,6 +145,8 @@ fn merge_unused(stretches: [Stretch]) -> List<Stretch> {
 // The stretches that the report lists.
 fn outline(rows: [Row], request: Request) -> List<Stretch> {
   spec found = sweeps.split(rows, request.tolerances, request.min_rows)
+  claim never panics
+  claim terminates
   claim sweeps.tile(result, rows.size)
   claim only_sweeps(result) == only_sweeps(found)
 
