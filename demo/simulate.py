@@ -22,13 +22,15 @@ def resistance(temperature, field):
     return 1 + math.tanh((temperature - (7.2 - abs(field))) / 0.15)
 
 
-def simulate(rows_per_leg, legs=LEGS):
+def simulate(rows_per_leg, legs=LEGS, currents=(1e-5, -1e-5), rows_per_step=1):
+    """The source cycles through `currents`, and a sweep moves once in each `rows_per_step`."""
     noise = random.Random(1)
     time = 0
     for start, end in zip([START, *legs], legs):
-        for step in range(1, rows_per_leg + 1):
+        for row in range(rows_per_leg):
+            step = (row // rows_per_step + 1) * rows_per_step
             temperature, field = (a + (b - a) * step / rows_per_leg for a, b in zip(start, end))
-            current = 1e-5 if time % 2 == 0 else -1e-5
+            current = currents[time % len(currents)]
             stray = 5e-6 + 1e-6 * math.sin(time / 5000)
             voltage = current * resistance(temperature, field) + stray + noise.gauss(0, 1e-9)
             reading = temperature + noise.uniform(-0.01, 0.01)
