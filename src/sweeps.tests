@@ -51,6 +51,37 @@ test "a magnet sweep is cut when the temperature has drifted by its tolerance" {
     == [(:sweep(:field_up), 3), (:sweep(:field_up), 2)]
 }
 
+test "a pause before a gradual turn stays with the old sweep" {
+  expect at_zero_field([9, 6, 3, 3, 4, 5, 6, 7]) == [(:sweep(:cooling), 4), (:sweep(:warming), 4)]
+}
+
+test "after a jump of just the tolerance, the next sweep begins at the jump" {
+  expect at_zero_field([20, 15, 16, 19, 22]) == [(:sweep(:cooling), 3), (:sweep(:warming), 2)]
+  expect outline([(0, 0), (0, 2), (1, 2), (4, 2), (7, 2)])
+    == [(:sweep(:field_up), 3), (:sweep(:warming), 2)]
+}
+
+test "a slow ramp of the held quantity gets its first rows, but not the pause before them" {
+  ramp_and_pause = [(9, 0), (9, 2), (9, 4), (9, 4), (9, 4)]
+  expect outline(ramp_and_pause + [(8, 4), (7, 4), (6, 4), (5, 4)])
+    == [(:sweep(:field_up), 5), (:sweep(:cooling), 4)]
+}
+
+type Step = Int where -3 <= it <= 3
+
+test "turning either quantity upside down doesn't move a cut" (steps: List<(Step, Step)>) {
+  var levels = List<(Int, Int)>(), kelvins = 0, teslas = 0
+  for (warming, ramping) in steps {
+    kelvins += warming
+    teslas += ramping / 2
+    levels.push((kelvins, teslas))
+  }
+
+  sizes = outline(levels).map(((_, size)) => size)
+  expect outline(levels.map(((t, b)) => (t, -b))).map(((_, size)) => size) == sizes
+  expect outline(levels.map(((t, b)) => (-t, b))).map(((_, size)) => size) == sizes
+}
+
 test "rows are unused while both quantities move" {
   expect outline([(9, 0), (3, 0), (6, 2), (9, 4), (3, 4)])
     == [(:sweep(:cooling), 2), (:unused(:both_move), 1), (:sweep(:cooling), 2)]
