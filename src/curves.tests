@@ -40,6 +40,10 @@ test "cooling and warming through a transition give the same temperature" {
   expect curve(:warming, [(7, 0.0), (8, 4.0), (9, 4.0)]).crossings(1.0) == [falls_at(7.25)]
 }
 
+test "a crossing is rounded to the nearest millionth" {
+  expect curve(:cooling, [(9, 3.0), (8, 0.0)]).crossings(1.0) == [falls_at(8.333333)]
+}
+
 test "a point that's exactly at the threshold isn't below it" {
   expect curve(:cooling, [(9, 4.0), (8, 1.0)]).crossings(1.0).is_empty()
   expect curve(:cooling, [(9, 4.0), (8, 1.0), (7, 1.0), (6, 0.0)]).crossings(1.0) == [falls_at(7)]

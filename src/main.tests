@@ -22,6 +22,12 @@ test "rows prints the expanded rows" with scenarios {
   })
 }
 
+test "rows keeps the sign of every column" with scenarios {
+  with_log(short_log + "t=-1 T=-2 B=-3 I=-4 V=-5\n", () => {
+    expect run_command("rows log") == CommandResult { stdout: short_csv + "4,-1,-2,-3,-4,-5\n" }
+  })
+}
+
 test "rows warns of an unfinished line" with scenarios {
   with_log(short_log + "t=2 T=9", () => {
     stderr = "untangle: line 4 is left out, since it has no line ending\n"
@@ -119,6 +125,50 @@ test "each option has its effect" with scenarios {
       .starts_with("# Sweep 1, lines 2-13 (11 rows): field up")
     expect run_command("curves log --threshold 1 --field-tolerance 4").stdout
       .starts_with("# Sweep 1, lines 2-13 (11 rows): cooling")
+  })
+}
+
+test "a sweep with no pairs lists every line, and the median of what was held" with scenarios {
+  stdout = """
+    # Sweep 1, lines 2-7 (5 rows): field down from 0 T to -4 T at 4.02 K
+    #   has no paired readings
+    #   unpaired lines: 2, 3, 5, 6, 7
+    # 5 rows: 5 in 1 sweep, 0 unused
+
+    """
+
+  with_log(
+    "CRYOLOG 1\nt=0 T=4.03 B=0 I=1 V=1\nT=4.02 B=-1\n\nT=4.049 B=-2\nT=4 B=-3\nT=4.01 B=-4\n",
+    () => {
+      expect run_command("curves log --threshold 1") == CommandResult { stdout }
+    },
+  )
+}
+
+test "a log of one row lists it as unused" with scenarios {
+  stdout = """
+    # Unused, line 2: neither temperature nor field moves by its tolerance
+    # 1 row: 0 in 0 sweeps, 1 unused
+
+    """
+
+  with_log("CRYOLOG 1\nt=0 T=4 B=0 I=1 V=1\n", () => {
+    expect run_command("curves log --threshold 1") == CommandResult { stdout }
+  })
+}
+
+test "by default, a sweep needs 0.05 K or 0.001 T, and 4 rows" with scenarios {
+  (later_rows, is_sweep) = each(
+    ("=\n=\nT=4.05\n", true),
+    ("=\n=\nT=4.049999\n", false),
+    ("=\n=\nB=0.001\n", true),
+    ("=\n=\nB=0.000999\n", false),
+    ("=\nT=4.05\n", false),
+  )
+
+  with_log("CRYOLOG 1\nt=0 T=4 B=0 I=1 V=1\n{later_rows}", () => {
+    stdout = run_command("curves log --threshold 1").stdout
+    expect stdout.starts_with(if is_sweep { "# Sweep 1" } else { "# Unused" })
   })
 }
 

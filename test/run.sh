@@ -25,5 +25,10 @@ expect_text out '3,1,9,0,0.001,0.002'
 expect_exit 2 "$PROGRAM" rows missing
 expect_text err 'no such file or folder'
 
+if [ -c /dev/full ]; then
+  expect_exit 101 sh -c '"$PROGRAM" rows short.cryo > /dev/full'
+  expect_text err 'the output is incomplete'
+fi
+
 expect_exit 0 "$PROGRAM" --help
 expect_text out usage
