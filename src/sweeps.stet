@@ -170,6 +170,7 @@ pub fn split(rows: [Row], tolerances: Tolerances, min_rows: Int) -> List<Stretch
 
   var stretches = List<Stretch>(), start: Size = 0
   while start < rows.size {
+    // Each stretch begins where the last one ended, so no row is skipped or shared.
     invariant start <= rows.size and start == (stretches.last()?.end else 0)
     invariant every at in 0..rows.size {
       stretches.count(stretch => stretch.start <= at < stretch.end)
