@@ -8,6 +8,8 @@ SPEC.md is a brief, so these were decided without the owner.
 - **Where does a warming curve "fall below" the threshold?** Every temperature curve is read from its warm end, so warming and cooling through one transition give the same answer.
 - **And a magnet sweep, whose temperature is held?** It gives the field at which it falls below, read from the end with the stronger field, beside the temperature that was held.
 - **Is a reading with no partner unused?** No. It still belongs to its sweep, which lists it as unpaired.
+- **Do currents of two sizes make two curves?** No. A sweep has one curve, with each point's current beside it. If the transition depends on the current, that curve crosses the threshold many times.
+- **Are readings paired across one with the source off?** No, only neighbors are. So a log that goes +, 0, -, 0 has no pairs.
 
 ## Rules that must always hold
 1. Every row that I logged is in exactly one sweep, or is listed as unused.
@@ -23,8 +25,9 @@ SPEC.md is a brief, so these were decided without the owner.
 - When the held quantity starts to ramp, the old sweep may keep the ramp's first rows, up to the tolerance.
 - A pause belongs to a sweep beside it. Time plays no part in finding sweeps or pairs.
 - Rows in which both quantities move by their tolerances at once are unused. If both ramp more slowly, they give short sweeps, which `--min-rows` can set aside.
-- Only neighboring rows are paired, earliest first, and never an overloaded one. Two aren't paired across a step: a gap in the swept quantity of at least its tolerance, and more than twice the next gap.
+- Only neighboring rows are paired, earliest first, and never an overloaded one. Two aren't paired across a step: a gap in the swept quantity of at least its tolerance, and more than twice the next gap. A sweep's last gap has no next one, so it's never a step.
 - A point is at the mean temperature and field of its pair. A heading gives the median of the held quantity.
 - A crossing is interpolated on a straight line. A resistance equal to the threshold isn't below it, and a negative one is. A curve that crosses several times has them all listed.
+- A magnet curve whose two ends have equally strong fields is read from its start.
 - A last row with no line ending isn't read, since it may be cut short. `curves` lists it as unused, and `rows` warns of it.
 - Any other damage stops the run, since every later row could inherit a wrong value.

@@ -32,14 +32,19 @@ Without `--summary`, each sweep's points follow its heading, in columns that a p
 The exit code is 1 for a damaged log, 2 for a wrong option or a file that can't be read, and 3 if the readers disagree.
 
 ## What's proved
-- **Rows.** Splitting a log puts every row in exactly one sweep or unused stretch. A stretch is only unused if nothing moves in it by a tolerance, and then the log ends or both quantities move at once, or if it's a sweep with too few rows.
-- **Wobbles.** While the temperature and the field only stray by less than their tolerances, a sweep keeps every row that goes farther than those before it, and runs to the end of the log if that comes first. Each sweep really moves by its tolerance, and has no reversal or drift that reaches one.
-- **Pairs.** The two readings of a pair are neighbors among the rows given to the pairing, with exactly opposite currents. Each of those rows is in one pair or is listed as unpaired.
-- **Stray voltage.** Adding the same voltage to both readings of a pair doesn't change its resistance.
-- **Crossings.** A curve has one crossing for each two neighboring points on opposite sides of the threshold. That the interpolated value lies between them is checked on every call.
+- **Reading.** A log that's accepted gives one row for each logged line, in order and with that line's number. A last row with no line ending is marked as unfinished. The values in the rows, and which logs are refused, are only tested.
+- **The old reader.** Unless you pass `--no-compare`, rows are only reported if the old reader gave the same ones, and the comparison never refuses readers that agree. That they do agree is checked on each run. Rounding a row to the old reader's floats is only tested.
+- **Rows.** Every row is in exactly one sweep or unused stretch, also after neighboring unused stretches are joined. A row is only unused if nothing in its stretch moves by a tolerance, and then the log ends or both quantities move at once, or if its sweep has too few rows.
+- **Wobbles.** While the temperature and the field only stray by less than their tolerances, a sweep keeps every row that goes farther than those before it, and runs to the end of the log if that comes first. Each sweep really moves by its tolerance, and has no reversal or drift that reaches one. The exact row at which it gives way to the next is only tested.
+- **Pairs.** Each point of a sweep's curve comes from two neighboring rows of that same sweep, with exactly opposite currents and no step between them, and is at their mean temperature and field. Each of the sweep's rows is in one pair or is listed as unpaired, and is only unpaired if it can't pair with the next. A steady ramp whose current alternates, with no overload, leaves at most one reading over.
+- **Resistances.** A resistance is its pair's change in voltage over their change in current, and adding the same voltage to both readings doesn't change it. If the readings follow Ohm's law exactly, for a whole number of micro-ohms up to a gigaohm, that resistance comes back to 14 digits.
+- **Crossings.** A curve is read from its warm end, or the end with the stronger field. Each change of side has exactly one crossing, in order, which lies between its two points and says rightly whether the curve falls or rises. Just where it lies between them is only tested.
+- **The report.** It has one entry for each stretch, in order, and a sweep's entry is made from that sweep's rows alone. The wording of an entry and of the totals is only tested, including how line numbers, points and crossings are written out.
+- **No crash or hang** while finding sweeps, pairs or crossings, short of running out of memory. That doesn't cover reading the log or writing the report.
+
+The claims stand at the top of their functions, and most of the terms that they use are in src/*_rules.stet.
 
 ## What's only tested
-- Reading a log. The readers are compared on generated and damaged logs, as well as on each run.
-- The exact row at which one sweep gives way to the next, giving the pairing the rows of just one sweep, and which neighbors it refuses to pair across a step.
-- The values of resistances and crossings, and which end a curve is read from. These are also checked against simulated measurements of up to 500,000 rows.
-- The printed report, including that it names every row once.
+Besides the parts named above, the options, the exit codes, the CSV and the old Python module are only tested.
+
+The readers are compared on generated and damaged logs. The built program is run on simulated measurements of up to 500,000 rows. Smaller ones have negative fields, currents of several orders and sizes, steps, overloads and missed readings, and each of their printed points is checked against the two lines that it comes from. It hasn't been tried on a real cryostat's log.
