@@ -51,6 +51,12 @@ test "a magnet sweep is cut when the temperature has drifted by its tolerance" {
     == [(:sweep(:field_up), 3), (:sweep(:field_up), 2)]
 }
 
+test "settling before a sweep sets off doesn't let a wobble cut it" {
+  expect outline([(6, 0), (5, 0), (4, 0), (4, 2), (4, 4), (3, 6), (4, 8)])
+    == [(:sweep(:field_up), 7)]
+  expect outline([(9, 2), (9, 1), (6, 1), (3, 0), (0, 1)]) == [(:sweep(:cooling), 5)]
+}
+
 test "a pause before a gradual turn stays with the old sweep" {
   expect at_zero_field([9, 6, 3, 3, 4, 5, 6, 7]) == [(:sweep(:cooling), 4), (:sweep(:warming), 4)]
 }

@@ -56,6 +56,22 @@ class MeasurementTest(unittest.TestCase):
     def test_a_long_run(self):
         self.check(rows_per_leg=2000, repeats=50, max_rows_off=24)
 
+    def test_magnet_sweeps_at_close_temperatures_stay_whole(self):
+        for spacing in [0.03, 0.06, 0.07, 0.08, 0.1]:
+            with self.subTest(spacing=spacing):
+                temperatures = [4 + spacing * index for index in range(20)]
+                legs = []
+                for index, temperature in enumerate(temperatures):
+                    legs += [(temperature, 5 * (index % 2)), (temperature, 5 * (1 - index % 2))]
+
+                # Each change of temperature is logged in just 20 rows.
+                rows = simulate(200, legs)
+                report = report_on(row for row in rows if row.time % 400 >= 200 or row.time % 20 < 2)
+                self.assertEqual(report.count(": field "), len(temperatures))
+                found = [level for _, _, kind, level in SWEEP.findall(report) if "field" in kind]
+                for level, temperature in zip(found, temperatures, strict=True):
+                    self.assertAlmostEqual(float(level), 7.2 - temperature, delta=0.02)
+
 
 if __name__ == "__main__":
     unittest.main()
