@@ -68,6 +68,21 @@ spec fn travels(
   }
 }
 
+// The sweep's opening pause ends at the row `from`. Nothing has moved by its tolerance until then,
+// and the next row shows the sweep's own move and no other.
+spec fn sets_off(
+  rows: [Row],
+  start: Int,
+  from: Int,
+  direction: Direction,
+  tolerances: Tolerances,
+) -> Bool {
+  on_course(rows, start, from + 1, none, tolerances)
+    and on_course(rows, start, from + 2, direction, tolerances)
+    and travels(rows, start, from + 2, direction, tolerances)
+}
+
+// Once a sweep has set off, no wobble ends it, whatever settled during the pause before.
 spec fn is_sweep(
   rows: [Row],
   start: Int,
@@ -75,9 +90,11 @@ spec fn is_sweep(
   direction: Direction,
   tolerances: Tolerances,
 ) -> Bool {
-  travels(rows, start, end, direction, tolerances)
-    and on_course(rows, start, end, direction, tolerances)
-    and outlasts_wobbles(rows, start, end, direction, tolerances)
+  any from in start..end - 1 {
+    sets_off(rows, start, from, direction, tolerances)
+      and on_course(rows, from, end, direction, tolerances)
+      and outlasts_wobbles(rows, from, end, direction, tolerances)
+  }
 }
 
 spec fn both_travel(rows: [Row], start: Int, end: Int, tolerances: Tolerances) -> Bool {
