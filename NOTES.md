@@ -21,6 +21,7 @@ SPEC.md is a brief, so these were decided without the owner.
 
 ## Other rules
 - A sweep is named for the first quantity to move by its tolerance. It ends when that one turns back by its tolerance, or the other moves by its own. So a magnet sweep is cut in two if the temperature drifts that far.
+- A sweep sets off from the last row before it has moved by its tolerance. Drift is measured from there, so settling in the pause before doesn't count.
 - After a gradual turn, the next sweep begins after the farthest row. After a jump of at least the tolerance, it begins at the jump.
 - When the held quantity starts to ramp, the old sweep may keep the ramp's first rows, up to the tolerance.
 - A pause belongs to a sweep beside it. Time plays no part in finding sweeps or pairs.

@@ -35,7 +35,7 @@ The exit code is 1 for a damaged log, 2 for a wrong option or a file that can't 
 - **Reading.** A log that's accepted gives one row for each logged line, in order and with that line's number. A last row with no line ending is marked as unfinished. The values in the rows, and which logs are refused, are only tested.
 - **The old reader.** Unless you pass `--no-compare`, rows are only reported if the old reader gave the same ones, and the comparison never refuses readers that agree. That they do agree is checked on each run. Rounding a row to the old reader's floats is only tested.
 - **Rows.** Every row is in exactly one sweep or unused stretch, also after neighboring unused stretches are joined. A row is only unused if nothing in its stretch moves by a tolerance, and then the log ends or both quantities move at once, or if its sweep has too few rows.
-- **Wobbles.** While the temperature and the field only stray by less than their tolerances, a sweep keeps every row that goes farther than those before it, and runs to the end of the log if that comes first. Each sweep really moves by its tolerance, and has no reversal or drift that reaches one. The exact row at which it gives way to the next is only tested.
+- **Wobbles.** Each sweep really moves by its tolerance. From then on, while the temperature and the field only stray by less than their tolerances, it keeps every row that goes farther than those before it, and runs to the end of the log if that comes first. It has no reversal or drift that reaches a tolerance, with the pause before it judged separately. The exact row at which it gives way to the next is only tested.
 - **Pairs.** Each point of a sweep's curve comes from two neighboring rows of that same sweep, with exactly opposite currents and no step between them, and is at their mean temperature and field. Each of the sweep's rows is in one pair or is listed as unpaired, and is only unpaired if it can't pair with the next. A steady ramp whose current alternates, with no overload, leaves at most one reading over.
 - **Resistances.** A resistance is its pair's change in voltage over their change in current, and adding the same voltage to both readings doesn't change it. If the readings follow Ohm's law exactly, for a whole number of micro-ohms up to a gigaohm, that resistance comes back to 14 digits.
 - **Crossings.** A curve is read from its warm end, or the end with the stronger field. Each change of side has exactly one crossing, in order, which lies between its two points and says rightly whether the curve falls or rises. Just where it lies between them is only tested.

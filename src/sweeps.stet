@@ -73,7 +73,7 @@ fn is_jump(from: Row, to: Row, direction: Direction, tolerances: Tolerances) -> 
 
 // Walks back from the row that showed the held quantity to have moved, to where it set off. Only
 // rows in which the swept quantity stands still are given up. Any others could carry a wobble, on
-// top of this sweep's last steps, into the next sweep, and cut that one in two.
+// top of this sweep's last steps, into the next stretch, and start a sweep there.
 fn departure(rows: [Row], start: Size, noticed: Size, direction: Direction) -> Size {
   require start < noticed < rows.size
   claim start < result <= noticed
@@ -146,7 +146,8 @@ fn next_stretch(rows: [Row], start: Size, tolerances: Tolerances) -> Stretch {
       if row.field == fields.high { :field_up } else { :field_down }
     }
 
-    end = sweep_end(rows, start, direction, tolerances)
+    // Whatever settled in the pause before this move doesn't count as drift during the sweep.
+    end = sweep_end(rows, at - 1, direction, tolerances)
     return Stretch { start, end, role: :sweep(direction) }
   }
 
