@@ -145,6 +145,15 @@ test "a sweep with no pairs lists every line, and the median of what was held" w
   )
 }
 
+test "a jump at the end of a sweep makes up no point and no transition" with scenarios {
+  warming = "t=0 T=5.8 B=0 I=1 V=0\nT=5.9 I=-1\nT=6 I=1\n"
+  cooling = "T=12 I=-1 V=-2\nT=11.9 I=1 V=2\n"
+  with_log("CRYOLOG 1\n{warming}{cooling}", () => {
+    stdout = run_command("curves log --threshold 0.5").stdout
+    expect stdout.contains("unpaired lines: 4, 5\n") and not stdout.contains("falls below")
+  })
+}
+
 test "a log of one row lists it as unused" with scenarios {
   stdout = """
     # Unused, line 2: neither temperature nor field moves by its tolerance

@@ -45,8 +45,10 @@ test "a step is at least the tolerance, and more than twice the next gap" {
   expect paired([(30, 1), (26, -1), (24, 1)]) == Pairing { firsts: [0], unpaired: [2] }
 }
 
-test "a sweep's last gap is never a step, since there's no next one to compare it with" {
+test "a sweep's last gap is a step if it's more than twice the one before" {
+  expect paired([(30, 1), (29, -1), (28, 1), (10, -1)]) == Pairing { firsts: [0], unpaired: [2, 3] }
   expect paired([(30, 1), (30, -1), (20, 1), (10, -1)]) == Pairing { firsts: [0, 2], unpaired: [] }
+  expect paired([(30, 1), (10, -1)]) == Pairing { firsts: [0], unpaired: [] }
 }
 
 test "a stray voltage cancels" {
