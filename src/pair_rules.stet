@@ -23,6 +23,15 @@ spec fn step_follows(sweep: [Row], row: Int, swept: Axis, tolerance: Tolerance) 
   gap >= tolerance.units and gap > 2 * distance(sweep[row + 1], sweep[row + 2], swept)
 }
 
+// The gap after this row is at least the tolerance, and more than twice each gap beside it.
+spec fn gap_stands_out(sweep: [Row], row: Int, swept: Axis, tolerance: Tolerance) -> Bool {
+  if row < 0 or row + 1 >= sweep.size or sweep.size == 2 { return false }
+  gap = distance(sweep[row], sweep[row + 1], swept)
+  gap >= tolerance.units
+    and (row == 0 or gap > 2 * distance(sweep[row - 1], sweep[row], swept))
+    and (row + 2 == sweep.size or gap > 2 * distance(sweep[row + 1], sweep[row + 2], swept))
+}
+
 spec fn suits_next(sweep: [Row], row: Int, swept: Axis, tolerance: Tolerance) -> Bool {
   0 <= row < sweep.size - 1
     and can_pair(sweep[row], sweep[row + 1])

@@ -34,6 +34,9 @@ pub fn pair_up(sweep: [Row], swept: Axis, tolerance: Tolerance) -> Pairing {
   claim every first in result.firsts { suits_next(sweep, first, swept, tolerance) }
   claim ascends(result.firsts) and ascends(result.unpaired)
 
+  // Whatever counts as a step, no point is made up in the middle of a lone jump, wherever it is.
+  claim every first in result.firsts { not gap_stands_out(sweep, first, swept, tolerance) }
+
   // Each reading is in exactly one pair, or else is listed as unpaired.
   claim every row in 0..sweep.size { mentions(result.firsts, result.unpaired, row) == 1 }
   claim 2 * result.firsts.size + result.unpaired.size == sweep.size
