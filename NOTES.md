@@ -26,7 +26,7 @@ SPEC.md is a brief, so these were decided without the owner.
 - When the held quantity starts to ramp, the old sweep may keep the ramp's first rows, up to the tolerance.
 - A pause belongs to a sweep beside it. Time plays no part in finding sweeps or pairs.
 - Rows in which both quantities move by their tolerances at once are unused. If both ramp more slowly, they give short sweeps, which `--min-rows` can set aside.
-- Only neighboring rows are paired, earliest first, and never an overloaded one. Two aren't paired across a step: a gap in the swept quantity of at least its tolerance, and more than twice the next gap. A sweep's last gap has no next one, so it's never a step.
+- Only neighboring rows are paired, earliest first, and never an overloaded one. Two aren't paired across a step: a gap in the swept quantity of at least its tolerance, and more than twice the next gap. A sweep's last gap is compared with the one before.
 - A point is at the mean temperature and field of its pair. A heading gives the median of the held quantity.
 - A crossing is interpolated on a straight line. A resistance equal to the threshold isn't below it, and a negative one is. A curve that crosses several times has them all listed.
 - A magnet curve whose two ends have equally strong fields is read from its start.

@@ -18,7 +18,7 @@ spec fn distance(a: Row, b: Row, axis: Axis) -> Int {
 }
 
 spec fn step_follows(sweep: [Row], row: Int, swept: Axis, tolerance: Tolerance) -> Bool {
-  if row < 0 or row + 2 >= sweep.size { return false }
+  if row < 0 or row + 2 >= sweep.size { return gap_stands_out(sweep, row, swept, tolerance) }
   gap = distance(sweep[row], sweep[row + 1], swept)
   gap >= tolerance.units and gap > 2 * distance(sweep[row + 1], sweep[row + 2], swept)
 }
@@ -46,10 +46,13 @@ spec fn ascends(positions: [Size]) -> Bool {
   every i in 1..positions.size { positions[i - 1] < positions[i] }
 }
 
-// The current is reversed at every reading, and no gap is more than twice the next.
+// The current is reversed at every reading. No gap is more than twice the next, and the last isn't
+// more than twice the one before.
 spec fn is_clean_ramp(sweep: [Row], swept: Axis) -> Bool {
   (every at in 1..sweep.size { can_pair(sweep[at - 1], sweep[at]) }) and every at in 2..sweep.size {
-    distance(sweep[at - 2], sweep[at - 1], swept) <= 2 * distance(sweep[at - 1], sweep[at], swept)
+    earlier = distance(sweep[at - 2], sweep[at - 1], swept)
+    later = distance(sweep[at - 1], sweep[at], swept)
+    earlier <= 2 * later and (at < sweep.size - 1 or later <= 2 * earlier)
   }
 }
 

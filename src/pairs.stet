@@ -17,16 +17,22 @@ pub fn are_partners(a: Row, b: Row) -> Bool {
   a.current != 0 and a.current == -b.current and a.voltage is not none and b.voltage is not none
 }
 
+fn gap_after(sweep: [Row], row: Size, swept: Axis) -> Micro {
+  (swept.level(sweep[row + 1]) - swept.level(sweep[row])).abs()
+}
+
 // In a sweep that moves in steps, one missed reading would otherwise have every later pair take its
 // halves from two steps. A step shows as a gap of at least the tolerance that's more than twice the
-// next gap, which a steady ramp doesn't have, however fast it is.
+// next gap, which a steady ramp doesn't have, however fast it is. The last gap is compared with the
+// one before.
 fn straddles_step(sweep: [Row], first: Size, swept: Axis, tolerance: Tolerance) -> Bool {
+  require first + 1 < sweep.size
   claim result == step_follows(sweep, first, swept, tolerance)
 
-  third = sweep.get(first + 2) else return false
-  gap = (swept.level(sweep[first + 1]) - swept.level(sweep[first])).abs()
-  next_gap = (swept.level(third) - swept.level(sweep[first + 1])).abs()
-  gap >= tolerance and gap > next_gap * 2
+  if sweep.size == 2 { return false }
+  neighbor = if first + 2 < sweep.size { first + 1 } else { first - 1 }
+  gap = gap_after(sweep, first, swept)
+  gap >= tolerance and gap > gap_after(sweep, neighbor, swept) * 2
 }
 
 // Takes the rows of just one sweep, so that no pair can reach outside it.
