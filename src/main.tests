@@ -154,6 +154,20 @@ test "a jump at the end of a sweep makes up no point and no transition" with sce
   })
 }
 
+test "overloaded readings aren't said to be below the threshold" with scenarios {
+  normal = "t=0 T=9 B=0 I=1 V=OVER\nI=-1\nT=8 I=1\nI=-1\n"
+  superconducting = "T=7 I=1 V=0\nI=-1\nT=6 I=1\nI=-1\n"
+  with_log("CRYOLOG 1\n{normal}{superconducting}", () => {
+    expect run_command("curves log --threshold 1 --summary").stdout == """
+      # Sweep 1, lines 2-9 (8 rows): cooling from 9 K to 6 K at 0 T
+      #   is always below 1 ohm where it has pairs, from 7 K to 6 K
+      #   unpaired lines: 2, 3, 4, 5
+      # 8 rows: 8 in 1 sweep, 0 unused
+
+      """
+  })
+}
+
 test "a log of one row lists it as unused" with scenarios {
   stdout = """
     # Unused, line 2: neither temperature nor field moves by its tolerance
