@@ -45,3 +45,49 @@ test "the printed report names every row exactly once" (
   row_count = steps.size + if is_cut_short { 1 } else { 0 }
   expect headings.flat_map(line => named_lines(line)) == List.filled_by(row_count, line => line)
 }
+
+// The two levels in a line such as "cooling from 9 K to 7 K at 0 T".
+fn named_span(line: Str) -> (F64, F64)? {
+  (_, rest) = line.cut_text(" from ")
+  [from, _, "to", to, ..] = (try rest).words().list() else return none
+  (try from.to_float(), try to.to_float())
+}
+
+type Reading = taken | overloaded | source_off | not_reversed
+
+test "whichever readings are lost, always and never are true of the sample" (
+  steps: List<Reading>,
+  direction: Direction,
+  transition_step: u8,
+) {
+  // The sample has 2 ohms from this level up, and none below it.
+  normal_from = Int(transition_step) % (steps.size + 1)
+  var rows = List<Row>()
+  for at, reading in steps {
+    level = if direction.is_rising { at } else { steps.size - 1 - at }
+    volts = Pico(if level >= normal_from { 2 } else { 0 })
+    var row = Row { line: 0, time: 0, temperature: 0, field: 0, current: 1, voltage: volts }
+    match direction.swept {
+      :temperature => row.temperature = Micro(level)
+      :field => row.field = Micro(level)
+    }
+
+    rows.push(row)
+    rows.push(match reading {
+      :taken => Row { ..row, current: -1, voltage: -volts }
+      :overloaded => Row { ..row, current: -1, voltage: none }
+      :source_off => Row { ..row, current: 0, voltage: 0 }
+      :not_reversed => row
+    })
+  }
+
+  tolerances = Tolerances { temperature: 1, field: 1 }
+  request = Request { threshold: 1.0, tolerances, min_rows: 1, shows_points: false }
+  printed = write(CryoLog { rows, unfinished_line: none }, request)
+  [title_line, verdict, ..] = printed.lines() else return  // An empty log has just the totals.
+
+  // A verdict that names no span of its own speaks for the heading's.
+  (from, to) = named_span(verdict) else named_span(title_line) else return
+  if verdict.contains("always below") { expect max(from, to) < F64(normal_from) }
+  if verdict.contains("never below") { expect min(from, to) >= F64(normal_from) }
+}
