@@ -29,6 +29,7 @@ SPEC.md is a brief, so these were decided without the owner.
 - Only neighboring rows are paired, earliest first, and never an overloaded one. Two aren't paired across a step: a gap in the swept quantity of at least its tolerance, and more than twice the next gap. A sweep's last gap is compared with the one before.
 - A point is at the mean temperature and field of its pair. A heading gives the median of the held quantity.
 - A crossing is interpolated on a straight line. A resistance equal to the threshold isn't below it, and a negative one is. A curve that crosses several times has them all listed.
+- A curve with no crossing is said to be always or never below the threshold from its first point to its last. That says nothing about unpaired rows.
 - A magnet curve whose two ends have equally strong fields is read from its start.
 - A last row with no line ending isn't read, since it may be cut short. `curves` lists it as unused, and `rows` warns of it.
 - Any other damage stops the run, since every later row could inherit a wrong value.

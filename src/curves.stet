@@ -12,7 +12,7 @@ pub data Point { temperature: Level, field: Level, current: Signal, ohms: Ohms }
 pub data Curve { direction: Direction, points: List<Point>, unpaired_lines: List<Int> }
 pub data Crossing { level: Level, falls: Bool }
 
-fn Point.level(self, axis: Axis) -> Level {
+pub fn Point.level(self, axis: Axis) -> Level {
   match axis {
     :temperature => @temperature
     :field => @field

@@ -114,7 +114,7 @@ test "each option has its effect" with scenarios {
       # Unused, lines 2-5 (4 rows): too few rows for a sweep
       # Unused, lines 7-8 (2 rows): temperature and field move together
       # Sweep 1, lines 9-13 (5 rows): field up from 2 T to 3 T at 4 K
-      #   is always below 10 ohm
+      #   is always below 10 ohm where it has pairs, from 2 T to 3 T
       #   unpaired lines: 11
       # Unused, line 14: it has no line ending, so it may be cut short
       # 12 rows: 5 in 1 sweep, 7 unused

@@ -44,16 +44,20 @@ fn heading(number: Int, rows: [Row], direction: Direction) -> Text {
 }
 
 fn transition(curve: Curve, threshold: Threshold) -> Text {
-  first = curve.points.first() else return "has no paired readings"
+  (some(first), some(last)) =
+    (curve.points.first(), curve.points.last()) else return "has no paired readings"
+  swept = curve.direction.swept
   crossings = curve.crossings(threshold)
   if crossings.is_empty() {
+    // The sweep may go on past its points, as when the normal state overloads the meter.
     side = if first.is_below(threshold) { "always" } else { "never" }
-    return "is {side} below {threshold} ohm"
+    (from, to) = (with_unit(first.level(swept), swept), with_unit(last.level(swept), swept))
+    return "is {side} below {threshold} ohm where it has pairs, from {from} to {to}"
   }
 
   phrases = crossings.map(crossing => {
     verb = if crossing.falls { "falls below" } else { "rises to" }
-    "{verb} {threshold} ohm at {with_unit(crossing.level, curve.direction.swept)}"
+    "{verb} {threshold} ohm at {with_unit(crossing.level, swept)}"
   })
 
   phrases.join(", then ")

@@ -11,7 +11,9 @@ fn cooling_through(resistances: [F64]) -> Curve {
 }
 
 expect transition(cooling_through([]), 1.0) == "has no paired readings"
-expect transition(cooling_through([2.0, 1.0]), 1.0) == "is never below 1 ohm"
+
+expect transition(cooling_through([2.0, 1.0]), 1.0)
+  == "is never below 1 ohm where it has pairs, from 9 K to 8 K"
 
 expect transition(cooling_through([0.0, 2.0, 0.0]), 1.0)
   == "rises to 1 ohm at 8.5 K, then falls below 1 ohm at 7.5 K"
