@@ -10,6 +10,11 @@ SPEC.md is a brief, so these were decided without the owner.
 - **Is a reading with no partner unused?** No. It still belongs to its sweep, which lists it as unpaired.
 - **Do currents of two sizes make two curves?** No. A sweep has one curve, with each point's current beside it. If the transition depends on the current, that curve crosses the threshold many times.
 - **Are readings paired across one with the source off?** No, only neighbors are. So a log that goes +, 0, -, 0 has no pairs.
+- **Are readings paired across a long wait?** Yes, since time plays no part. If the stray voltage changed during the wait, that point is wrong, and can add two crossings. A longest wait would prevent it.
+- **Is a slow reversal a step?** It looks like one. If a fast ramp goes +, -, -, + and a reversal takes more than twice as long as a repeat, nothing is paired. A tolerance above the ramp's largest gap gets the pairs back.
+- **Does a jump onward start a new sweep?** No, since it looks like a large step. If you warm to 6 K and next log a cooling from 12 K, the warming keeps the first readings at 12 K, and its crossing is interpolated over those 6 K with no warning. A widest gap would prevent it.
+- **Should a real drift cut a sweep?** It does, and a transition that falls at the cut is then in neither half. Raising the held quantity's tolerance keeps the sweep whole. The alternative is one sweep with a warning.
+- **Do settling and a wobble add up?** Within one pause, or within one sweep, they do, since the log can't tell them apart. So 0.04 K of settling and then a dip of 0.01 K, both before the magnet starts, are listed as a short cooling.
 
 ## Rules that must always hold
 1. Every row that I logged is in exactly one sweep, or is listed as unused.
@@ -22,7 +27,7 @@ SPEC.md is a brief, so these were decided without the owner.
 ## Other rules
 - A sweep is named for the first quantity to move by its tolerance. It ends when that one turns back by its tolerance, or the other moves by its own. So a magnet sweep is cut in two if the temperature drifts that far.
 - A sweep sets off from the last row before it has moved by its tolerance. Drift is measured from there, so settling in the pause before doesn't count.
-- After a gradual turn, the next sweep begins after the farthest row. After a jump of at least the tolerance, it begins at the jump.
+- After a gradual turn, the next sweep begins after the farthest row. After a jump of at least the tolerance, backward or in the held quantity, it begins at the jump.
 - When the held quantity starts to ramp, the old sweep may keep the ramp's first rows, up to the tolerance.
 - A pause belongs to a sweep beside it. Time plays no part in finding sweeps or pairs.
 - Rows in which both quantities move by their tolerances at once are unused. If both ramp more slowly, they give short sweeps, which `--min-rows` can set aside.
