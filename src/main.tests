@@ -168,6 +168,91 @@ test "overloaded readings aren't said to be below the threshold" with scenarios 
   })
 }
 
+test "each size of current has its own curve, smallest first" with scenarios {
+  log = """
+    CRYOLOG 1
+    t=0 T=8 B=0 I=0.002 V=0.00405
+    t=1 I=-0.002 V=-0.00395
+    t=2 I=0.001 V=0.00205
+    t=3 I=-0.001 V=-0.00195
+    t=4 T=7 I=0.002 V=0.00005
+    t=5 I=-0.002
+    t=6 I=0.001 V=0.00205
+    t=7 I=-0.001 V=-0.00195
+    t=8 T=6 I=0.002 V=0.00005
+    t=9 I=-0.002
+    t=10 I=0.001
+    t=11 I=-0.001
+    t=12 I=0.002
+
+    """
+
+  stdout = """
+    # Sweep 1, lines 2-14 (13 rows): cooling from 8 K to 6 K at 0 T
+    #   at 0.001 A: falls below 1 ohm at 6.5 K
+    #   at 0.002 A: falls below 1 ohm at 7.5 K
+    #   unpaired lines: 14
+    # temperature_K       field_T       current_A  resistance_ohm
+           8.000000      0.000000           0.001    2.000000e+00
+           7.000000      0.000000           0.001    2.000000e+00
+           6.000000      0.000000           0.001    0.000000e+00
+
+    # temperature_K       field_T       current_A  resistance_ohm
+           8.000000      0.000000           0.002    2.000000e+00
+           7.000000      0.000000           0.002    0.000000e+00
+           6.000000      0.000000           0.002    0.000000e+00
+
+    # 13 rows: 13 in 1 sweep, 0 unused
+
+    """
+
+  with_log(log, () => {
+    expect run_command("curves log --threshold 1") == CommandResult { stdout }
+  })
+}
+
+test "each curve is judged from its own points, and one alone names no current" with scenarios {
+  log = """
+    CRYOLOG 1
+    t=0 T=4 B=0 I=0.0005 V=0.00005
+    t=1 I=-0.0005
+    t=2 I=0.01 V=0.02005
+    t=3 I=-0.01 V=-0.01995
+    t=4 B=1 I=0.0005 V=0.00005
+    t=5 I=-0.0005
+    t=6 I=0.01 V=0.02005
+    t=7 I=-0.01 V=-0.01995
+    t=8 B=2 I=0.0005 V=0.00205
+    t=9 I=-0.0005 V=-0.00195
+    t=10 I=0.01 V=0.04005
+    t=11 I=-0.01 V=-0.03995
+    t=12 B=1 I=0.0005 V=0.00105
+    t=13 I=-0.0005 V=-0.00095
+    t=14 I=0.01 V=OVER
+    t=15 I=-0.01
+    t=16 B=0 I=0.0005 V=0.00005
+    t=17 I=-0.0005
+    t=18 I=0.01 V=OVER
+    t=19 I=-0.01
+
+    """
+
+  stdout = """
+    # Sweep 1, lines 2-13 (12 rows): field up from 0 T to 2 T at 4 K
+    #   at 0.0005 A: falls below 1 ohm at 1.25 T
+    #   at 0.01 A: is never below 1 ohm where it has pairs, from 0 T to 2 T
+    # Sweep 2, lines 14-21 (8 rows): field down from 1 T to 0 T at 4 K
+    #   falls below 1 ohm at 0.5 T
+    #   unpaired lines: 16, 17, 20, 21
+    # 20 rows: 20 in 2 sweeps, 0 unused
+
+    """
+
+  with_log(log, () => {
+    expect run_command("curves log --threshold 1 --summary") == CommandResult { stdout }
+  })
+}
+
 test "a log of one row lists it as unused" with scenarios {
   stdout = """
     # Unused, line 2: neither temperature nor field moves by its tolerance
