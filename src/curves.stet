@@ -9,7 +9,16 @@ pub type Threshold = F64 where it > 0.0 and it.is_finite(), "must be more than 0
 
 // One pair of readings, at the mean of their temperatures and fields.
 pub data Point { temperature: Level, field: Level, current: Signal, ohms: Ohms }
-pub data Curve { direction: Direction, points: List<Point>, unpaired_lines: List<Int> }
+
+pub type Curve {
+  pub readonly direction: Direction,
+  pub readonly points: List<Point>,
+  pub readonly unpaired_lines: List<Int>,
+}
+  // A superconductor's resistance depends on the current, so a line from a point at one current to
+  // a point at another would mean nothing.
+  claim every point in @points { point.current == @points[0].current }
+
 pub data Crossing { level: Level, falls: Bool }
 
 pub fn Point.level(self, axis: Axis) -> Level {

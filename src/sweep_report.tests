@@ -1,21 +1,22 @@
-import ./curves { Point }
 import ./logs { Micro, Pico }
 
-fn cooling_through(resistances: [F64]) -> Curve {
-  var points = List<Point>()
+fn cooling_through(resistances: [Int]) -> Curve {
+  var rows = List<Row>()
   for at, ohms in resistances {
-    points.push(Point { temperature: Micro(9 - at), field: 0, current: 1, ohms })
+    volts = Pico(ohms)
+    row = Row { line: 0, time: 0, temperature: Micro(9 - at), field: 0, current: 1, voltage: volts }
+    rows.extend([row, Row { ..row, current: -1, voltage: -volts }])
   }
 
-  Curve { direction: :cooling, points, unpaired_lines: [] }
+  Curve.of(rows, :cooling, Tolerances { temperature: 1, field: 1 })
 }
 
 expect transition(cooling_through([]), 1.0) == "has no paired readings"
 
-expect transition(cooling_through([2.0, 1.0]), 1.0)
+expect transition(cooling_through([2, 1]), 1.0)
   == "is never below 1 ohm where it has pairs, from 9 K to 8 K"
 
-expect transition(cooling_through([0.0, 2.0, 0.0]), 1.0)
+expect transition(cooling_through([0, 2, 0]), 1.0)
   == "rises to 1 ohm at 8.5 K, then falls below 1 ohm at 7.5 K"
 
 // Reads the lines that a heading names, as in "# Unused, lines 7-8 (2 rows): ...".
