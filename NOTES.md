@@ -8,7 +8,6 @@ SPEC.md is a brief, so these were decided without the owner.
 - **Where does a warming curve "fall below" the threshold?** Every temperature curve is read from its warm end, so warming and cooling through one transition give the same answer.
 - **And a magnet sweep, whose temperature is held?** It gives the field at which it falls below, read from the end with the stronger field, beside the temperature that was held.
 - **Is a reading with no partner unused?** No. It still belongs to its sweep, which lists it as unpaired.
-- **Do currents of two sizes make two curves?** No. A sweep has one curve, with each point's current beside it. If the transition depends on the current, that curve crosses the threshold many times.
 - **Are readings paired across one with the source off?** No, only neighbors are. So a log that goes +, 0, -, 0 has no pairs.
 - **Are readings paired across a long wait?** Yes, since time plays no part. If the stray voltage changed during the wait, that point is wrong, and can add two crossings. A longest wait would prevent it.
 - **Is a slow reversal a step?** It looks like one. If a fast ramp goes +, -, -, + and a reversal takes more than twice as long as a repeat, nothing is paired. A tolerance above the ramp's largest gap gets the pairs back.
@@ -22,7 +21,7 @@ SPEC.md is a brief, so these were decided without the owner.
 3. A temperature wobble smaller than my tolerance never starts a new sweep.
 4. The new reader gives me the rows that the old one did. If it doesn't, I'm told, and I get no curves, unless I've turned the comparison off.
 5. A steady stray voltage doesn't change my resistances.
-6. The temperature that I'm given lies between two neighboring points, one at or above my threshold and one below it.
+6. Every pair is on exactly one curve. The temperature that I'm given lies between two neighboring points that were taken with the same size of current, one at or above my threshold and one below it.
 
 ## Other rules
 - A sweep is named for the first quantity to move by its tolerance. It ends when that one turns back by its tolerance, or the other moves by its own. So a magnet sweep is cut in two if the temperature drifts that far.
@@ -33,6 +32,7 @@ SPEC.md is a brief, so these were decided without the owner.
 - Rows in which both quantities move by their tolerances at once are unused. If both ramp more slowly, they give short sweeps, which `--min-rows` can set aside.
 - Only neighboring rows are paired, earliest first, and never an overloaded one. Two aren't paired across a step: a gap in the swept quantity of at least its tolerance, and more than twice the next gap. A sweep's last gap is compared with the one before.
 - A point is at the mean temperature and field of its pair. A heading gives the median of the held quantity.
+- Each curve is judged from its own points alone, including which of its ends has the stronger field. A current with no pairs in a sweep has no curve there, and doesn't count as one of the sweep's sizes.
 - A crossing is interpolated on a straight line. A resistance equal to the threshold isn't below it, and a negative one is. A curve that crosses several times has them all listed.
 - A curve with no crossing is said to be always or never below the threshold from its first point to its last. That says nothing about unpaired rows.
 - A magnet curve whose two ends have equally strong fields is read from its start.

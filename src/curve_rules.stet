@@ -11,24 +11,56 @@ pub spec fn Point.stands_for(self, a: Row, b: Row) -> Bool {
     and identical(@ohms, pairs.resistance(a, b))
 }
 
-// The curve has a point for each pair, and a line for each unpaired reading, in the same order.
-pub spec fn Curve.follows(self, pairing: Pairing, sweep: [Row]) -> Bool {
-  @points.size == pairing.firsts.size
-    and @unpaired_lines.size == pairing.unpaired.size
-    and (every i, first in pairing.firsts {
-      first + 1 < sweep.size and @points[i].stands_for(sweep[first], sweep[first + 1])
+// Each point is on the one curve that has its current. A curve has no other points, and keeps their
+// order.
+spec fn are_curves_of(curves: [Curve], points: [Point], direction: Direction) -> Bool {
+  (every i in 1..curves.size { curves[i - 1].current < curves[i].current })
+    and (every point in points {
+      any curve in curves { curve.current == point.current }
     })
+    and every curve in curves {
+      curve.direction == direction
+        and curve.points.size > 0
+        and identical(curve.points, points.filter(point => point.current == curve.current))
+    }
+}
+
+// The curves have a point for each pair, and there's a line for each unpaired reading, in order.
+pub spec fn Measurement.follows(
+  self,
+  pairing: Pairing,
+  sweep: [Row],
+  direction: Direction,
+) -> Bool {
+  (every first in pairing.firsts {
+    first + 1 < sweep.size and pairs.can_pair(sweep[first], sweep[first + 1])
+  })
+    and are_curves_of(
+      @curves,
+      pairing.firsts.map(first => Point.of(sweep[first], sweep[first + 1])),
+      direction,
+    )
+    and @unpaired_lines.size == pairing.unpaired.size
     and (every i, row in pairing.unpaired {
       row < sweep.size and @unpaired_lines[i] == sweep[row].line
     })
 }
 
+spec fn Point.comes_from(self, sweep: [Row]) -> Bool {
+  opaque
+  any first in 0..sweep.size - 1 { @stands_for(sweep[first], sweep[first + 1]) }
+}
+
 // No point uses a reading from anywhere but these rows.
-pub spec fn Curve.stays_within(self, sweep: [Row]) -> Bool {
-  every point in @points {
-    any first in 0..sweep.size - 1 { point.stands_for(sweep[first], sweep[first + 1]) }
+pub spec fn Measurement.stays_within(self, sweep: [Row]) -> Bool {
+  every curve in @curves {
+    every point in curve.points { point.comes_from(sweep) }
   }
 }
+
+spec fn point_count(curves: [Curve]) -> Int { curves.sum(curve => curve.points.size) }
+
+pub spec fn Measurement.row_count(self) -> Int { 2 * point_count(@curves) + @unpaired_lines.size }
 
 // The points, starting from the warm end, or from the end with the stronger field.
 spec fn Curve.from_normal_end(self) -> [Point] {

@@ -1,4 +1,4 @@
-// A sweep's resistance curve, and where it crosses the threshold.
+// A sweep's resistance curves, and where they cross the threshold.
 part curve_rules
 
 import ./logs { Level, Micro, Row, Signal }
@@ -12,13 +12,15 @@ pub data Point { temperature: Level, field: Level, current: Signal, ohms: Ohms }
 
 pub type Curve {
   pub readonly direction: Direction,
+  pub readonly current: Signal,
   pub readonly points: List<Point>,
-  pub readonly unpaired_lines: List<Int>,
 }
   // A superconductor's resistance depends on the current, so a line from a point at one current to
   // a point at another would mean nothing.
-  claim every point in @points { point.current == @points[0].current }
+  claim every point in @points { point.current == @current }
 
+// What one sweep's readings give.
+pub data Measurement { curves: List<Curve>, unpaired_lines: List<Int> }
 pub data Crossing { level: Level, falls: Bool }
 
 pub fn Point.level(self, axis: Axis) -> Level {
@@ -42,21 +44,37 @@ fn Point.of(a: Row, b: Row) -> Point {
   }
 }
 
-pub fn Curve.of(sweep: [Row], direction: Direction, tolerances: Tolerances) -> Curve {
+// Gives each size of current its own curve, smallest first.
+fn split_by_current(points: [Point], direction: Direction) -> List<Curve> {
+  claim are_curves_of(result, points, direction)
+  claim point_count(result) == points.size
+
+  groups = points.group_by(point => point.current)
+  var curves = groups.map((current, own) => Curve { direction, current, points: own })
+  prove point_count(curves) == points.size by {
+    sum_by_groups(points, point => point.current, groups, _ => 1)
+  }
+
+  curves.sort_by(curve => curve.current)
+  curves
+}
+
+pub fn measure(sweep: [Row], direction: Direction, tolerances: Tolerances) -> Measurement {
   claim never panics
   claim terminates
-  claim result.direction == direction
   claim result.follows(
     pairs.pair_up(sweep, direction.swept, tolerances.along(direction.swept)),
     sweep,
+    direction,
   )
   claim result.stays_within(sweep)
-  claim 2 * result.points.size + result.unpaired_lines.size == sweep.size
+  claim result.row_count() == sweep.size
 
   pairing = pairs.pair_up(sweep, direction.swept, tolerances.along(direction.swept))
-  Curve {
-    direction,
-    points: pairing.firsts.map(first => Point.of(sweep[first], sweep[first + 1])),
+  points = pairing.firsts.map(first => Point.of(sweep[first], sweep[first + 1]))
+  prove every point in points { point.comes_from(sweep) }
+  Measurement {
+    curves: split_by_current(points, direction),
     unpaired_lines: pairing.unpaired.map(at => sweep[at].line),
   }
 }

@@ -5,7 +5,7 @@ fn curve(direction: Direction, values: [(Level, F64)]) -> Curve {
     :field => Point { temperature: 2, field: level, current: 1, ohms }
   })
 
-  Curve { direction, points, unpaired_lines: [] }
+  Curve { direction, current: 1, points }
 }
 
 fn falls_at(level: Level) -> Crossing { Crossing { level, falls: true } }
@@ -18,8 +18,9 @@ test "a point is midway between its readings" {
     Row { line: 7, time: 2, temperature: 7, field: 0.1, current: -0.5, voltage: 0 },
   ]
 
-  found = Curve.of(sweep, :cooling, Tolerances { temperature: 0.5, field: 0.5 })
-  expect found.points == [Point { temperature: 8.5, field: 0.15, current: 0.5, ohms: 2.0 }]
+  found = measure(sweep, :cooling, Tolerances { temperature: 0.5, field: 0.5 })
+  point = Point { temperature: 8.5, field: 0.15, current: 0.5, ohms: 2.0 }
+  expect found.curves == [Curve { direction: :cooling, current: 0.5, points: [point] }]
   expect found.unpaired_lines == [7]
 }
 
@@ -30,8 +31,9 @@ test "a magnet sweep's steps are judged by the field and its tolerance" {
     Row { ..row, line: 3, field: -1, current: 1, voltage: 3 },
     Row { ..row, line: 4, field: -1, voltage: -3 },
   ]
-  found = Curve.of(sweep, :field_down, Tolerances { temperature: 5, field: 0.5 })
-  expect found.points == [Point { temperature: 4, field: -1, current: 1, ohms: 3.0 }]
+  found = measure(sweep, :field_down, Tolerances { temperature: 5, field: 0.5 })
+  point = Point { temperature: 4, field: -1, current: 1, ohms: 3.0 }
+  expect found.curves == [Curve { direction: :field_down, current: 1, points: [point] }]
   expect found.unpaired_lines == [2]
 }
 
@@ -76,6 +78,8 @@ test "any readings and any threshold give crossings that fall and rise in turn" 
     sweep.extend([row, Row { ..row, current: -current, voltage: reversed }])
   }
 
-  found = Curve.of(sweep, :cooling, Tolerances { temperature: 1, field: 1 }).crossings(threshold)
-  for at in 1..found.size { expect found[at].falls != found[at - 1].falls }
+  for measured in measure(sweep, :cooling, Tolerances { temperature: 1, field: 1 }).curves {
+    found = measured.crossings(threshold)
+    for at in 1..found.size { expect found[at].falls != found[at - 1].falls }
+  }
 }

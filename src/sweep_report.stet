@@ -3,7 +3,7 @@
 part sweep_report_rules
 
 import printf
-import ./curves { Curve, Threshold }
+import ./curves { Curve, Measurement, Threshold }
 import ./logs { CryoLog, Level, Row }
 import ./report { counted, plain }
 import ./sweeps { Axis, Direction, Reason, Role, Stretch, Tolerances }
@@ -44,8 +44,9 @@ fn heading(number: Int, rows: [Row], direction: Direction) -> Text {
 }
 
 fn transition(curve: Curve, threshold: Threshold) -> Text {
-  (some(first), some(last)) =
-    (curve.points.first(), curve.points.last()) else return "has no paired readings"
+  require not curve.points.is_empty()
+
+  (first, last) = (curve.points[0], curve.points[curve.points.size - 1])
   swept = curve.direction.swept
   crossings = curve.crossings(threshold)
   if crossings.is_empty() {
@@ -63,6 +64,15 @@ fn transition(curve: Curve, threshold: Threshold) -> Text {
   phrases.join(", then ")
 }
 
+// A curve only names its current if the sweep has others.
+fn verdicts(all: [Curve], threshold: Threshold) -> List<Text> {
+  match all {
+    [] => ["has no paired readings"]
+    [only] => [transition(only, threshold)]
+    else => all.map(curve => "at {plain(curve.current)} A: {transition(curve, threshold)}")
+  }
+}
+
 fn add_points(edit text: Text, curve: Curve) {
   text.add("# temperature_K       field_T       current_A  resistance_ohm\n")
   for point in curve.points {
@@ -74,19 +84,28 @@ fn add_points(edit text: Text, curve: Curve) {
   text.add("\n")
 }
 
-fn describe_sweep(number: Int, rows: [Row], curve: Curve, request: Request) -> Text {
+fn describe_sweep(
+  number: Int,
+  rows: [Row],
+  direction: Direction,
+  found: Measurement,
+  request: Request,
+) -> Text {
   // Both readings of each printed point are among the rows that the heading names, and each of
   // those rows is accounted for.
-  proved require curve.stays_within(rows)
-  proved require 2 * curve.points.size + curve.unpaired_lines.size == rows.size
+  proved require found.stays_within(rows)
+  proved require found.row_count() == rows.size
 
-  var text = "# {heading(number, rows, curve.direction)}\n"
-  text.add("#   {transition(curve, request.threshold)}\n")
-  if not curve.unpaired_lines.is_empty() {
-    text.add("#   unpaired lines: {curve.unpaired_lines.map(line => "{line}").join(", ")}\n")
+  var text = "# {heading(number, rows, direction)}\n"
+  for verdict in verdicts(found.curves, request.threshold) { text.add("#   {verdict}\n") }
+  if not found.unpaired_lines.is_empty() {
+    text.add("#   unpaired lines: {found.unpaired_lines.map(line => "{line}").join(", ")}\n")
   }
 
-  if request.shows_points and not curve.points.is_empty() { add_points(edit text, curve) }
+  if request.shows_points {
+    for curve in found.curves { add_points(edit text, curve) }
+  }
+
   text
 }
 
@@ -97,13 +116,16 @@ fn describe(stretch: Stretch, number: Int, log: CryoLog, request: Request) -> Te
   // A sweep's entry is made from its own rows, and no others.
   claim if stretch.role is :sweep(direction) {
     own = log.rows[stretch.start..stretch.end]
-    result == describe_sweep(number, own, Curve.of(own, direction, request.tolerances), request)
+    measured = curves.measure(own, direction, request.tolerances)
+    result == describe_sweep(number, own, direction, measured, request)
   }
 
   rows = log.rows[stretch.start..stretch.end]
   match stretch.role {
-    :sweep(direction) =>
-      describe_sweep(number, rows, Curve.of(rows, direction, request.tolerances), request)
+    :sweep(direction) => {
+      found = curves.measure(rows, direction, request.tolerances)
+      describe_sweep(number, rows, direction, found, request)
+    }
     :unused(reason) => "# Unused, {line_range(rows)}: {explanation(reason)}\n"
   }
 }

@@ -1,6 +1,6 @@
 import ./logs { Micro, Pico }
 
-fn cooling_through(resistances: [Int]) -> Curve {
+fn cooling_through(resistances: [Int]) -> List<Curve> {
   var rows = List<Row>()
   for at, ohms in resistances {
     volts = Pico(ohms)
@@ -8,16 +8,16 @@ fn cooling_through(resistances: [Int]) -> Curve {
     rows.extend([row, Row { ..row, current: -1, voltage: -volts }])
   }
 
-  Curve.of(rows, :cooling, Tolerances { temperature: 1, field: 1 })
+  curves.measure(rows, :cooling, Tolerances { temperature: 1, field: 1 }).curves
 }
 
-expect transition(cooling_through([]), 1.0) == "has no paired readings"
+expect verdicts(cooling_through([]), 1.0) == ["has no paired readings"]
 
-expect transition(cooling_through([2, 1]), 1.0)
-  == "is never below 1 ohm where it has pairs, from 9 K to 8 K"
+expect verdicts(cooling_through([2, 1]), 1.0)
+  == ["is never below 1 ohm where it has pairs, from 9 K to 8 K"]
 
-expect transition(cooling_through([0, 2, 0]), 1.0)
-  == "rises to 1 ohm at 8.5 K, then falls below 1 ohm at 7.5 K"
+expect verdicts(cooling_through([0, 2, 0]), 1.0)
+  == ["rises to 1 ohm at 8.5 K, then falls below 1 ohm at 7.5 K"]
 
 // Reads the lines that a heading names, as in "# Unused, lines 7-8 (2 rows): ...".
 fn named_lines(heading: Str) -> List<Int> {

@@ -34,13 +34,18 @@ Crossing = namedtuple("Crossing", "verb level unit")
 
 
 @dataclass
+class Curve:
+    crossings: list
+    points: list = field(default_factory=list)
+
+
+@dataclass
 class Sweep:
     kind: str
     lines: range
     held: float
-    crossings: list = field(default_factory=list)
+    curves: list = field(default_factory=list)
     unpaired: list = field(default_factory=list)
-    points: list = field(default_factory=list)
 
 
 def measure(multiples, rows_per_step=1):
@@ -55,11 +60,14 @@ def read_sweeps(report):
             first, last, kind, held = found.groups()
             sweeps.append(Sweep(kind, range(int(first), int(last) + 1), float(held)))
         elif found := re.findall(r"(falls below|rises to) 1 ohm at (\S+) ([KT])", line):
-            sweeps[-1].crossings = [Crossing(verb, float(level), unit) for verb, level, unit in found]
+            crossings = [Crossing(verb, float(level), unit) for verb, level, unit in found]
+            sweeps[-1].curves.append(Curve(crossings))
         elif line.startswith("#   unpaired lines: "):
             sweeps[-1].unpaired = [int(number) for number in re.findall(r"\d+", line)]
+        elif line.startswith("# temperature_K"):
+            curve = next(curve for curve in sweeps[-1].curves if not curve.points)
         elif line.startswith(" "):
-            sweeps[-1].points.append([float(cell) for cell in line.split()])
+            curve.points.append([float(cell) for cell in line.split()])
     return sweeps
 
 
@@ -76,13 +84,21 @@ class VariedMeasurementTest(unittest.TestCase):
         self.assertEqual([sweep.kind for sweep in sweeps], [kind for _, kind, _ in LEGS])
         for sweep, leg in zip(sweeps, LEGS):
             self.check_against_log(sweep, by_line)
-            self.check_against_sample(sweep, leg)
+            for curve in sweep.curves:
+                self.check_against_sample(sweep, curve, leg)
         return [line - FIRST_LINE for sweep in sweeps for line in sweep.unpaired]
 
     def check_against_log(self, sweep, by_line):
         """The sweep's lines, less the unpaired ones, give its points when they're taken in twos."""
         paired = [line for line in sweep.lines if line not in sweep.unpaired]
-        for first, second, point in zip(paired[::2], paired[1::2], sweep.points, strict=True):
+        pairs = zip(paired[::2], paired[1::2], strict=True)
+        by_current = sorted(pairs, key=lambda pair: abs(by_line[pair[0]].current))
+        points = [point for curve in sweep.curves for point in curve.points]
+        self.assertEqual(
+            [{current for _, _, current, _ in curve.points} for curve in sweep.curves],
+            [{current} for current in sorted({current for _, _, current, _ in points})],
+        )
+        for (first, second), point in zip(by_current, points, strict=True):
             a, b = by_line[first], by_line[second]
             self.assertEqual(second, first + 1)
             self.assertEqual(a.current, -b.current)
@@ -96,24 +112,24 @@ class VariedMeasurementTest(unittest.TestCase):
             for printed, value in zip(point, expected, strict=True):
                 self.assertAlmostEqual(printed, value, delta=1.01e-6)
 
-    def check_against_sample(self, sweep, leg):
+    def check_against_sample(self, sweep, curve, leg):
         """The thermometer's wobble can account for 0.01 K, or 0.07 ohm."""
         (kelvins, teslas), kind, crossings = leg
         self.assertAlmostEqual(sweep.held, kelvins if "field" in kind else teslas, delta=0.01)
 
         # Several points at a step that's right on a transition can cross the threshold back and
         # forth. So each true crossing has an odd number near it, and there are no others.
-        below = [ohms < 1 for _, _, _, ohms in sweep.points]
-        self.assertEqual(len(sweep.crossings), sum(a != b for a, b in pairwise(below)))
+        below = [ohms < 1 for _, _, _, ohms in curve.points]
+        self.assertEqual(len(curve.crossings), sum(a != b for a, b in pairwise(below)))
         explained = []
         for verb, level, unit in crossings:
-            near = [found for found in sweep.crossings if abs(found.level - level) <= 0.02]
+            near = [found for found in curve.crossings if abs(found.level - level) <= 0.02]
             self.assertEqual(len(near) % 2, 1)
             self.assertEqual((near[0].verb, near[0].unit), (verb, unit))
             explained += near
-        self.assertEqual(explained, sweep.crossings)
+        self.assertEqual(explained, curve.crossings)
 
-        for temperature, strength, _, ohms in sweep.points:
+        for temperature, strength, _, ohms in curve.points:
             self.assertAlmostEqual(ohms, resistance(temperature, strength), delta=0.07)
 
     def test_every_reading_is_paired_in_any_order_of_reversals(self):
