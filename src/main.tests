@@ -253,6 +253,72 @@ test "each curve is judged from its own points, and one alone names no current" 
   })
 }
 
+test "a crossing in a hole is marked" with scenarios {
+  log = """
+    CRYOLOG 1
+    t=0 T=4 B=0 I=0.001 V=0.00005
+    t=1 I=-0.001
+    t=2 T=5 I=0.001
+    t=3 I=-0.001
+    t=4 T=6 I=0.001
+    t=5 I=-0.001
+    t=6 T=12 I=0.001 V=0.00205
+    t=7 I=-0.001 V=-0.00195
+    t=8 T=10 I=0.001 V=0.00205
+    t=9 I=-0.001 V=-0.00195
+    t=10 T=8 I=0.001 V=0.00205
+    t=11 I=-0.001 V=-0.00195
+    t=12 T=6 I=0.001 V=0.00005
+    t=13 I=-0.001
+
+    """
+
+  stdout = """
+    # Sweep 1, lines 2-9 (8 rows): warming from 4 K to 12 K at 0 T
+    #   falls below 1 ohm at 9 K (no points from 6 K to 12 K)
+    # Sweep 2, lines 10-15 (6 rows): cooling from 10 K to 6 K at 0 T
+    #   falls below 1 ohm at 7 K
+    # 14 rows: 14 in 2 sweeps, 0 unused
+
+    """
+
+  with_log(log, () => {
+    expect run_command("curves log --threshold 1 --summary") == CommandResult { stdout }
+  })
+}
+
+test "each crossing is marked separately, and five times the median is no hole" with scenarios {
+  log = """
+    CRYOLOG 1
+    t=0 T=4 B=1.6 I=0.001 V=0.00205
+    t=1 I=-0.001 V=-0.00195
+    t=2 B=1.5 I=0.001 V=0.00205
+    t=3 I=-0.001 V=-0.00195
+    t=4 B=1.4 I=0.001 V=0.00205
+    t=5 I=-0.001 V=-0.00195
+    t=6 B=1.3 I=0.001 V=0.00205
+    t=7 I=-0.001 V=-0.00195
+    t=8 B=0.8 I=0.001 V=0.00005
+    t=9 I=-0.001
+    t=10 B=0.2 I=0.001 V=0.00205
+    t=11 I=-0.001 V=-0.00195
+    t=12 B=0 I=0.001 V=0.00205
+    t=13 I=-0.001 V=-0.00195
+
+    """
+
+  stdout = """
+    # Sweep 1, lines 2-15 (14 rows): field down from 1.6 T to 0 T at 4 K
+    #   falls below 1 ohm at 1.05 T, then rises to 1 ohm at 0.5 T (no points from 0.2 T to 0.8 T)
+    # 14 rows: 14 in 1 sweep, 0 unused
+
+    """
+
+  with_log(log, () => {
+    expect run_command("curves log --threshold 1 --summary") == CommandResult { stdout }
+  })
+}
+
 test "a log of one row lists it as unused" with scenarios {
   stdout = """
     # Unused, line 2: neither temperature nor field moves by its tolerance
