@@ -94,3 +94,65 @@ test "whichever readings are lost, always and never are true of the sample" (
   if verdict.contains("always below") { expect max(from, to) < F64(normal_from) }
   if verdict.contains("never below") { expect min(from, to) >= F64(normal_from) }
 }
+
+// Some of these are exactly five times another, and some are just over that.
+table Stride | size: Int {
+  still      | 0
+  one        | 1
+  two        | 2
+  five       | 5
+  six        | 6
+  ten        | 10
+  eleven     | 11
+  far        | 60
+}
+
+type Whole = Int where 1 <= it <= 7
+
+test "a crossing is marked just when its two points have a hole between them" (
+  strides: List<(Stride, Bool)>,
+  direction: Direction,
+  tolerance: Whole,
+) {
+  var levels: List<Int> = [0], is_normal: List<Bool> = [true]
+  for (stride, normal) in strides {
+    levels.push(levels[levels.size - 1] + stride.size)
+    is_normal.push(normal)
+  }
+
+  if levels[levels.size - 1] < tolerance { return }  // That's no sweep.
+
+  var rows = List<Row>()
+  for at, level in levels {
+    volts = Pico(if is_normal[at] { 2 } else { 0 })
+    var row = Row { line: 0, time: 0, temperature: 0, field: 0, current: 1, voltage: volts }
+    match direction.swept {
+      :temperature => row.temperature = Micro(level)
+      :field => row.field = Micro(level)
+    }
+
+    rows.extend([row, Row { ..row, current: -1, voltage: -volts }])
+  }
+
+  // What each crossing should have in parentheses, from the highest down.
+  distances = strides.map(((stride, _)) => stride.size)
+  unit = if direction.swept == :temperature { "K" } else { "T" }
+  var marks = List<Text?>()
+  for at, distance in reverse distances {
+    if is_normal[at] == is_normal[at + 1] { continue }
+    is_wide = 2 * distances.count(other => distance > 5 * other) >= distances.size
+    mark = "no points from {levels[at]} {unit} to {levels[at + 1]} {unit})"
+    marks.push(if is_wide and distance >= tolerance { mark } else { none })
+  }
+
+  if not direction.is_rising { rows.reverse() }
+  tolerances = match direction.swept {
+    :temperature => Tolerances { temperature: Micro(tolerance), field: 100 }
+    :field => Tolerances { temperature: 100, field: Micro(tolerance) }
+  }
+
+  request = Request { threshold: 1.0, tolerances, min_rows: 1, shows_points: false }
+  verdict = write(CryoLog { rows, unfinished_line: none }, request).lines()[1]
+  phrases = verdict.split_text(", then ").filter(phrase => phrase.contains(" ohm at "))
+  expect phrases.map(phrase => phrase.cut('(').1.map(mark => "{mark}")) == marks
+}
