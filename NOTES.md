@@ -11,9 +11,10 @@ SPEC.md is a brief, so these were decided without the owner.
 - **Are readings paired across one with the source off?** No, only neighbors are. So a log that goes +, 0, -, 0 has no pairs.
 - **Are readings paired across a long wait?** Yes, since time plays no part. If the stray voltage changed during the wait, that point is wrong, and can add two crossings. A longest wait would prevent it.
 - **Is a slow reversal a step?** It looks like one. If a fast ramp goes +, -, -, + and a reversal takes more than twice as long as a repeat, nothing is paired. A tolerance above the ramp's largest gap gets the pairs back.
-- **Does a jump onward start a new sweep?** No, since it looks like a large step. If you warm to 6 K and next log a cooling from 12 K, the warming keeps the first readings at 12 K, and its crossing is interpolated over those 6 K with no warning. A widest gap would prevent it.
 - **Should a real drift cut a sweep?** It does, and a transition that falls at the cut is then in neither half. Raising the held quantity's tolerance keeps the sweep whole. The alternative is one sweep with a warning.
 - **Do settling and a wobble add up?** Within one pause, or within one sweep, they do, since the log can't tell them apart. So 0.04 K of settling and then a dip of 0.01 K, both before the magnet starts, are listed as a short cooling.
+- **Are a stepped sweep's steps holes?** If it takes two or more pairs of one current at each step, they usually are. Most of its distances are then only a wobble, and so is their median, so a crossing between two ordinary steps is marked. That's the rule as the ticket gives it. Leaving distances under the tolerance out of the median would stop it, but would miss the holes in a slow ramp.
+- **Should a hole with no crossing be mentioned?** It isn't. Nor is a crossing marked in a curve of two points, however far apart they are, since their distance is the median.
 
 ## Rules that must always hold
 1. Every row that I logged is in exactly one sweep, or is listed as unused.
@@ -22,11 +23,13 @@ SPEC.md is a brief, so these were decided without the owner.
 4. The new reader gives me the rows that the old one did. If it doesn't, I'm told, and I get no curves, unless I've turned the comparison off.
 5. A steady stray voltage doesn't change my resistances.
 6. Every pair is on exactly one curve. The temperature that I'm given lies between two neighboring points that were taken with the same size of current, one at or above my threshold and one below it.
+7. A crossing in a hole is always marked, and no other is.
 
 ## Other rules
 - A sweep is named for the first quantity to move by its tolerance. It ends when that one turns back by its tolerance, or the other moves by its own. So a magnet sweep is cut in two if the temperature drifts that far.
 - A sweep sets off from the last row before it has moved by its tolerance. Drift is measured from there, so settling in the pause before doesn't count.
 - After a gradual turn, the next sweep begins after the farthest row. After a jump of at least the tolerance, backward or in the held quantity, it begins at the jump.
+- A jump onward starts no new sweep, since it looks like a large step. If you warm to 6 K and next log a cooling from 12 K, the warming keeps the first readings at 12 K.
 - When the held quantity starts to ramp, the old sweep may keep the ramp's first rows, up to the tolerance.
 - A pause belongs to a sweep beside it. Time plays no part in finding sweeps or pairs.
 - Rows in which both quantities move by their tolerances at once are unused. If both ramp more slowly, they give short sweeps, which `--min-rows` can set aside.
@@ -34,6 +37,7 @@ SPEC.md is a brief, so these were decided without the owner.
 - A point is at the mean temperature and field of its pair. A heading gives the median of the held quantity.
 - Each curve is judged from its own points alone, including which of its ends has the stronger field. A current with no pairs in a sweep has no curve there, and doesn't count as one of the sweep's sizes.
 - A crossing is interpolated on a straight line. A resistance equal to the threshold isn't below it, and a negative one is. A curve that crosses several times has them all listed.
+- A crossing is in a hole if the two points that it's interpolated between have one, even if it lies right on one of them. The median is of all the curve's distances, including those under the tolerance.
 - A curve with no crossing is said to be always or never below the threshold from its first point to its last. That says nothing about unpaired rows.
 - A magnet curve whose two ends have equally strong fields is read from its start.
 - A last row with no line ending isn't read, since it may be cut short. `curves` lists it as unused, and `rows` warns of it.

@@ -25,6 +25,10 @@ Each size of current among a sweep's pairs has its own curve. If there are sever
     #   at 0.001 A: falls below 1 ohm at 6.5 K
     #   at 0.002 A: falls below 1 ohm at 7.5 K
 
+A crossing is marked if it lies in a hole. Two neighboring points of a curve have a hole between them if their distance in the swept quantity is at least its tolerance, and more than five times the median of that curve's distances. Of two middle distances, the smaller is taken.
+
+    #   falls below 1 ohm at 9 K (no points from 6 K to 12 K)
+
 | Option | Default | Meaning |
 |-|-|-|
 | `--threshold OHMS` | required | The resistance to fall below |
@@ -44,8 +48,8 @@ The exit code is 1 for a damaged log, 2 for a wrong option or a file that can't 
 - **Pairs.** Each point of a sweep's curves comes from two neighboring rows of that same sweep, with exactly opposite currents, and is at their mean temperature and field. No pair spans a step, which is a gap of at least the tolerance that's more than twice the next gap, or at a sweep's end the one before. Each of the sweep's rows is in one pair or is listed as unpaired, and is only unpaired if it can't pair with the next. A ramp whose current alternates, with no overload and no gap more than twice its neighbor, leaves at most one reading over.
 - **Curves.** Every pair is on exactly one curve, which has all of the sweep's pairs with that size of current and no others, in the log's order. The curves come smallest current first.
 - **Resistances.** A resistance is its pair's change in voltage over their change in current, and adding the same voltage to both readings doesn't change it. If the readings follow Ohm's law exactly, for a whole number of micro-ohms up to a gigaohm, that resistance comes back to 14 digits.
-- **Crossings.** A curve is read from its warm end, or the end with the stronger field. Each change of side has exactly one crossing, in order, which lies between its two points and says rightly whether the curve falls or rises. Just where it lies between them is only tested.
-- **The report.** It has one entry for each stretch, in order, and a sweep's entry is made from that sweep's rows alone. The wording of an entry and of the totals is only tested, including how line numbers, points and crossings are written out, and the span of "always below" or "never below".
+- **Crossings.** A curve is read from its warm end, or the end with the stronger field. Each change of side has exactly one crossing, in order, which lies between its two points and says rightly whether the curve falls or rises. Those points have the same size of current. The crossing is marked if they have a hole between them and not otherwise, and the mark has their two levels, lower first. Just where it lies between them is only tested.
+- **The report.** It has one entry for each stretch, in order, and a sweep's entry is made from that sweep's rows alone. The wording of an entry and of the totals is only tested, including how line numbers, points, crossings and marks are written out, and the span of "always below" or "never below".
 - **No crash or hang** while finding sweeps, pairs or crossings, short of running out of memory. That doesn't cover reading the log or writing the report.
 
 The claims stand at the top of their functions, and most of the terms that they use are in src/*_rules.stet.

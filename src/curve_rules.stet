@@ -78,6 +78,35 @@ spec fn changes_side(points: [Point], at: Int, threshold: Threshold) -> Bool {
   1 <= at < points.size and (points[at - 1].ohms < threshold) != (points[at].ohms < threshold)
 }
 
+// The levels of a point and the one before it, lower first, in millionths.
+spec fn span_before(points: [Point], at: Int, axis: Axis) -> (Int, Int) {
+  (some(from), some(to)) = (points.get(at - 1), points.get(at)) else return (0, 0)
+  (a, b) = match axis {
+    :temperature => (from.temperature.units, to.temperature.units)
+    :field => (from.field.units, to.field.units)
+  }
+
+  (min(a, b), max(a, b))
+}
+
+spec fn distances(points: [Point], axis: Axis) -> [Int] {
+  range_list(1, points.size)
+    .map(at => span_before(points, at, axis).1 - span_before(points, at, axis).0)
+}
+
+// At least half of the values are this small, and fewer than half are smaller.
+spec fn is_median(median: Int, values: [Int]) -> Bool {
+  2 * values.count(value => value < median)
+    < values.size
+    <= 2 * values.count(value => value <= median)
+}
+
+// To be more than five times the median is to be more than five times each of at least half of
+// them.
+spec fn is_hole(width: Int, all: [Int], tolerance: Tolerance) -> Bool {
+  width >= tolerance.units and 2 * all.count(other => width > 5 * other) >= all.size
+}
+
 spec fn lies_before(
   crossing: Crossing,
   points: [Point],
@@ -85,13 +114,25 @@ spec fn lies_before(
   axis: Axis,
   threshold: Threshold,
 ) -> Bool {
-  if not changes_side(points, at, threshold) { return false }
-  (a, b) = match axis {
-    :temperature => (points[at - 1].temperature, points[at].temperature)
-    :field => (points[at - 1].field, points[at].field)
-  }
+  opaque
+  (low, high) = span_before(points, at, axis)
+  changes_side(points, at, threshold)
+    and low <= crossing.level.units <= high
+    and crossing.falls == (points[at].ohms < threshold)
+}
 
-  min(a, b) <= crossing.level <= max(a, b) and crossing.falls == (points[at].ohms < threshold)
+// The crossing is marked just if there's a hole before this point, and then with that hole's ends.
+spec fn is_rightly_marked(
+  crossing: Crossing,
+  points: [Point],
+  at: Int,
+  axis: Axis,
+  tolerance: Tolerance,
+) -> Bool {
+  opaque
+  (low, high) = span_before(points, at, axis)
+  (crossing.hole is not none) == is_hole(high - low, distances(points, axis), tolerance)
+    and if crossing.hole is some(hole) { hole.low.units == low and hole.high.units == high }
 }
 
 // The first crossing lies at the first change of side, the second at the second, and so on.
@@ -100,10 +141,12 @@ spec fn are_crossings_of(
   points: [Point],
   axis: Axis,
   threshold: Threshold,
+  tolerance: Tolerance,
 ) -> Bool {
   changes = range_list(1, points.size).filter(at => changes_side(points, at, threshold))
   crossings.size == changes.size and every i, crossing in crossings {
     lies_before(crossing, points, changes[i], axis, threshold)
+      and is_rightly_marked(crossing, points, changes[i], axis, tolerance)
   }
 }
 

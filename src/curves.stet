@@ -3,7 +3,7 @@ part curve_rules
 
 import ./logs { Level, Micro, Row, Signal }
 import ./pairs { Ohms, Pairing }
-import ./sweeps { Axis, Direction, Tolerances }
+import ./sweeps { Axis, Direction, Tolerance, Tolerances }
 
 pub type Threshold = F64 where it > 0.0 and it.is_finite(), "must be more than 0"
 
@@ -21,7 +21,10 @@ pub type Curve {
 
 // What one sweep's readings give.
 pub data Measurement { curves: List<Curve>, unpaired_lines: List<Int> }
-pub data Crossing { level: Level, falls: Bool }
+
+// The levels of two neighboring points that are unusually far apart.
+pub data Hole { low: Level, high: Level }
+pub data Crossing { level: Level, falls: Bool, hole: Hole? }
 
 pub fn Point.level(self, axis: Axis) -> Level {
   match axis {
@@ -119,13 +122,77 @@ proof fn share_of_span_fits(span: Int, share: F64) {
   }
 }
 
-fn find_crossings(points: [Point], axis: Axis, threshold: Threshold) -> List<Crossing> {
-  claim are_crossings_of(result, points, axis, threshold)
+fn distance(a: Point, b: Point, axis: Axis) -> Micro { (b.level(axis) - a.level(axis)).abs() }
+
+// Of two middle distances, this is the smaller.
+fn median_distance(points: [Point], axis: Axis) -> Micro {
+  require points.size >= 2
+  claim is_median(result.units, distances(points, axis))
+
+  var all = List.filled_by(points.size - 1, at => distance(points[at], points[at + 1], axis))
+  prove all.map(it => it.units) == distances(points, axis)
+  spec before = all
+  all.sort()
+  spec median = all[(all.size - 1) / 2]
+  proof middle_is_median(all.map(it => it.units))
+  prove all.count(it => it.units < median.units) == before.count(it => it.units < median.units)
+  prove all.count(it => it.units <= median.units) == before.count(it => it.units <= median.units)
+  all[(all.size - 1) / 2]
+}
+
+proof fn middle_is_median(values: [Int]) {
+  require values.size > 0,
+    every j in 0..values.size {
+      every i in 0..j { values[i] <= values[j] }
+    }
+
+  claim is_median(values[(values.size - 1) / 2], values)
+
+  middle = (values.size - 1) / 2
+  median = values[middle]
+  prove values[middle..].count(value => value < median) == 0
+  prove values[..middle + 1].count(value => value <= median) == middle + 1
+}
+
+proof fn median_decides_holes(width: Int, median: Int, all: [Int], tolerance: Tolerance) {
+  require is_median(median, all)
+  claim is_hole(width, all, tolerance) == (width >= tolerance.units and width > 5 * median)
+
+  if width > 5 * median {
+    prove all.count(other => width > 5 * other) >= all.count(value => value <= median)
+  } else {
+    prove all.count(other => width > 5 * other) <= all.count(value => value < median)
+  }
+}
+
+fn hole_between(a: Point, b: Point, axis: Axis, tolerance: Tolerance, median: Micro) -> Hole? {
+  (low, high) = (min(a.level(axis), b.level(axis)), max(a.level(axis), b.level(axis)))
+  if high - low >= tolerance and high - low > median * 5 { Hole { low, high } } else { none }
+}
+
+fn find_crossings(
+  points: [Point],
+  axis: Axis,
+  threshold: Threshold,
+  tolerance: Tolerance,
+) -> List<Crossing> {
+  claim are_crossings_of(result, points, axis, threshold, tolerance)
   claim fall_and_rise_in_turn(result)
   claim result.is_empty() == stay_on_one_side(points, threshold)
 
+  if points.size < 2 { return [] }
+
+  median = median_distance(points, axis)
   var crossings = List<Crossing>()
   for at in 1..points.size {
+    invariant crossings.size
+      == range_list(1, at).filter(i => changes_side(points, i, threshold)).size
+    invariant every k, crossing in crossings {
+      change = range_list(1, at).filter(i => changes_side(points, i, threshold))[k]
+      lies_before(crossing, points, change, axis, threshold)
+        and is_rightly_marked(crossing, points, change, axis, tolerance)
+    }
+
     invariant if crossings.last() is some(last) { last.falls == (points[at - 1].ohms < threshold) }
     invariant if crossings.is_empty() {
       every i in 1..at { (points[i].ohms < threshold) == (points[0].ohms < threshold) }
@@ -133,25 +200,44 @@ fn find_crossings(points: [Point], axis: Axis, threshold: Threshold) -> List<Cro
 
     (a, b) = (points[at - 1], points[at])
     if a.is_below(threshold) == b.is_below(threshold) { continue }
-    crossings.push(Crossing {
+    crossing = Crossing {
       level: interpolate(a, b, axis, threshold),
       falls: b.is_below(threshold),
-    })
+      hole: hole_between(a, b, axis, tolerance, median),
+    }
+
+    prove lies_before(crossing, points, at, axis, threshold)
+    prove is_rightly_marked(crossing, points, at, axis, tolerance) by {
+      median_decides_holes(
+        distance(a, b, axis).units,
+        median.units,
+        distances(points, axis),
+        tolerance,
+      )
+    }
+
+    crossings.push(crossing)
   }
 
   crossings
 }
 
 // Lists every crossing, starting from the curve's normal end.
-pub fn Curve.crossings(self, threshold: Threshold) -> List<Crossing> {
+pub fn Curve.crossings(self, threshold: Threshold, tolerances: Tolerances) -> List<Crossing> {
   claim never panics
   claim terminates
-  claim are_crossings_of(result, @from_normal_end(), @direction.swept, threshold)
+  claim are_crossings_of(
+    result,
+    @from_normal_end(),
+    @direction.swept,
+    threshold,
+    tolerances.along(@direction.swept),
+  )
   claim fall_and_rise_in_turn(result)
 
   // A transition is never missed, and never made up.
   claim result.is_empty() == stay_on_one_side(@points, threshold)
 
   points = if @ends_normal() { @points.reversed() } else { @points }
-  find_crossings(points, @direction.swept, threshold)
+  find_crossings(points, @direction.swept, threshold, tolerances.along(@direction.swept))
 }

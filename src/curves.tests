@@ -1,3 +1,5 @@
+const tolerances = Tolerances { temperature: 1, field: 1 }
+
 // Makes a curve from each point's swept level and its resistance.
 fn curve(direction: Direction, values: [(Level, F64)]) -> Curve {
   points = values.map(((level, ohms)) => match direction.swept {
@@ -8,8 +10,8 @@ fn curve(direction: Direction, values: [(Level, F64)]) -> Curve {
   Curve { direction, current: 1, points }
 }
 
-fn falls_at(level: Level) -> Crossing { Crossing { level, falls: true } }
-fn rises_at(level: Level) -> Crossing { Crossing { level, falls: false } }
+fn falls_at(level: Level) -> Crossing { Crossing { level, falls: true, hole: none } }
+fn rises_at(level: Level) -> Crossing { Crossing { level, falls: false, hole: none } }
 
 test "a point is midway between its readings" {
   sweep = [
@@ -38,34 +40,56 @@ test "a magnet sweep's steps are judged by the field and its tolerance" {
 }
 
 test "cooling and warming through a transition give the same temperature" {
-  expect curve(:cooling, [(9, 4.0), (8, 4.0), (7, 0.0)]).crossings(1.0) == [falls_at(7.25)]
-  expect curve(:warming, [(7, 0.0), (8, 4.0), (9, 4.0)]).crossings(1.0) == [falls_at(7.25)]
+  expect curve(:cooling, [(9, 4.0), (8, 4.0), (7, 0.0)]).crossings(1.0, tolerances)
+    == [falls_at(7.25)]
+  expect curve(:warming, [(7, 0.0), (8, 4.0), (9, 4.0)]).crossings(1.0, tolerances)
+    == [falls_at(7.25)]
 }
 
 test "a crossing is rounded to the nearest millionth" {
-  expect curve(:cooling, [(9, 3.0), (8, 0.0)]).crossings(1.0) == [falls_at(8.333333)]
+  expect curve(:cooling, [(9, 3.0), (8, 0.0)]).crossings(1.0, tolerances) == [falls_at(8.333333)]
 }
 
 test "a point that's exactly at the threshold isn't below it" {
-  expect curve(:cooling, [(9, 4.0), (8, 1.0)]).crossings(1.0).is_empty()
-  expect curve(:cooling, [(9, 4.0), (8, 1.0), (7, 1.0), (6, 0.0)]).crossings(1.0) == [falls_at(7)]
+  expect curve(:cooling, [(9, 4.0), (8, 1.0)]).crossings(1.0, tolerances).is_empty()
+  expect curve(:cooling, [(9, 4.0), (8, 1.0), (7, 1.0), (6, 0.0)]).crossings(1.0, tolerances)
+    == [falls_at(7)]
 }
 
 test "a curve that stays on one side has no crossing" {
-  expect curve(each(Direction.all), []).crossings(1.0).is_empty()
-  expect curve(:cooling, [(9, 0.5), (8, -0.1)]).crossings(1.0).is_empty()
+  expect curve(each(Direction.all), []).crossings(1.0, tolerances).is_empty()
+  expect curve(:cooling, [(9, 0.5), (8, -0.1)]).crossings(1.0, tolerances).is_empty()
 }
 
 test "every crossing of a noisy curve is given, warmest first" {
-  expect curve(:warming, [(6, 0.0), (7, 2.0), (8, 0.0), (9, 2.0)]).crossings(1.0)
+  expect curve(:warming, [(6, 0.0), (7, 2.0), (8, 0.0), (9, 2.0)]).crossings(1.0, tolerances)
     == [falls_at(8.5), rises_at(7.5), falls_at(6.5)]
 }
 
 test "a magnet sweep is read from its stronger field, of either sign" {
-  expect curve(:field_up, [(0, 0.0), (2, 4.0)]).crossings(1.0) == [falls_at(0.5)]
-  expect curve(:field_down, [(0, 0.0), (-2, 4.0)]).crossings(1.0) == [falls_at(-0.5)]
-  expect curve(:field_up, [(-2, 4.0), (0, 0.0), (2, 4.0)]).crossings(1.0)
+  expect curve(:field_up, [(0, 0.0), (2, 4.0)]).crossings(1.0, tolerances) == [falls_at(0.5)]
+  expect curve(:field_down, [(0, 0.0), (-2, 4.0)]).crossings(1.0, tolerances) == [falls_at(-0.5)]
+  expect curve(:field_up, [(-2, 4.0), (0, 0.0), (2, 4.0)]).crossings(1.0, tolerances)
     == [falls_at(-0.5), rises_at(0.5)]
+}
+
+fn holes(values: [(Level, F64)]) -> List<Hole> {
+  curve(:cooling, values).crossings(1.0, tolerances).filter_map(crossing => crossing.hole)
+}
+
+test "a hole is at least the tolerance, and more than five times the smaller middle distance" {
+  expect holes([(8.1, 2.0), (8, 2.0), (7, 0.0)]) == [Hole { low: 7, high: 8 }]
+  expect holes([(8.1, 2.0), (8, 2.0), (7.000001, 0.0)]).is_empty()
+  expect holes([(8.2, 2.0), (8, 2.0), (7, 0.0)]).is_empty()
+  expect holes([(8.2, 2.0), (8, 2.0), (6.999999, 0.0)]) == [Hole { low: 6.999999, high: 8 }]
+  expect holes([(100, 2.0), (1, 0.0)]).is_empty()
+}
+
+test "a crossing on the edge of a hole is marked only if its own points are the hole's" {
+  expect curve(:cooling, [(20, 2.0), (10, 1.0), (9, 0.0)]).crossings(1.0, tolerances)
+    == [falls_at(10)]
+  expect curve(:cooling, [(11, 2.0), (10, 1.0), (0, 0.0)]).crossings(1.0, tolerances)
+    == [Crossing { ..falls_at(10), hole: Hole { low: 0, high: 10 } }]
 }
 
 test "any readings and any threshold give crossings that fall and rise in turn" (
@@ -78,8 +102,8 @@ test "any readings and any threshold give crossings that fall and rise in turn" 
     sweep.extend([row, Row { ..row, current: -current, voltage: reversed }])
   }
 
-  for measured in measure(sweep, :cooling, Tolerances { temperature: 1, field: 1 }).curves {
-    found = measured.crossings(threshold)
+  for measured in measure(sweep, :cooling, tolerances).curves {
+    found = measured.crossings(threshold, tolerances)
     for at in 1..found.size { expect found[at].falls != found[at - 1].falls }
   }
 }

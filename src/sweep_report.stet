@@ -43,12 +43,12 @@ fn heading(number: Int, rows: [Row], direction: Direction) -> Text {
   "Sweep {number}, {line_range(rows)}: {title(direction)} from {from} to {to} at {median}"
 }
 
-fn transition(curve: Curve, threshold: Threshold) -> Text {
+fn transition(curve: Curve, threshold: Threshold, tolerances: Tolerances) -> Text {
   require not curve.points.is_empty()
 
   (first, last) = (curve.points[0], curve.points[curve.points.size - 1])
   swept = curve.direction.swept
-  crossings = curve.crossings(threshold)
+  crossings = curve.crossings(threshold, tolerances)
   if crossings.is_empty() {
     // The sweep may go on past its points, as when the normal state overloads the meter.
     side = if first.is_below(threshold) { "always" } else { "never" }
@@ -58,18 +58,21 @@ fn transition(curve: Curve, threshold: Threshold) -> Text {
 
   phrases = crossings.map(crossing => {
     verb = if crossing.falls { "falls below" } else { "rises to" }
-    "{verb} {threshold} ohm at {with_unit(crossing.level, swept)}"
+    phrase = "{verb} {threshold} ohm at {with_unit(crossing.level, swept)}"
+    hole = crossing.hole else return phrase
+    "{phrase} (no points from {with_unit(hole.low, swept)} to {with_unit(hole.high, swept)})"
   })
 
   phrases.join(", then ")
 }
 
 // A curve only names its current if the sweep has others.
-fn verdicts(all: [Curve], threshold: Threshold) -> List<Text> {
+fn verdicts(all: [Curve], threshold: Threshold, tolerances: Tolerances) -> List<Text> {
   match all {
     [] => ["has no paired readings"]
-    [only] => [transition(only, threshold)]
-    else => all.map(curve => "at {plain(curve.current)} A: {transition(curve, threshold)}")
+    [only] => [transition(only, threshold, tolerances)]
+    else =>
+      all.map(curve => "at {plain(curve.current)} A: {transition(curve, threshold, tolerances)}")
   }
 }
 
@@ -97,7 +100,10 @@ fn describe_sweep(
   proved require found.row_count() == rows.size
 
   var text = "# {heading(number, rows, direction)}\n"
-  for verdict in verdicts(found.curves, request.threshold) { text.add("#   {verdict}\n") }
+  for verdict in verdicts(found.curves, request.threshold, request.tolerances) {
+    text.add("#   {verdict}\n")
+  }
+
   if not found.unpaired_lines.is_empty() {
     text.add("#   unpaired lines: {found.unpaired_lines.map(line => "{line}").join(", ")}\n")
   }

@@ -1,5 +1,7 @@
 import ./logs { Micro, Pico }
 
+const unit_tolerances = Tolerances { temperature: 1, field: 1 }
+
 fn cooling_through(resistances: [Int]) -> List<Curve> {
   var rows = List<Row>()
   for at, ohms in resistances {
@@ -8,15 +10,15 @@ fn cooling_through(resistances: [Int]) -> List<Curve> {
     rows.extend([row, Row { ..row, current: -1, voltage: -volts }])
   }
 
-  curves.measure(rows, :cooling, Tolerances { temperature: 1, field: 1 }).curves
+  curves.measure(rows, :cooling, unit_tolerances).curves
 }
 
-expect verdicts(cooling_through([]), 1.0) == ["has no paired readings"]
+expect verdicts(cooling_through([]), 1.0, unit_tolerances) == ["has no paired readings"]
 
-expect verdicts(cooling_through([2, 1]), 1.0)
+expect verdicts(cooling_through([2, 1]), 1.0, unit_tolerances)
   == ["is never below 1 ohm where it has pairs, from 9 K to 8 K"]
 
-expect verdicts(cooling_through([0, 2, 0]), 1.0)
+expect verdicts(cooling_through([0, 2, 0]), 1.0, unit_tolerances)
   == ["rises to 1 ohm at 8.5 K, then falls below 1 ohm at 7.5 K"]
 
 // Reads the lines that a heading names, as in "# Unused, lines 7-8 (2 rows): ...".

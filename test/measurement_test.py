@@ -72,6 +72,15 @@ class MeasurementTest(unittest.TestCase):
                 for level, temperature in zip(found, temperatures, strict=True):
                     self.assertAlmostEqual(float(level), 7.2 - temperature, delta=0.02)
 
+    def test_only_a_transition_that_was_jumped_over_is_marked(self):
+        rows = simulate(200, [(4, 0), (6, 0), (12, 0), (4, 0)])
+        report = report_on(row for row in rows if not 400 <= row.time < 598)
+        verdicts = [line for line in report.splitlines() if "falls below" in line]
+        self.assertEqual(["no points" in verdict for verdict in verdicts], [False, True, False])
+        low, high = re.search(r"\(no points from (\S+) K to (\S+) K\)$", verdicts[1]).groups()
+        self.assertAlmostEqual(float(low), 6, delta=0.05)
+        self.assertAlmostEqual(float(high), 12, delta=0.05)
+
 
 if __name__ == "__main__":
     unittest.main()
