@@ -319,6 +319,34 @@ test "each crossing is marked separately, and five times the median is no hole" 
   })
 }
 
+test "readings more than 300 seconds apart aren't paired, and may pair with others" with scenarios {
+  log = """
+    CRYOLOG 1
+    t=0 T=8 B=0 I=0.001 V=0.00205
+    t=300 T=7.9 I=-0.001 V=-0.00195
+    t=301 T=7.8 I=0.001 V=0.00005
+    t=302 T=7.7 I=-0.001
+    t=303 T=7.6 I=0.001
+    t=3903 T=7.5 I=-0.001 V=-0.00395
+    t=3904 T=7.4 I=0.001
+    t=3905 T=7.3 I=-0.001
+    t=3906 T=7.2 I=0.001
+
+    """
+
+  stdout = """
+    # Sweep 1, lines 2-10 (9 rows): cooling from 8 K to 7.2 K at 0 T
+    #   falls below 1 ohm at 7.85 K
+    #   unpaired lines: 6
+    # 9 rows: 9 in 1 sweep, 0 unused
+
+    """
+
+  with_log(log, () => {
+    expect run_command("curves log --threshold 1 --summary") == CommandResult { stdout }
+  })
+}
+
 test "a log of one row lists it as unused" with scenarios {
   stdout = """
     # Unused, line 2: neither temperature nor field moves by its tolerance
