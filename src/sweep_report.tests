@@ -1,4 +1,4 @@
-import ./logs { Micro, Pico }
+import ./logs { Micro, Milli, Pico, Seconds }
 
 const unit_tolerances = Tolerances { temperature: 1, field: 1 }
 
@@ -157,4 +157,36 @@ test "a crossing is marked just when its two points have a hole between them" (
   verdict = write(CryoLog { rows, unfinished_line: none }, request).lines()[1]
   phrases = verdict.split_text(", then ").filter(phrase => phrase.contains(" ohm at "))
   expect phrases.map(phrase => phrase.cut('(').1.map(mark => "{mark}")) == marks
+}
+
+// The clock may also have been set back.
+table Delay    | millis: Int | is_long: Bool {
+  short        | 1000        | false
+  longest      | 300_000     | false
+  too_long     | 300_001     | true
+  back         | -300_000    | false
+  too_far_back | -300_001    | true
+}
+
+test "a stray voltage that changes during long waits spoils no point" (steps: List<(Delay, Bool)>) {
+  // The sample always has 2 ohms.
+  var rows = List<Row>(), time: Seconds = 0, stray: Pico = 0
+  for line, (delay, is_forward) in steps {
+    time += Milli.units(delay.millis)
+    if delay.is_long { stray += 0.001 }
+    current = Pico(if is_forward { 1 } else { -1 })
+    voltage = current * 2 + stray
+    rows.push(Row { line, time, temperature: Micro(line), field: 0, current, voltage })
+  }
+
+  request = Request { threshold: 1.0, tolerances: unit_tolerances, min_rows: 1, shows_points: true }
+  printed = write(CryoLog { rows, unfinished_line: none }, request).lines()
+  points = printed.filter(line => line.starts_with(" "))
+  expect points.all(point => point.ends_with(" 2.000000e+00"))
+
+  // A reversal within the longest wait is enough for a point.
+  has_pair = List
+    .filled_by(steps.size, at => at)
+    .any(at => at > 0 and not steps[at].0.is_long and steps[at].1 != steps[at - 1].1)
+  expect has_pair == not points.is_empty()
 }
