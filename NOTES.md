@@ -9,7 +9,6 @@ SPEC.md is a brief, so these were decided without the owner.
 - **And a magnet sweep, whose temperature is held?** It gives the field at which it falls below, read from the end with the stronger field, beside the temperature that was held.
 - **Is a reading with no partner unused?** No. It still belongs to its sweep, which lists it as unpaired.
 - **Are readings paired across one with the source off?** No, only neighbors are. So a log that goes +, 0, -, 0 has no pairs.
-- **Are readings paired across a long wait?** Yes, since time plays no part. If the stray voltage changed during the wait, that point is wrong, and can add two crossings. A longest wait would prevent it.
 - **Is a slow reversal a step?** It looks like one. If a fast ramp goes +, -, -, + and a reversal takes more than twice as long as a repeat, nothing is paired. A tolerance above the ramp's largest gap gets the pairs back.
 - **Should a real drift cut a sweep?** It does, and a transition that falls at the cut is then in neither half. Raising the held quantity's tolerance keeps the sweep whole. The alternative is one sweep with a warning.
 - **Do settling and a wobble add up?** Within one pause, or within one sweep, they do, since the log can't tell them apart. So 0.04 K of settling and then a dip of 0.01 K, both before the magnet starts, are listed as a short cooling.
@@ -18,7 +17,7 @@ SPEC.md is a brief, so these were decided without the owner.
 
 ## Rules that must always hold
 1. Every row that I logged is in exactly one sweep, or is listed as unused.
-2. Two readings are only paired if their currents are opposite and they're in the same sweep, and no reading is used twice.
+2. Two readings are only paired if their currents are opposite, they're in the same sweep, and they're no further apart than my longest wait. Each of a sweep's rows is in one pair or is listed as unpaired.
 3. A temperature wobble smaller than my tolerance never starts a new sweep.
 4. The new reader gives me the rows that the old one did. If it doesn't, I'm told, and I get no curves, unless I've turned the comparison off.
 5. A steady stray voltage doesn't change my resistances.
@@ -31,9 +30,10 @@ SPEC.md is a brief, so these were decided without the owner.
 - After a gradual turn, the next sweep begins after the farthest row. After a jump of at least the tolerance, backward or in the held quantity, it begins at the jump.
 - A jump onward starts no new sweep, since it looks like a large step. If you warm to 6 K and next log a cooling from 12 K, the warming keeps the first readings at 12 K.
 - When the held quantity starts to ramp, the old sweep may keep the ramp's first rows, up to the tolerance.
-- A pause belongs to a sweep beside it. Time plays no part in finding sweeps or pairs.
+- A pause belongs to a sweep beside it. Time plays no part in finding sweeps.
 - Rows in which both quantities move by their tolerances at once are unused. If both ramp more slowly, they give short sweeps, which `--min-rows` can set aside.
 - Only neighboring rows are paired, earliest first, and never an overloaded one. Two aren't paired across a step: a gap in the swept quantity of at least its tolerance, and more than twice the next gap. A sweep's last gap is compared with the one before.
+- The longest wait counts either way, in case the clock was set back. A reading that it keeps from one partner may still pair with another.
 - A point is at the mean temperature and field of its pair. A heading gives the median of the held quantity.
 - Each curve is judged from its own points alone, including which of its ends has the stronger field. A current with no pairs in a sweep has no curve there, and doesn't count as one of the sweep's sizes.
 - A crossing is interpolated on a straight line. A resistance equal to the threshold isn't below it, and a negative one is. A curve that crosses several times has them all listed.

@@ -35,6 +35,7 @@ A crossing is marked if it lies in a hole. Two neighboring points of a curve hav
 | `--tolerance KELVINS` | 0.05 | A smaller temperature wobble, from peak to trough, starts no sweep |
 | `--field-tolerance TESLAS` | 0.001 | The same for the field |
 | `--min-rows N` | 4 | A shorter sweep is listed as unused |
+| `--max-wait SECONDS` | 300 | Readings that are further apart in time aren't paired. It's more than 0, with up to three decimals |
 | `--summary` | | Leaves out the points |
 | `--no-compare` | | Skips the old reader, for either command. Two million rows then take about 1.5 seconds, and not 20 |
 
@@ -45,7 +46,7 @@ The exit code is 1 for a damaged log, 2 for a wrong option or a file that can't 
 - **The old reader.** Unless you pass `--no-compare`, rows are only reported if the old reader gave the same ones, and the comparison never refuses readers that agree. That they do agree is checked on each run. Rounding a row to the old reader's floats is only tested.
 - **Rows.** Every row is in exactly one sweep or unused stretch, also after neighboring unused stretches are joined. A row is only unused if nothing in its stretch moves by a tolerance, and then the log ends or both quantities move at once, or if its sweep has too few rows.
 - **Wobbles.** Each sweep really moves by its tolerance. From then on, while the temperature and the field only stray by less than their tolerances, it keeps every row that goes farther than those before it, and runs to the end of the log if that comes first. It has no reversal or drift that reaches a tolerance, with the pause before it judged separately. The exact row at which it gives way to the next is only tested.
-- **Pairs.** Each point of a sweep's curves comes from two neighboring rows of that same sweep, with exactly opposite currents, and is at their mean temperature and field. No pair spans a step, which is a gap of at least the tolerance that's more than twice the next gap, or at a sweep's end the one before. Each of the sweep's rows is in one pair or is listed as unpaired, and is only unpaired if it can't pair with the next. A ramp whose current alternates, with no overload and no gap more than twice its neighbor, leaves at most one reading over.
+- **Pairs.** Each point of a sweep's curves comes from two neighboring rows of that same sweep, with exactly opposite currents and no further apart than the longest wait, and is at their mean temperature and field. No pair spans a step, which is a gap of at least the tolerance that's more than twice the next gap, or at a sweep's end the one before. Each of the sweep's rows is in one pair or is listed as unpaired, and is only unpaired if it can't pair with the next. A ramp whose current alternates, with no overload, no long wait and no gap more than twice its neighbor, leaves at most one reading over.
 - **Curves.** Every pair is on exactly one curve, which has all of the sweep's pairs with that size of current and no others, in the log's order. The curves come smallest current first.
 - **Resistances.** A resistance is its pair's change in voltage over their change in current, and adding the same voltage to both readings doesn't change it. If the readings follow Ohm's law exactly, for a whole number of micro-ohms up to a gigaohm, that resistance comes back to 14 digits.
 - **Crossings.** A curve is read from its warm end, or the end with the stronger field. Each change of side has exactly one crossing, in order, which lies between its two points and says rightly whether the curve falls or rises. Those points have the same size of current. The crossing is marked if they have a hole between them and not otherwise, and the mark has their two levels, lower first. Just where it lies between them is only tested.

@@ -46,15 +46,18 @@ pub spec fn Measurement.follows(
     })
 }
 
-spec fn Point.comes_from(self, sweep: [Row]) -> Bool {
+spec fn Point.comes_from(self, sweep: [Row], max_wait: MaxWait) -> Bool {
   opaque
-  any first in 0..sweep.size - 1 { @stands_for(sweep[first], sweep[first + 1]) }
+  any first in 0..sweep.size - 1 {
+    @stands_for(sweep[first], sweep[first + 1])
+      and pairs.can_pair_within(sweep[first], sweep[first + 1], max_wait)
+  }
 }
 
-// No point uses a reading from anywhere but these rows.
-pub spec fn Measurement.stays_within(self, sweep: [Row]) -> Bool {
+// No point uses a reading from anywhere but these rows, or two with a long wait between them.
+pub spec fn Measurement.stays_within(self, sweep: [Row], max_wait: MaxWait) -> Bool {
   every curve in @curves {
-    every point in curve.points { point.comes_from(sweep) }
+    every point in curve.points { point.comes_from(sweep, max_wait) }
   }
 }
 

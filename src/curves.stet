@@ -2,7 +2,7 @@
 part curve_rules
 
 import ./logs { Level, Micro, Row, Signal }
-import ./pairs { Ohms, Pairing }
+import ./pairs { MaxWait, Ohms, Pairing }
 import ./sweeps { Axis, Direction, Tolerance, Tolerances }
 
 pub type Threshold = F64 where it > 0.0 and it.is_finite(), "must be more than 0"
@@ -62,20 +62,25 @@ fn split_by_current(points: [Point], direction: Direction) -> List<Curve> {
   curves
 }
 
-pub fn measure(sweep: [Row], direction: Direction, tolerances: Tolerances) -> Measurement {
+pub fn measure(
+  sweep: [Row],
+  direction: Direction,
+  tolerances: Tolerances,
+  max_wait: MaxWait,
+) -> Measurement {
   claim never panics
   claim terminates
   claim result.follows(
-    pairs.pair_up(sweep, direction.swept, tolerances.along(direction.swept)),
+    pairs.pair_up(sweep, direction.swept, tolerances.along(direction.swept), max_wait),
     sweep,
     direction,
   )
-  claim result.stays_within(sweep)
+  claim result.stays_within(sweep, max_wait)
   claim result.row_count() == sweep.size
 
-  pairing = pairs.pair_up(sweep, direction.swept, tolerances.along(direction.swept))
+  pairing = pairs.pair_up(sweep, direction.swept, tolerances.along(direction.swept), max_wait)
   points = pairing.firsts.map(first => Point.of(sweep[first], sweep[first + 1]))
-  prove every point in points { point.comes_from(sweep) }
+  prove every point in points { point.comes_from(sweep, max_wait) }
   Measurement {
     curves: split_by_current(points, direction),
     unpaired_lines: pairing.unpaired.map(at => sweep[at].line),

@@ -7,6 +7,7 @@ import ./comparison { Disagreement }
 import ./curves { Threshold }
 import ./logs { CryoLog, Damage, Row }
 import ./old_reader { OldReader }
+import ./pairs { MaxWait }
 import ./report
 import ./sweep_report { Request }
 import ./sweeps { Tolerance, Tolerances }
@@ -26,6 +27,7 @@ data CurveOptions {
   tolerance: Tolerance = 0.05,  // a smaller temperature wobble, peak to trough, starts no sweep
   field_tolerance: Tolerance = 0.001,  // the same for the field
   min_rows: RowCount = 4,  // list a shorter sweep as unused
+  max_wait: MaxWait = 300,  // don't pair readings that are further apart in time
   summary: Bool,  // leave out the curves' points
 }
 
@@ -37,7 +39,8 @@ CurveOptions is cli.Cli {
   threshold as "--threshold OHMS",
   tolerance as "--tolerance KELVINS",
   field_tolerance as "--field-tolerance TESLAS",
-  min_rows as "--min-rows N"
+  min_rows as "--min-rows N",
+  max_wait as "--max-wait SECONDS"
 }
 
 fn CurveOptions.request(self) -> Request {
@@ -45,6 +48,7 @@ fn CurveOptions.request(self) -> Request {
     threshold: @threshold,
     tolerances: Tolerances { temperature: @tolerance, field: @field_tolerance },
     min_rows: @min_rows,
+    max_wait: @max_wait,
     shows_points: not @summary,
   }
 }

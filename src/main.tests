@@ -344,6 +344,16 @@ test "readings more than 300 seconds apart aren't paired, and may pair with othe
 
   with_log(log, () => {
     expect run_command("curves log --threshold 1 --summary") == CommandResult { stdout }
+    expect run_command("curves log --threshold 1 --summary --max-wait 299.5")
+      == CommandResult { stdout: stdout.replace("lines: 6", "lines: 2") }
+  })
+}
+
+test "by default, the longest wait is exactly 300 seconds" with scenarios {
+  with_log("CRYOLOG 1\nt=0 T=9 B=0 I=1 V=1\nt=300.001 I=-1\nT=8 I=1 V=OVER\n=\n", () => {
+    expect run_command("curves log --threshold 1").stdout.contains("unpaired lines: 2, 3, 4, 5\n")
+    expect run_command("curves log --threshold 1 --max-wait 300.001").stdout
+      .contains("unpaired lines: 4, 5\n")
   })
 }
 
@@ -374,7 +384,7 @@ test "by default, a sweep needs 0.05 K or 0.001 T, and 4 rows" with scenarios {
   })
 }
 
-test "a threshold or a tolerance that makes no sense is refused" with scenarios {
+test "a threshold, a tolerance or a wait that makes no sense is refused" with scenarios {
   with_log(two_sweeps, () => {
     for threshold in ["0", "-1", "nan", "inf", "1e999"] {
       expect run_command("curves log --threshold={threshold}").exit_code == 2
@@ -383,5 +393,12 @@ test "a threshold or a tolerance that makes no sense is refused" with scenarios 
     for option in ["--tolerance 0", "--field-tolerance=-1", "--tolerance 1e-7", "--min-rows 0"] {
       expect run_command("curves log --threshold 1 {option}").exit_code == 2
     }
+
+    for seconds in ["0", "0.000", "-1", "0.0001", "1.2345", "5m", "nan", "inf", ""] {
+      expect run_command("curves log --threshold 1 --max-wait={seconds}").exit_code == 2
+    }
+
+    expect run_command("curves log --threshold 1 --max-wait 0.001").exit_code == 0
+    expect run_command("rows log --max-wait 300").exit_code == 2
   })
 }

@@ -9,6 +9,10 @@ pub spec fn can_pair(a: Row, b: Row) -> Bool {
   have_opposite_currents(a, b) and a.voltage is not none and b.voltage is not none
 }
 
+pub spec fn can_pair_within(a: Row, b: Row, max_wait: MaxWait) -> Bool {
+  can_pair(a, b) and -max_wait.units <= a.time.units - b.time.units <= max_wait.units
+}
+
 // In millionths of a kelvin or a tesla.
 spec fn distance(a: Row, b: Row, axis: Axis) -> Int {
   match axis {
@@ -32,9 +36,15 @@ spec fn gap_stands_out(sweep: [Row], row: Int, swept: Axis, tolerance: Tolerance
     and (row + 2 == sweep.size or gap > 2 * distance(sweep[row + 1], sweep[row + 2], swept))
 }
 
-spec fn suits_next(sweep: [Row], row: Int, swept: Axis, tolerance: Tolerance) -> Bool {
+spec fn suits_next(
+  sweep: [Row],
+  row: Int,
+  swept: Axis,
+  tolerance: Tolerance,
+  max_wait: MaxWait,
+) -> Bool {
   0 <= row < sweep.size - 1
-    and can_pair(sweep[row], sweep[row + 1])
+    and can_pair_within(sweep[row], sweep[row + 1], max_wait)
     and not step_follows(sweep, row, swept, tolerance)
 }
 
@@ -46,21 +56,27 @@ spec fn ascends(positions: [Size]) -> Bool {
   every i in 1..positions.size { positions[i - 1] < positions[i] }
 }
 
-// The current is reversed at every reading. No gap is more than twice the next, and the last isn't
-// more than twice the one before.
-spec fn is_clean_ramp(sweep: [Row], swept: Axis) -> Bool {
-  (every at in 1..sweep.size { can_pair(sweep[at - 1], sweep[at]) }) and every at in 2..sweep.size {
-    earlier = distance(sweep[at - 2], sweep[at - 1], swept)
-    later = distance(sweep[at - 1], sweep[at], swept)
-    earlier <= 2 * later and (at < sweep.size - 1 or later <= 2 * earlier)
-  }
+// The current is reversed at every reading, with no long wait. No gap is more than twice the next,
+// and the last isn't more than twice the one before.
+spec fn is_clean_ramp(sweep: [Row], swept: Axis, max_wait: MaxWait) -> Bool {
+  (every at in 1..sweep.size { can_pair_within(sweep[at - 1], sweep[at], max_wait) })
+    and every at in 2..sweep.size {
+      earlier = distance(sweep[at - 2], sweep[at - 1], swept)
+      later = distance(sweep[at - 1], sweep[at], swept)
+      earlier <= 2 * later and (at < sweep.size - 1 or later <= 2 * earlier)
+    }
 }
 
-// The readings come in twos, with opposite currents and only a wobble between them.
-spec fn is_clean_staircase(sweep: [Row], swept: Axis, tolerance: Tolerance) -> Bool {
+// The readings come in twos, with opposite currents, and only a wobble and a short wait in between.
+spec fn is_clean_staircase(
+  sweep: [Row],
+  swept: Axis,
+  tolerance: Tolerance,
+  max_wait: MaxWait,
+) -> Bool {
   every at in 0..sweep.size - 1 {
     if at % 2 == 0 {
-      can_pair(sweep[at], sweep[at + 1])
+      can_pair_within(sweep[at], sweep[at + 1], max_wait)
         and distance(sweep[at], sweep[at + 1], swept) < tolerance.units
     }
   }

@@ -2,11 +2,13 @@
 // since both the sample and the stray voltage change as time goes on.
 part pair_rules
 
-import ./logs { Micro, Pico, Row }
+import ./logs { Micro, Milli, Pico, Row }
 import ./sweeps { Axis, Tolerance }
 
 // The format's largest voltage over its smallest current is within this range.
 pub type Ohms = F64 where it.abs() <= 1e16
+
+pub type MaxWait = Milli where it > 0, "must be more than 0"  // Seconds.
 
 // Positions in the sweep's rows. Each of `firsts` is paired with the row after it.
 pub data Pairing { firsts: List<Size>, unpaired: List<Size> }
@@ -36,8 +38,8 @@ fn straddles_step(sweep: [Row], first: Size, swept: Axis, tolerance: Tolerance) 
 }
 
 // Takes the rows of just one sweep, so that no pair can reach outside it.
-pub fn pair_up(sweep: [Row], swept: Axis, tolerance: Tolerance) -> Pairing {
-  claim every first in result.firsts { suits_next(sweep, first, swept, tolerance) }
+pub fn pair_up(sweep: [Row], swept: Axis, tolerance: Tolerance, max_wait: MaxWait) -> Pairing {
+  claim every first in result.firsts { suits_next(sweep, first, swept, tolerance, max_wait) }
   claim ascends(result.firsts) and ascends(result.unpaired)
 
   // Whatever counts as a step, no point is made up in the middle of a lone jump, wherever it is.
@@ -47,13 +49,14 @@ pub fn pair_up(sweep: [Row], swept: Axis, tolerance: Tolerance) -> Pairing {
   claim every row in 0..sweep.size { mentions(result.firsts, result.unpaired, row) == 1 }
   claim 2 * result.firsts.size + result.unpaired.size == sweep.size
 
-  // A reading that could be paired with the next is only left over at a step.
+  // A reading that could be paired with the next is only left over at a step or a long wait.
   claim every row in result.unpaired {
-    row < sweep.size and not suits_next(sweep, row, swept, tolerance)
+    row < sweep.size and not suits_next(sweep, row, swept, tolerance, max_wait)
   }
 
   // Whatever counts as a step, a clean measurement loses no reading but an odd one at its end.
-  claim if is_clean_ramp(sweep, swept) or is_clean_staircase(sweep, swept, tolerance) {
+  claim if is_clean_ramp(sweep, swept, max_wait)
+      or is_clean_staircase(sweep, swept, tolerance, max_wait) {
     result.firsts.size == sweep.size / 2
   }
 
@@ -63,7 +66,9 @@ pub fn pair_up(sweep: [Row], swept: Axis, tolerance: Tolerance) -> Pairing {
       mentions(firsts, unpaired, row) == if row < at { 1 } else { 0 }
     }
 
-    has_partner = at + 1 < sweep.size and are_partners(sweep[at], sweep[at + 1])
+    has_partner = at + 1 < sweep.size
+      and are_partners(sweep[at], sweep[at + 1])
+      and (sweep[at + 1].time - sweep[at].time).abs() <= max_wait
     if has_partner and not straddles_step(sweep, at, swept, tolerance) {
       firsts.push(at)
       at += 2

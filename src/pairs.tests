@@ -1,4 +1,4 @@
-import ./logs { Signal }
+import ./logs { Seconds, Signal }
 
 fn reading(current: Signal, voltage: Signal?) -> Row {
   Row { line: 0, time: 0, temperature: 4, field: 0, current, voltage }
@@ -10,7 +10,7 @@ fn paired(readings: [(Int, Int)]) -> Pairing {
     Row { ..reading(Pico(amperes), 0), temperature: Micro(kelvins) }
   })
 
-  pair_up(rows, :temperature, 3)
+  pair_up(rows, :temperature, 3, 300)
 }
 
 fn paired_currents(currents: [Int]) -> Pairing { paired(currents.map(amperes => (4, amperes))) }
@@ -27,7 +27,7 @@ test "currents that are the same, zero or of different sizes aren't paired" {
 
 test "an overloaded reading isn't paired" {
   rows = [reading(1, 1), reading(-1, none), reading(1, 1), reading(-1, -1)]
-  expect pair_up(rows, :temperature, 3) == Pairing { firsts: [2], unpaired: [0, 1] }
+  expect pair_up(rows, :temperature, 3, 300) == Pairing { firsts: [2], unpaired: [0, 1] }
 }
 
 test "a missed reading doesn't put later pairs across steps" {
@@ -49,6 +49,17 @@ test "a sweep's last gap is a step if it's more than twice the one before" {
   expect paired([(30, 1), (29, -1), (28, 1), (10, -1)]) == Pairing { firsts: [0], unpaired: [2, 3] }
   expect paired([(30, 1), (30, -1), (20, 1), (10, -1)]) == Pairing { firsts: [0, 2], unpaired: [] }
   expect paired([(30, 1), (10, -1)]) == Pairing { firsts: [0], unpaired: [] }
+}
+
+fn are_paired_in_two_seconds(from: Seconds, to: Seconds) -> Bool {
+  rows = [Row { ..reading(1, 1), time: from }, Row { ..reading(-1, -1), time: to }]
+  pair_up(rows, :temperature, 3, 2).unpaired.is_empty()
+}
+
+test "the longest wait holds either way, and for the format's extremes" {
+  expect are_paired_in_two_seconds(5, 7) and are_paired_in_two_seconds(7, 5)
+  expect not are_paired_in_two_seconds(5, 7.001) and not are_paired_in_two_seconds(7.001, 5)
+  expect not are_paired_in_two_seconds(-999_999_999_999.999, 999_999_999_999.999)
 }
 
 test "a stray voltage cancels" {

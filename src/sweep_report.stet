@@ -5,10 +5,17 @@ part sweep_report_rules
 import printf
 import ./curves { Curve, Measurement, Threshold }
 import ./logs { CryoLog, Level, Row }
+import ./pairs { MaxWait }
 import ./report { counted, plain }
 import ./sweeps { Axis, Direction, Reason, Role, Stretch, Tolerances }
 
-pub data Request { threshold: Threshold, tolerances: Tolerances, min_rows: Int, shows_points: Bool }
+pub data Request {
+  threshold: Threshold,
+  tolerances: Tolerances,
+  min_rows: Int,
+  max_wait: MaxWait,
+  shows_points: Bool,
+}
 
 table title(direction: Direction) -> Str {
   :cooling    => "cooling"
@@ -96,7 +103,7 @@ fn describe_sweep(
 ) -> Text {
   // Both readings of each printed point are among the rows that the heading names, and each of
   // those rows is accounted for.
-  proved require found.stays_within(rows)
+  proved require found.stays_within(rows, request.max_wait)
   proved require found.row_count() == rows.size
 
   var text = "# {heading(number, rows, direction)}\n"
@@ -122,14 +129,14 @@ fn describe(stretch: Stretch, number: Int, log: CryoLog, request: Request) -> Te
   // A sweep's entry is made from its own rows, and no others.
   claim if stretch.role is :sweep(direction) {
     own = log.rows[stretch.start..stretch.end]
-    measured = curves.measure(own, direction, request.tolerances)
+    measured = curves.measure(own, direction, request.tolerances, request.max_wait)
     result == describe_sweep(number, own, direction, measured, request)
   }
 
   rows = log.rows[stretch.start..stretch.end]
   match stretch.role {
     :sweep(direction) => {
-      found = curves.measure(rows, direction, request.tolerances)
+      found = curves.measure(rows, direction, request.tolerances, request.max_wait)
       describe_sweep(number, rows, direction, found, request)
     }
     :unused(reason) => "# Unused, {line_range(rows)}: {explanation(reason)}\n"

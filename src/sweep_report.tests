@@ -10,7 +10,7 @@ fn cooling_through(resistances: [Int]) -> List<Curve> {
     rows.extend([row, Row { ..row, current: -1, voltage: -volts }])
   }
 
-  curves.measure(rows, :cooling, unit_tolerances).curves
+  curves.measure(rows, :cooling, unit_tolerances, 300).curves
 }
 
 expect verdicts(cooling_through([]), 1.0, unit_tolerances) == ["has no paired readings"]
@@ -45,7 +45,14 @@ test "the printed report names every row exactly once" (
 
   log = CryoLog { rows, unfinished_line: if is_cut_short { steps.size } else { none } }
   tolerances = Tolerances { temperature: 2, field: 1 }
-  printed = write(log, Request { threshold: 1.0, tolerances, min_rows, shows_points: true }).lines()
+  printed = write(log, Request {
+    threshold: 1.0,
+    tolerances,
+    min_rows,
+    max_wait: 300,
+    shows_points: true,
+  }).lines()
+
   headings = printed.filter(line => line.starts_with("# Sweep") or line.starts_with("# Unused"))
   row_count = steps.size + if is_cut_short { 1 } else { 0 }
   expect headings.flat_map(line => named_lines(line)) == List.filled_by(row_count, line => line)
@@ -87,7 +94,7 @@ test "whichever readings are lost, always and never are true of the sample" (
   }
 
   tolerances = Tolerances { temperature: 1, field: 1 }
-  request = Request { threshold: 1.0, tolerances, min_rows: 1, shows_points: false }
+  request = Request { threshold: 1.0, tolerances, min_rows: 1, max_wait: 300, shows_points: false }
   printed = write(CryoLog { rows, unfinished_line: none }, request)
   [title_line, verdict, ..] = printed.lines() else return  // An empty log has just the totals.
 
@@ -153,7 +160,7 @@ test "a crossing is marked just when its two points have a hole between them" (
     :field => Tolerances { temperature: 100, field: Micro(tolerance) }
   }
 
-  request = Request { threshold: 1.0, tolerances, min_rows: 1, shows_points: false }
+  request = Request { threshold: 1.0, tolerances, min_rows: 1, max_wait: 300, shows_points: false }
   verdict = write(CryoLog { rows, unfinished_line: none }, request).lines()[1]
   phrases = verdict.split_text(", then ").filter(phrase => phrase.contains(" ohm at "))
   expect phrases.map(phrase => phrase.cut('(').1.map(mark => "{mark}")) == marks
@@ -179,7 +186,14 @@ test "a stray voltage that changes during long waits spoils no point" (steps: Li
     rows.push(Row { line, time, temperature: Micro(line), field: 0, current, voltage })
   }
 
-  request = Request { threshold: 1.0, tolerances: unit_tolerances, min_rows: 1, shows_points: true }
+  request = Request {
+    threshold: 1.0,
+    tolerances: unit_tolerances,
+    min_rows: 1,
+    max_wait: 300,
+    shows_points: true,
+  }
+
   printed = write(CryoLog { rows, unfinished_line: none }, request).lines()
   points = printed.filter(line => line.starts_with(" "))
   expect points.all(point => point.ends_with(" 2.000000e+00"))
