@@ -357,6 +357,73 @@ test "by default, the longest wait is exactly 300 seconds" with scenarios {
   })
 }
 
+test "readings are paired across a row with the source off" with scenarios {
+  log = """
+    CRYOLOG 1
+    t=0 T=8 B=0 I=0.001 V=0.00205
+    t=1 T=7.9 I=0 V=0.00005
+    t=2 T=7.8 I=-0.001 V=-0.00195
+    t=3 T=7.7 I=0 V=0.00005
+    t=4 T=7.6 I=0.001
+    t=5 T=7.5 I=0
+    t=6 T=7.4 I=-0.001
+    t=7 T=7.3 I=0
+
+    """
+
+  stdout = """
+    # Sweep 1, lines 2-9 (8 rows): cooling from 8 K to 7.3 K at 0 T
+    #   falls below 1 ohm at 7.7 K
+    #   unpaired lines: 3, 5, 7, 9
+    # temperature_K       field_T       current_A  resistance_ohm
+           7.900000      0.000000           0.001    2.000000e+00
+           7.500000      0.000000           0.001    0.000000e+00
+
+    # 8 rows: 8 in 1 sweep, 0 unused
+
+    """
+
+  with_log(log, () => {
+    expect run_command("curves log --threshold 1") == CommandResult { stdout }
+  })
+}
+
+test "neighbors come first, and no pair spans two rests or a step" with scenarios {
+  log = """
+    CRYOLOG 1
+    t=0 T=8 B=0 I=-0.001 V=-0.00195
+    t=1 T=7.9 I=0 V=0.00005
+    t=2 T=7.8 I=0.001 V=0.00205
+    t=3 T=7.7 I=-0.001 V=-0.00195
+    t=4 T=7.6 I=0.001 V=0.00205
+    t=5 T=7.5 I=0 V=0.00005
+    t=6 T=7.4
+    t=7 T=7.3 I=-0.001 V=-0.00195
+    t=8 T=7.2 I=0 V=0.00005
+    t=9 T=6.2 I=0.001
+    t=10 T=6.1 I=0
+    t=11 T=6 I=-0.001
+    t=12 T=5.9 I=0.001 V=OVER
+
+    """
+
+  stdout = """
+    # Sweep 1, lines 2-14 (13 rows): cooling from 8 K to 5.9 K at 0 T
+    #   falls below 1 ohm at 6.925 K
+    #   unpaired lines: 2, 3, 6, 7, 8, 9, 10, 12, 14
+    # temperature_K       field_T       current_A  resistance_ohm
+           7.750000      0.000000           0.001    2.000000e+00
+           6.100000      0.000000           0.001    0.000000e+00
+
+    # 13 rows: 13 in 1 sweep, 0 unused
+
+    """
+
+  with_log(log, () => {
+    expect run_command("curves log --threshold 1") == CommandResult { stdout }
+  })
+}
+
 test "a log of one row lists it as unused" with scenarios {
   stdout = """
     # Unused, line 2: neither temperature nor field moves by its tolerance
