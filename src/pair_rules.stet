@@ -48,6 +48,20 @@ spec fn suits_next(
     and not step_follows(sweep, row, swept, tolerance)
 }
 
+spec fn suits_after_rest(
+  sweep: [Row],
+  row: Int,
+  swept: Axis,
+  tolerance: Tolerance,
+  max_wait: MaxWait,
+) -> Bool {
+  0 <= row < sweep.size - 2
+    and sweep[row + 1].current == 0
+    and can_pair_within(sweep[row], sweep[row + 2], max_wait)
+    and not step_follows(sweep, row, swept, tolerance)
+    and not step_follows(sweep, row + 1, swept, tolerance)
+}
+
 spec fn mentions(firsts: [Size], unpaired: [Size], row: Int) -> Int {
   firsts.count(first => first <= row <= first + 1) + unpaired.count(other => other == row)
 }
@@ -56,15 +70,30 @@ spec fn ascends(positions: [Size]) -> Bool {
   every i in 1..positions.size { positions[i - 1] < positions[i] }
 }
 
-// The current is reversed at every reading, with no long wait. No gap is more than twice the next,
-// and the last isn't more than twice the one before.
+// No gap is more than twice the next, and the last isn't more than twice the one before.
+spec fn is_steady(sweep: [Row], swept: Axis) -> Bool {
+  every at in 2..sweep.size {
+    earlier = distance(sweep[at - 2], sweep[at - 1], swept)
+    later = distance(sweep[at - 1], sweep[at], swept)
+    earlier <= 2 * later and (at < sweep.size - 1 or later <= 2 * earlier)
+  }
+}
+
+// The current is reversed at every reading, with no long wait.
 spec fn is_clean_ramp(sweep: [Row], swept: Axis, max_wait: MaxWait) -> Bool {
-  (every at in 1..sweep.size { can_pair_within(sweep[at - 1], sweep[at], max_wait) })
-    and every at in 2..sweep.size {
-      earlier = distance(sweep[at - 2], sweep[at - 1], swept)
-      later = distance(sweep[at - 1], sweep[at], swept)
-      earlier <= 2 * later and (at < sweep.size - 1 or later <= 2 * earlier)
+  is_steady(sweep, swept)
+    and every at in 1..sweep.size { can_pair_within(sweep[at - 1], sweep[at], max_wait) }
+}
+
+// The same, but with the source off for one row after each reading.
+spec fn is_rested_ramp(sweep: [Row], swept: Axis, max_wait: MaxWait) -> Bool {
+  is_steady(sweep, swept) and every at in 1..sweep.size {
+    if at % 2 == 1 {
+      sweep[at].current == 0
+    } else {
+      can_pair_within(sweep[at - 2], sweep[at], max_wait)
     }
+  }
 }
 
 // The readings come in twos, with opposite currents, and only a wobble and a short wait in between.

@@ -54,11 +54,20 @@ pub fn pair_up(sweep: [Row], swept: Axis, tolerance: Tolerance, max_wait: MaxWai
     row < sweep.size and not suits_next(sweep, row, swept, tolerance, max_wait)
   }
 
+  // One that could be paired across a rest is only left over if a neighbor takes its partner.
+  claim every row in result.unpaired {
+    if suits_after_rest(sweep, row, swept, tolerance, max_wait) {
+      suits_next(sweep, row + 2, swept, tolerance, max_wait)
+    }
+  }
+
   // Whatever counts as a step, a clean measurement loses no reading but an odd one at its end.
   claim if is_clean_ramp(sweep, swept, max_wait)
       or is_clean_staircase(sweep, swept, tolerance, max_wait) {
     result.firsts.size == sweep.size / 2
   }
+
+  claim if is_rested_ramp(sweep, swept, max_wait) { result.firsts.size == (sweep.size + 1) / 4 }
 
   var firsts = List<Size>(), unpaired = List<Size>(), at: Size = 0
   while at < sweep.size {
