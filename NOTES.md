@@ -8,7 +8,6 @@ SPEC.md is a brief, so these were decided without the owner.
 - **Where does a warming curve "fall below" the threshold?** Every temperature curve is read from its warm end, so warming and cooling through one transition give the same answer.
 - **And a magnet sweep, whose temperature is held?** It gives the field at which it falls below, read from the end with the stronger field, beside the temperature that was held.
 - **Is a reading with no partner unused?** No. It still belongs to its sweep, which lists it as unpaired.
-- **Are readings paired across one with the source off?** No, only neighbors are. So a log that goes +, 0, -, 0 has no pairs.
 - **Is a slow reversal a step?** It looks like one. If a fast ramp goes +, -, -, + and a reversal takes more than twice as long as a repeat, nothing is paired. A tolerance above the ramp's largest gap gets the pairs back.
 - **Should a real drift cut a sweep?** It does, and a transition that falls at the cut is then in neither half. Raising the held quantity's tolerance keeps the sweep whole. The alternative is one sweep with a warning.
 - **Do settling and a wobble add up?** Within one pause, or within one sweep, they do, since the log can't tell them apart. So 0.04 K of settling and then a dip of 0.01 K, both before the magnet starts, are listed as a short cooling.
@@ -32,7 +31,8 @@ SPEC.md is a brief, so these were decided without the owner.
 - When the held quantity starts to ramp, the old sweep may keep the ramp's first rows, up to the tolerance.
 - A pause belongs to a sweep beside it. Time plays no part in finding sweeps.
 - Rows in which both quantities move by their tolerances at once are unused. If both ramp more slowly, they give short sweeps, which `--min-rows` can set aside.
-- Only neighboring rows are paired, earliest first, and never an overloaded one. Two aren't paired across a step: a gap in the swept quantity of at least its tolerance, and more than twice the next gap. A sweep's last gap is compared with the one before.
+- Neighboring rows are paired first, earliest first. Then so are two that are both still unpaired and have just one row between them, if its current is 0. That row is listed as unpaired, and its voltage and time play no part.
+- An overloaded reading is never paired. Nor are two readings with a step in either gap between them. A step is a gap in the swept quantity of at least its tolerance, and more than twice the next gap. A sweep's last gap is compared with the one before.
 - The longest wait counts either way, in case the clock was set back. A reading that it keeps from one partner may still pair with another.
 - A point is at the mean temperature and field of its pair. A heading gives the median of the held quantity.
 - Each curve is judged from its own points alone, including which of its ends has the stronger field. A current with no pairs in a sweep has no curve there, and doesn't count as one of the sweep's sizes.

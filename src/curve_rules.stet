@@ -32,12 +32,12 @@ pub spec fn Measurement.follows(
   sweep: [Row],
   direction: Direction,
 ) -> Bool {
-  (every first in pairing.firsts {
-    first + 1 < sweep.size and pairs.can_pair(sweep[first], sweep[first + 1])
+  (every pair in pairing.pairs {
+    pair.first < pair.second < sweep.size and pairs.can_pair(sweep[pair.first], sweep[pair.second])
   })
     and are_curves_of(
       @curves,
-      pairing.firsts.map(first => Point.of(sweep[first], sweep[first + 1])),
+      pairing.pairs.map(pair => Point.of(sweep[pair.first], sweep[pair.second])),
       direction,
     )
     and @unpaired_lines.size == pairing.unpaired.size
@@ -49,8 +49,10 @@ pub spec fn Measurement.follows(
 spec fn Point.comes_from(self, sweep: [Row], max_wait: MaxWait) -> Bool {
   opaque
   any first in 0..sweep.size - 1 {
-    @stands_for(sweep[first], sweep[first + 1])
-      and pairs.can_pair_within(sweep[first], sweep[first + 1], max_wait)
+    second = if sweep[first + 1].current == 0 { first + 2 } else { first + 1 }
+    second < sweep.size
+      and @stands_for(sweep[first], sweep[second])
+      and pairs.can_pair_within(sweep[first], sweep[second], max_wait)
   }
 }
 

@@ -79,7 +79,7 @@ pub fn measure(
   claim result.row_count() == sweep.size
 
   pairing = pairs.pair_up(sweep, direction.swept, tolerances.along(direction.swept), max_wait)
-  points = pairing.firsts.map(first => Point.of(sweep[first], sweep[first + 1]))
+  points = pairing.pairs.map(pair => Point.of(sweep[pair.first], sweep[pair.second]))
   prove every point in points { point.comes_from(sweep, max_wait) }
   Measurement {
     curves: split_by_current(points, direction),

@@ -62,8 +62,27 @@ spec fn suits_after_rest(
     and not step_follows(sweep, row + 1, swept, tolerance)
 }
 
-spec fn mentions(firsts: [Size], unpaired: [Size], row: Int) -> Int {
-  firsts.count(first => first <= row <= first + 1) + unpaired.count(other => other == row)
+// Neighbors come first, so a pair across a rest can't take a reading that suits its next row.
+spec fn Pair.is_allowed(
+  self,
+  sweep: [Row],
+  swept: Axis,
+  tolerance: Tolerance,
+  max_wait: MaxWait,
+) -> Bool {
+  if @second == @first + 1 { return suits_next(sweep, @first, swept, tolerance, max_wait) }
+  @second == @first + 2
+    and suits_after_rest(sweep, @first, swept, tolerance, max_wait)
+    and not suits_next(sweep, @second, swept, tolerance, max_wait)
+}
+
+spec fn mentions(pairs: [Pair], unpaired: [Size], row: Int) -> Int {
+  pairs.count(pair => pair.first == row or pair.second == row)
+    + unpaired.count(other => other == row)
+}
+
+spec fn follow_in_order(pairs: [Pair]) -> Bool {
+  every i in 1..pairs.size { pairs[i - 1].second < pairs[i].first }
 }
 
 spec fn ascends(positions: [Size]) -> Bool {

@@ -1,5 +1,6 @@
-// Pairs neighboring readings that were taken with opposite currents. Only neighbors are paired,
-// since both the sample and the stray voltage change as time goes on.
+// Pairs readings that were taken with opposite currents. They have to be neighbors, or have just a
+// rest between them, since both the sample and the stray voltage change as time goes on. A rest is
+// one row with the source off.
 part pair_rules
 
 import ./logs { Micro, Milli, Pico, Row }
@@ -10,8 +11,9 @@ pub type Ohms = F64 where it.abs() <= 1e16
 
 pub type MaxWait = Milli where it > 0, "must be more than 0"  // Seconds.
 
-// Positions in the sweep's rows. Each of `firsts` is paired with the row after it.
-pub data Pairing { firsts: List<Size>, unpaired: List<Size> }
+// These hold positions in the sweep's rows.
+pub data Pair { first: Size, second: Size }
+pub data Pairing { pairs: List<Pair>, unpaired: List<Size> }
 
 pub fn are_partners(a: Row, b: Row) -> Bool {
   claim result == can_pair(a, b)
@@ -37,17 +39,45 @@ fn straddles_step(sweep: [Row], first: Size, swept: Axis, tolerance: Tolerance) 
   gap >= tolerance and gap > gap_after(sweep, neighbor, swept) * 2
 }
 
+// The later row that this one could be paired with, if both were free.
+fn partner(
+  sweep: [Row],
+  first: Size,
+  swept: Axis,
+  tolerance: Tolerance,
+  max_wait: MaxWait,
+) -> Size? {
+  claim result
+    == if suits_next(sweep, first, swept, tolerance, max_wait) {
+      some(first + 1)
+    } else if suits_after_rest(sweep, first, swept, tolerance, max_wait) {
+      some(first + 2)
+    } else {
+      none
+    }
+
+  has_rest = (try sweep.get(first + 1)).current == 0
+  second = if has_rest { first + 2 } else { first + 1 }
+  (a, b) = (sweep[first], try sweep.get(second))
+  if not are_partners(a, b) or (b.time - a.time).abs() > max_wait { return none }
+  if straddles_step(sweep, first, swept, tolerance) { return none }
+  if has_rest and straddles_step(sweep, first + 1, swept, tolerance) { return none }
+  second
+}
+
 // Takes the rows of just one sweep, so that no pair can reach outside it.
 pub fn pair_up(sweep: [Row], swept: Axis, tolerance: Tolerance, max_wait: MaxWait) -> Pairing {
-  claim every first in result.firsts { suits_next(sweep, first, swept, tolerance, max_wait) }
-  claim ascends(result.firsts) and ascends(result.unpaired)
+  claim every pair in result.pairs { pair.is_allowed(sweep, swept, tolerance, max_wait) }
+  claim follow_in_order(result.pairs) and ascends(result.unpaired)
 
   // Whatever counts as a step, no point is made up in the middle of a lone jump, wherever it is.
-  claim every first in result.firsts { not gap_stands_out(sweep, first, swept, tolerance) }
+  claim every pair in result.pairs {
+    every row in pair.first..pair.second { not gap_stands_out(sweep, row, swept, tolerance) }
+  }
 
   // Each reading is in exactly one pair, or else is listed as unpaired.
-  claim every row in 0..sweep.size { mentions(result.firsts, result.unpaired, row) == 1 }
-  claim 2 * result.firsts.size + result.unpaired.size == sweep.size
+  claim every row in 0..sweep.size { mentions(result.pairs, result.unpaired, row) == 1 }
+  claim 2 * result.pairs.size + result.unpaired.size == sweep.size
 
   // A reading that could be paired with the next is only left over at a step or a long wait.
   claim every row in result.unpaired {
@@ -64,30 +94,42 @@ pub fn pair_up(sweep: [Row], swept: Axis, tolerance: Tolerance, max_wait: MaxWai
   // Whatever counts as a step, a clean measurement loses no reading but an odd one at its end.
   claim if is_clean_ramp(sweep, swept, max_wait)
       or is_clean_staircase(sweep, swept, tolerance, max_wait) {
-    result.firsts.size == sweep.size / 2
+    result.pairs.size == sweep.size / 2
   }
 
-  claim if is_rested_ramp(sweep, swept, max_wait) { result.firsts.size == (sweep.size + 1) / 4 }
+  claim if is_rested_ramp(sweep, swept, max_wait) { result.pairs.size == (sweep.size + 1) / 4 }
 
-  var firsts = List<Size>(), unpaired = List<Size>(), at: Size = 0
+  var pairs = List<Pair>(), unpaired = List<Size>(), at: Size = 0
   while at < sweep.size {
     invariant every row in 0..sweep.size {
-      mentions(firsts, unpaired, row) == if row < at { 1 } else { 0 }
+      mentions(pairs, unpaired, row) == if row < at { 1 } else { 0 }
     }
 
-    has_partner = at + 1 < sweep.size
-      and are_partners(sweep[at], sweep[at + 1])
-      and (sweep[at + 1].time - sweep[at].time).abs() <= max_wait
-    if has_partner and not straddles_step(sweep, at, swept, tolerance) {
-      firsts.push(at)
+    invariant if is_clean_ramp(sweep, swept, max_wait)
+        or is_clean_staircase(sweep, swept, tolerance, max_wait) {
+      pairs.size == at / 2 and (at % 2 == 0 or at == sweep.size)
+    }
+
+    invariant if is_rested_ramp(sweep, swept, max_wait) {
+      pairs.size == (at + 1) / 4 and (at % 4 is 0 | 3 or at - at % 4 + 2 >= sweep.size)
+    }
+
+    second = partner(sweep, at, swept, tolerance, max_wait)
+    if second == at + 1 {
+      pairs.push(Pair { first: at, second: at + 1 })
       at += 2
+    } else if second == at + 2 and partner(sweep, at + 2, swept, tolerance, max_wait) != at + 3 {
+      // Neighbors come first, so the later reading is only free if it doesn't suit its next row.
+      pairs.push(Pair { first: at, second: at + 2 })
+      unpaired.push(at + 1)
+      at += 3
     } else {
       unpaired.push(at)
       at += 1
     }
   }
 
-  Pairing { firsts, unpaired }
+  Pairing { pairs, unpaired }
 }
 
 // A stray voltage is the same in both readings, so it drops out of their difference. The

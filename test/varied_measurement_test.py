@@ -100,7 +100,7 @@ class VariedMeasurementTest(unittest.TestCase):
         )
         for (first, second), point in zip(by_current, points, strict=True):
             a, b = by_line[first], by_line[second]
-            self.assertEqual(second, first + 1)
+            self.assertIn([by_line[line].current for line in range(first + 1, second)], ([], [0]))
             self.assertEqual(a.current, -b.current)
             expected = [
                 (a.temperature + b.temperature) / 2,
@@ -143,6 +143,14 @@ class VariedMeasurementTest(unittest.TestCase):
             with self.subTest(odd_one=odd_one):
                 rows = measure((1, -1, odd_one))
                 self.assertEqual(self.check(rows), list(range(2, len(rows), 3)))
+
+    def test_only_the_rests_are_left_over_when_the_source_rests_after_each_reading(self):
+        for multiples in [(1, 0, -1, 0), (0, -1, 0, 1), (3, 0, -3, 0, 1, 0, -1, 0)]:
+            for rows_per_step in [1, 4]:
+                with self.subTest(multiples=multiples, rows_per_step=rows_per_step):
+                    rows = measure(multiples, rows_per_step)
+                    rests = [at for at, row in enumerate(rows) if row.current == 0]
+                    self.assertEqual(self.check(rows), rests)
 
     def test_a_reversal_between_two_sweeps_is_not_a_pair(self):
         rows = measure((1, 1, -1, -1))
