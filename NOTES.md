@@ -1,16 +1,6 @@
 # Notes
 
 ## Open questions
-SPEC.md is a brief, so these were decided without the owner.
-
-- **How big is a wobble?** It's measured from peak to trough, so noise of ±0.02 K is a wobble of 0.04 K. One of exactly the tolerance counts as a real move.
-- **How opposite is opposite?** Exactly: +1 mA pairs only with -1 mA. The log holds the current that the source was set to, and a superconductor's resistance depends on the current.
-- **Where does a warming curve "fall below" the threshold?** Every temperature curve is read from its warm end, so warming and cooling through one transition give the same answer.
-- **And a magnet sweep, whose temperature is held?** It gives the field at which it falls below, read from the end with the stronger field, beside the temperature that was held.
-- **Is a reading with no partner unused?** No. It still belongs to its sweep, which lists it as unpaired.
-- **Is a slow reversal a step?** It looks like one. If a fast ramp goes +, -, -, + and a reversal takes more than twice as long as a repeat, nothing is paired. A tolerance above the ramp's largest gap gets the pairs back.
-- **Should a real drift cut a sweep?** It does, and a transition that falls at the cut is then in neither half. Raising the held quantity's tolerance keeps the sweep whole. The alternative is one sweep with a warning.
-- **Do settling and a wobble add up?** Within one pause, or within one sweep, they do, since the log can't tell them apart. So 0.04 K of settling and then a dip of 0.01 K, both before the magnet starts, are listed as a short cooling.
 - **Are a stepped sweep's steps holes?** If it takes two or more pairs of one current at each step, they usually are. Most of its distances are then only a wobble, and so is their median, so a crossing between two ordinary steps is marked. That's the rule as the ticket gives it. Leaving distances under the tolerance out of the median would stop it, but would miss the holes in a slow ramp.
 - **Should a hole with no crossing be mentioned?** It isn't. Nor is a crossing marked in a curve of two points, however far apart they are, since their distance is the median.
 
@@ -24,21 +14,26 @@ SPEC.md is a brief, so these were decided without the owner.
 7. A crossing in a hole is always marked, and no other is.
 
 ## Other rules
-- A sweep is named for the first quantity to move by its tolerance. It ends when that one turns back by its tolerance, or the other moves by its own. So a magnet sweep is cut in two if the temperature drifts that far.
+- A wobble is measured from peak to trough, so noise of ±0.02 K is a wobble of 0.04 K. One of exactly the tolerance counts as a real move.
+- A sweep is named for the first quantity to move by its tolerance. It ends when that one turns back by its tolerance, or the other moves by its own. So a magnet sweep is cut in two if the temperature drifts that far, and a transition at the cut is then in neither half.
 - A sweep sets off from the last row before it has moved by its tolerance. Drift is measured from there, so settling in the pause before doesn't count.
+- Settling and a wobble add up within one pause, or within one sweep, since the log can't tell them apart.
 - After a gradual turn, the next sweep begins after the farthest row. After a jump of at least the tolerance, backward or in the held quantity, it begins at the jump.
 - A jump onward starts no new sweep, since it looks like a large step. If you warm to 6 K and next log a cooling from 12 K, the warming keeps the first readings at 12 K.
 - When the held quantity starts to ramp, the old sweep may keep the ramp's first rows, up to the tolerance.
 - A pause belongs to a sweep beside it. Time plays no part in finding sweeps.
 - Rows in which both quantities move by their tolerances at once are unused. If both ramp more slowly, they give short sweeps, which `--min-rows` can set aside.
+- Opposite means exactly opposite: +1 mA pairs only with -1 mA. The log holds the current that the source was set to.
+- A reading with no partner isn't unused. It still belongs to its sweep, which lists it as unpaired.
 - Neighboring rows are paired first, earliest first. Then so are two that are both still unpaired and have just one row between them, if its current is 0. That row is listed as unpaired, and its voltage and time play no part.
-- An overloaded reading is never paired. Nor are two readings with a step in either gap between them. A step is a gap in the swept quantity of at least its tolerance, and more than twice the next gap. A sweep's last gap is compared with the one before.
+- An overloaded reading is never paired. Nor are two readings with a step in either gap between them. A step is a gap in the swept quantity of at least its tolerance, and more than twice the next gap. A sweep's last gap is compared with the one before. A slow reversal in a fast ramp counts as a step too.
 - The longest wait counts either way, in case the clock was set back. A reading that it keeps from one partner may still pair with another.
 - A point is at the mean temperature and field of its pair. A heading gives the median of the held quantity.
+- A temperature curve is read from its warm end, so warming and cooling through one transition give the same answer.
+- A magnet sweep gives the field at which it falls below, beside the temperature that was held. It's read from the end with the stronger field, or from its start if they're equally strong.
 - Each curve is judged from its own points alone, including which of its ends has the stronger field. A current with no pairs in a sweep has no curve there, and doesn't count as one of the sweep's sizes.
 - A crossing is interpolated on a straight line. A resistance equal to the threshold isn't below it, and a negative one is. A curve that crosses several times has them all listed.
 - A crossing is in a hole if the two points that it's interpolated between have one, even if it lies right on one of them. The median is of all the curve's distances, including those under the tolerance.
 - A curve with no crossing is said to be always or never below the threshold from its first point to its last. That says nothing about unpaired rows.
-- A magnet curve whose two ends have equally strong fields is read from its start.
 - A last row with no line ending isn't read, since it may be cut short. `curves` lists it as unused, and `rows` warns of it.
 - Any other damage stops the run, since every later row could inherit a wrong value.

@@ -43,6 +43,11 @@ A crossing is marked if it lies in a hole. Two neighboring points of a curve hav
 
 The exit code is 1 for a damaged log, 2 for a wrong option or a file that can't be read, and 3 if the readers disagree.
 
+## Limits
+- **A real drift cuts a sweep,** once the held quantity has moved by its tolerance. A transition right at the cut is then in neither half. To keep the sweep whole, raise `--tolerance` above the drift for a magnet sweep, or `--field-tolerance` for a temperature sweep.
+- **A slow reversal in a fast ramp looks like a step.** If the current goes +, -, -, + and a reversal takes more than twice as long as a repeat, nothing is paired. To get the pairs back, raise `--tolerance` above the ramp's largest gap, or `--field-tolerance` for a magnet sweep.
+- **Settling and a wobble can add up to a short sweep.** So 0.04 K of settling and then a dip of 0.01 K, both before the magnet starts, are listed as a short cooling. Raise `--tolerance` above their sum, or `--field-tolerance` if it's the field that settles. A larger `--min-rows` lists those rows as unused instead.
+
 ## What's proved
 - **Reading.** A log that's accepted gives one row for each logged line, in order and with that line's number. A last row with no line ending is marked as unfinished. The values in the rows, and which logs are refused, are only tested.
 - **The old reader.** Unless you pass `--no-compare`, rows are only reported if the old reader gave the same ones, and the comparison never refuses readers that agree. That they do agree is checked on each run. Rounding a row to the old reader's floats is only tested.

@@ -424,6 +424,37 @@ test "neighbors come first, and no pair spans two rests or a step" with scenario
   })
 }
 
+test "a wider tolerance keeps a drifting sweep whole, with its transition" with scenarios {
+  superconducting = "t=0 T=4 B=0 I=1 V=0\nI=-1\nT=4.03 B=1 I=1\nI=-1\n"
+  normal = "T=4.06 B=2 I=1 V=2\nI=-1 V=-2\nT=4.09 B=3 I=1 V=2\nI=-1 V=-2\n"
+  with_log("CRYOLOG 1\n{superconducting}{normal}", () => {
+    cut = run_command("curves log --threshold 1").stdout
+    expect cut.contains("in 2 sweeps") and not cut.contains("falls below")
+    whole = run_command("curves log --threshold 1 --tolerance 0.1").stdout
+    expect whole.contains("in 1 sweep") and whole.contains("falls below 1 ohm at 1.5 T\n")
+  })
+}
+
+test "a wider tolerance gets back the pairs of a fast ramp with slow reversals" with scenarios {
+  with_log("CRYOLOG 1\nt=0 T=9 B=0 I=1 V=0\nT=8.7 I=-1\nT=8.6\nT=8.3 I=1\n", () => {
+    expect run_command("curves log --threshold 1").stdout.contains("has no paired readings")
+    expect run_command("curves log --threshold 1 --tolerance 0.31").stdout
+      .contains("where it has pairs, from 8.85 K to 8.45 K\n")
+  })
+}
+
+test "a wider tolerance or more rows keep settling and a wobble from being a sweep" with scenarios {
+  pause = "t=0 T=4.04 B=0 I=1 V=0\nT=4.02\nT=4\nT=3.99\n"
+  with_log("CRYOLOG 1\n{pause}T=4 B=1\nB=2\nB=3\nB=4\nB=5\n", () => {
+    expect run_command("curves log --threshold 1").stdout
+      .starts_with("# Sweep 1, lines 2-5 (4 rows): cooling")
+    expect run_command("curves log --threshold 1 --tolerance 0.06").stdout
+      .starts_with("# Sweep 1, lines 2-10 (9 rows): field up")
+    expect run_command("curves log --threshold 1 --min-rows 5").stdout
+      .starts_with("# Unused, lines 2-5 (4 rows)")
+  })
+}
+
 test "a log of one row lists it as unused" with scenarios {
   stdout = """
     # Unused, line 2: neither temperature nor field moves by its tolerance
