@@ -20,7 +20,7 @@ Build it with `stet build`, which needs Python 3.11 and a C compiler. That write
 
 Without `--summary`, each sweep's points follow its heading, in columns that a plotting program can read. `tmp/main rows tmp/sample.cryo` prints the expanded rows as CSV.
 
-The two readings of a pair are neighbors, or have one row with the source off between them, so a log may go +, 0, -, 0. That row is listed as unpaired.
+The two readings of a pair are neighbors, or have one row with the source off between them, so a log may go +, 0, -, 0. That row, a rest, is listed as unpaired.
 
 Each size of current among a sweep's pairs has its own curve. If there are several, they're listed smallest first, and their tables follow in the same order:
 
@@ -56,7 +56,7 @@ The exit code is 1 for a damaged log, 2 for a wrong option or a file that can't 
 - **Pairs.** Each point of a sweep's curves comes from two rows of that same sweep, and is at their mean temperature and field. They have exactly opposite currents, are no further apart than the longest wait, and are neighbors or have just one row with no current between them. No pair spans a step, which is a gap of at least the tolerance that's more than twice the next gap, or at a sweep's end the one before. Each of the sweep's rows is in one pair or is listed as unpaired, and is only unpaired if it can't pair with the next, nor across a rest with a reading that no neighbor takes. A pair across a rest never takes a reading that could pair with its next row. A ramp whose current alternates, with no overload, no long wait and no gap more than twice its neighbor, leaves at most one reading over, and so does one with a rest after each reading, besides the rests.
 - **Curves.** Every pair is on exactly one curve, which has all of the sweep's pairs with that size of current and no others, in the log's order. The curves come smallest current first.
 - **Resistances.** A resistance is its pair's change in voltage over their change in current, and adding the same voltage to both readings doesn't change it. If the readings follow Ohm's law exactly, for a whole number of micro-ohms up to a gigaohm, that resistance comes back to 14 digits.
-- **Crossings.** A curve is read from its warm end, or the end with the stronger field. Each change of side has exactly one crossing, in order, which lies between its two points and says rightly whether the curve falls or rises. Those points have the same size of current. The crossing is marked if they have a hole between them and not otherwise, and the mark has their two levels, lower first. Just where it lies between them is only tested.
+- **Crossings.** A curve is read from its warm end, or the end with the stronger field. Each change of side has exactly one crossing, in order, which lies between its two points and says rightly whether the curve falls or rises. Those points have the same size of current. The crossing is marked if they have a hole between them and not otherwise, and the mark has their two levels, lower first. Just where a crossing lies between its points is only tested.
 - **The report.** It has one entry for each stretch, in order, and a sweep's entry is made from that sweep's rows alone. The wording of an entry and of the totals is only tested, including how line numbers, points, crossings and marks are written out, and the span of "always below" or "never below".
 - **No crash or hang** while finding sweeps, pairs or crossings, short of running out of memory. That doesn't cover reading the log or writing the report.
 
@@ -65,4 +65,4 @@ The claims stand at the top of their functions, and most of the terms that they 
 ## What's only tested
 Besides the parts named above, the options, the exit codes, the CSV and the old Python module are only tested.
 
-The readers are compared on generated and damaged logs, and the pairing is compared with a slow version that makes two passes. The built program is run on simulated measurements of up to 500,000 rows. Smaller ones have negative fields, currents of several orders and sizes, steps, rests, overloads and missed readings, and each of their printed points is checked against the two lines that it comes from. It hasn't been tried on a real cryostat's log.
+The readers are compared on generated and damaged logs, and the pairing is compared with a slow version that makes two passes. The built program is run on simulated measurements of up to 500,000 rows, and on a sweep with 100,000 sizes of current. Smaller ones have negative fields, currents of several orders and sizes, steps, rests, overloads and missed readings, and each of their printed points is checked against the two lines that it comes from. It hasn't been tried on a real cryostat's log.

@@ -81,6 +81,14 @@ class MeasurementTest(unittest.TestCase):
         self.assertAlmostEqual(float(low), 6, delta=0.05)
         self.assertAlmostEqual(float(high), 12, delta=0.05)
 
+    def test_a_sweep_with_a_new_current_for_every_pair(self):
+        currents = [sign * size * 1e-9 for size in range(100_000, 0, -1) for sign in (1, -1)]
+        rows = simulate(len(currents), [(4, 0)], currents)
+        report = report_on(row._replace(temperature=10 - row.time // 2 * 1e-5) for row in rows)
+        listed = re.findall(r"^#   at (\S+) A: ", report, re.MULTILINE)
+        self.assertEqual([round(float(text) * 1e9) for text in listed], list(range(1, 100_001)))
+        self.assertEqual(report.count("# temperature_K"), len(listed))
+
 
 if __name__ == "__main__":
     unittest.main()
