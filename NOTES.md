@@ -1,8 +1,7 @@
 # Notes
 
 ## Open questions
-- **Are a stepped sweep's steps holes?** If it takes two or more pairs of one current at each step, they usually are. Most of its distances are then only a wobble, and so is their median, so a crossing between two ordinary steps is marked. That's the rule as the ticket gives it. Leaving distances under the tolerance out of the median would stop it, but would miss the holes in a slow ramp.
-- **Should a hole with no crossing be mentioned?** It isn't. Nor is a crossing marked in a curve of two points, however far apart they are, since their distance is the median.
+- **Should a half of just one point have a line?** It does. A magnet curve that barely passes zero, such as one at -0.1, 0.4 and 0.9 T, is weakest at one of its ends, and is halved there. That half's note is `no normal end`, or with `--normal`, `above half` or `below half`.
 
 ## Rules that must always hold
 1. Every row that I logged is in exactly one sweep, or is listed as unused.
@@ -12,6 +11,9 @@
 5. A steady stray voltage doesn't change my resistances.
 6. Every pair is on exactly one curve. The temperature that I'm given lies between two neighboring points that were taken with the same size of current, one at or above my threshold and one below it.
 7. A crossing in a hole is always marked, and no other is.
+8. Every sweep is in the table of transitions, and every curve has exactly one line, or two if it's halved.
+9. Each onset, midpoint and foot lies between two neighboring points of its curve, the first at or above its level and the second below it.
+10. Along the curve, however noisy, the onset never comes after the midpoint, nor the midpoint after the foot.
 
 ## Other rules
 - A wobble is measured from peak to trough, so noise of ±0.02 K is a wobble of 0.04 K. One of exactly the tolerance counts as a real move.
@@ -34,6 +36,11 @@
 - Each curve is judged from its own points alone, including which of its ends has the stronger field. A current with no pairs in a sweep has no curve there, and doesn't count as one of the sweep's sizes.
 - A crossing is interpolated on a straight line. A resistance equal to the threshold isn't below it, and a negative one is. A curve that crosses several times has them all listed.
 - A crossing is in a hole if the two points that it's interpolated between have one, even if it lies right on one of them. The median is of all the curve's distances, including those under the tolerance.
+- A stepped sweep's steps are usually holes if it takes two or more pairs of one current at each step, since most of its distances are then only a wobble, and so is their median.
+- A hole with no crossing isn't mentioned. A curve of two points has no hole, however far apart they are, since their distance is the median.
 - A curve with no crossing is said to be always or never below the threshold from its first point to its last. That says nothing about unpaired rows.
-- A last row with no line ending isn't read, since it may be cut short. `curves` lists it as unused, and `rows` warns of it.
+- A point at exactly 90%, 50% or 10% of the normal resistance isn't below that level, and one that's exactly 10% from the median is within 10% of it.
+- "Along the curve" means in the order of its points, from the normal end. If the swept quantity wobbles between them, an onset may be colder than its midpoint, or at a weaker field.
+- A half's normal resistance comes from a tenth of that half's points, counting the one that the halves share.
+- A last row with no line ending isn't read, since it may be cut short. `curves` lists it as unused, and `rows` and `transitions` warn of it.
 - Any other damage stops the run, since every later row could inherit a wrong value.
