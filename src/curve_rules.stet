@@ -9,6 +9,7 @@ pub spec fn Point.stands_for(self, a: Row, b: Row) -> Bool {
     and (2 * @field.units - a.field.units - b.field.units).abs() <= 1
     and @current == max(a.current, b.current)
     and identical(@ohms, pairs.resistance(a, b))
+    and @swing == pairs.swing(a, b)
 }
 
 // Each point is on the one curve that has its current. A curve has no other points, and keeps their
@@ -100,7 +101,7 @@ spec fn distances(points: [Point], axis: Axis) -> [Int] {
 }
 
 // At least half of the values are this small, and fewer than half are smaller.
-spec fn is_median(median: Int, values: [Int]) -> Bool {
+pub spec fn is_median(median: Int, values: [Int]) -> Bool {
   2 * values.count(value => value < median)
     < values.size
     <= 2 * values.count(value => value <= median)

@@ -2,13 +2,16 @@
 part curve_rules
 
 import ./logs { Level, Micro, Row, Signal }
-import ./pairs { MaxWait, Ohms, Pairing }
+import ./pairs { MaxWait, Ohms, Pairing, Swing }
 import ./sweeps { Axis, Direction, Tolerance, Tolerances }
 
 pub type Threshold = F64 where it > 0.0 and it.is_finite(), "must be more than 0"
 
-// One pair of readings, at the mean of their temperatures and fields.
-pub data Point { temperature: Level, field: Level, current: Signal, ohms: Ohms }
+pub type Amplitude = Signal where it > 0  // The size of a current.
+
+// One pair of readings, at the mean of their temperatures and fields. Its resistance is its swing
+// over twice its current, so the swings of one curve are in exact proportion to its resistances.
+pub data Point { temperature: Level, field: Level, current: Amplitude, swing: Swing, ohms: Ohms }
 
 pub type Curve {
   pub readonly direction: Direction,
@@ -43,6 +46,7 @@ fn Point.of(a: Row, b: Row) -> Point {
     temperature: mean(a.temperature, b.temperature),
     field: mean(a.field, b.field),
     current: a.current.abs(),
+    swing: pairs.swing(a, b),
     ohms: pairs.resistance(a, b),
   }
 }
@@ -142,7 +146,7 @@ fn median_distance(points: [Point], axis: Axis) -> Micro {
 }
 
 // The lower middle of a sorted list is its median.
-proof fn middle_is_median(values: [Int]) {
+pub proof fn middle_is_median(values: [Int]) {
   require values.size > 0,
     every j in 0..values.size {
       every i in 0..j { values[i] <= values[j] }

@@ -2,9 +2,12 @@ const tolerances = Tolerances { temperature: 1, field: 1 }
 
 // Makes a curve from each point's swept level and its resistance.
 fn curve(direction: Direction, values: [(Level, F64)]) -> Curve {
-  points = values.map(((level, ohms)) => match direction.swept {
-    :temperature => Point { temperature: level, field: 0, current: 1, ohms }
-    :field => Point { temperature: 2, field: level, current: 1, ohms }
+  points = values.map(((level, ohms)) => {
+    swing = logs.Pico.from_float(2.0 * ohms, :half_even) else panic("the resistances are small")
+    match direction.swept {
+      :temperature => Point { temperature: level, field: 0, current: 1, swing, ohms }
+      :field => Point { temperature: 2, field: level, current: 1, swing, ohms }
+    }
   })
 
   Curve { direction, current: 1, points }
@@ -21,7 +24,7 @@ test "a point is midway between its readings" {
   ]
 
   found = measure(sweep, :cooling, Tolerances { temperature: 0.5, field: 0.5 }, 300)
-  point = Point { temperature: 8.5, field: 0.15, current: 0.5, ohms: 2.0 }
+  point = Point { temperature: 8.5, field: 0.15, current: 0.5, swing: 2, ohms: 2.0 }
   expect found.curves == [Curve { direction: :cooling, current: 0.5, points: [point] }]
   expect found.unpaired_lines == [7]
 }
@@ -34,7 +37,7 @@ test "a magnet sweep's steps are judged by the field and its tolerance" {
     Row { ..row, line: 4, field: -1, voltage: -3 },
   ]
   found = measure(sweep, :field_down, Tolerances { temperature: 5, field: 0.5 }, 300)
-  point = Point { temperature: 4, field: -1, current: 1, ohms: 3.0 }
+  point = Point { temperature: 4, field: -1, current: 1, swing: 6, ohms: 3.0 }
   expect found.curves == [Curve { direction: :field_down, current: 1, points: [point] }]
   expect found.unpaired_lines == [2]
 }

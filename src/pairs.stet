@@ -9,6 +9,9 @@ import ./sweeps { Axis, Tolerance }
 // The format's largest voltage over its smallest current is within this range.
 pub type Ohms = F64 where it.abs() <= 1e16
 
+// How much higher the voltage is with the forward current than with the reversed one.
+pub type Swing = Pico where -2000 < it < 2000
+
 pub type MaxWait = Milli where it > 0, "must be more than 0"  // Seconds.
 
 // These hold positions in the sweep's rows.
@@ -142,6 +145,15 @@ pub fn resistance(a: Row, b: Row) -> Ohms {
   (forward, reversed) = if a.current > 0 { (a, b) } else { (b, a) }
   (some(high), some(low)) = (forward.voltage, reversed.voltage) else panic("partners have voltages")
   F64((high - low).units) / F64((forward.current - reversed.current).units)
+}
+
+pub fn swing(a: Row, b: Row) -> Swing {
+  proved require are_partners(a, b)
+  claim never panics
+  claim identical(resistance(a, b), F64(result.units) / F64(2 * a.current.units.abs()))
+
+  (some(first), some(second)) = (a.voltage, b.voltage) else panic("partners have voltages")
+  if a.current > 0 { first - second } else { second - first }
 }
 
 // Adding the same voltage to both readings doesn't change a single bit of the resistance.

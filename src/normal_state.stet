@@ -1,0 +1,108 @@
+// A curve's normal resistance, and the three levels that a transition is measured at.
+//
+// Each level is worked out exactly and then rounded once, as a point's resistance is. So a point
+// that's right on a level gets the same float, and isn't below it. Multiplying floats wouldn't do,
+// since 0.1 * 3.0 is more than 0.3.
+import arrays
+import ./curves { Amplitude, Point, Threshold }
+import ./logs { Pico }
+import ./pairs { Swing }
+
+const fewest_points = 5
+
+// These are 100%, 90%, 50% and 10% of the normal resistance.
+pub data Normal { ohms: Threshold, onset: Threshold, midpoint: Threshold, foot: Threshold }
+  where onset >= midpoint >= foot
+
+// A normal resistance that the user typed.
+pub fn Normal.given(ohms: Threshold) -> Normal {
+  claim result.ohms == ohms
+
+  (digits, exponent) = ohms.decimal_digits() else panic("a threshold is finite")
+
+  // A level that's too small for a float is rounded up, so that 0 ohms is still below it.
+  smallest = F64.from_bits(1)
+  [onset, midpoint, foot] = arrays.map([9, 5, 1], tenths => {
+    max(F64.from_decimal(tenths * digits, exponent - 1), smallest)
+  })
+
+  Normal { ohms, onset, midpoint, foot }
+}
+
+spec fn is_share(level: F64, share: F64, whole: F64) -> Bool {
+  (level - share * whole).abs() <= 1e-14 * whole
+}
+
+fn Normal.measured(swing: Swing, current: Amplitude) -> Normal {
+  require swing > 0
+  claim is_share(result.onset, 0.9, result.ohms)
+  claim is_share(result.midpoint, 0.5, result.ohms)
+  claim is_share(result.foot, 0.1, result.ohms)
+
+  (volts, amperes) = (swing.units, 2 * current.units)
+  Normal {
+    ohms: F64(volts) / F64(amperes),
+    onset: F64(9 * volts) / F64(10 * amperes),
+    midpoint: F64(volts) / F64(2 * amperes),
+    foot: F64(volts) / F64(10 * amperes),
+  }
+}
+
+// The swings of the first tenth of the points, rounded up, but at least five.
+spec fn end_swings(points: [Point]) -> [Int] {
+  points[..min(max((points.size + 9) / 10, 5), points.size)].map(point => point.swing.units)
+}
+
+// There are enough of them, their median is more than 0, and three quarters are within 10% of it.
+spec fn are_flat_at(median: Int, swings: [Int]) -> Bool {
+  close = swings.count(swing => 9 * median <= 10 * swing <= 11 * median)
+  swings.size >= 5
+    and curves.is_median(median, swings)
+    and median > 0
+    and 4 * close >= 3 * swings.size
+}
+
+// The median swing of the first points, if they're flat.
+fn flat_swing(points: [Point]) -> Swing? {
+  spec swings = end_swings(points)
+  claim if result is some(median) { are_flat_at(median.units, swings) }
+  claim if result is none {
+    every median in swings { not are_flat_at(median, swings) }
+  }
+
+  if points.size < fewest_points { return none }
+
+  var end = points[..max(points.size.ceil_div(10), fewest_points)].map(point => point.swing.units)
+  prove end == swings
+  end.sort()
+  proof curves.middle_is_median(end)
+  median = end[(end.size - 1) / 2]
+  prove curves.is_median(median, swings)
+  prove every other in swings {
+    if curves.is_median(other, swings) { other == median }
+  } by {
+    median_is_unique(other, median, swings)
+  }
+
+  close = end.count(swing => (swing - median).abs() * 10 <= median)
+  prove close == swings.count(swing => (swing - median).abs() * 10 <= median)
+  prove close == swings.count(swing => 9 * median <= 10 * swing <= 11 * median)
+  if median > 0 and 4 * close >= 3 * end.size { Pico.units(median) } else { none }
+}
+
+proof fn median_is_unique(a: Int, b: Int, values: [Int]) {
+  claim if curves.is_median(a, values) and curves.is_median(b, values) { a == b }
+}
+
+// The points have one size of current, and begin at the normal end.
+pub fn find(points: [Point]) -> Normal? {
+  claim never panics
+  claim terminates
+  claim (result is none) == (flat_swing(points) is none)
+  claim if result is some(normal) and flat_swing(points) is some(median) {
+    normal.ohms == F64(median.units) / F64(2 * points[0].current.units)
+  }
+
+  swing = try flat_swing(points)
+  Normal.measured(swing, points[0].current)
+}
