@@ -69,7 +69,7 @@ spec fn point_count(curves: [Curve]) -> Int { curves.sum(curve => curve.points.s
 pub spec fn Measurement.row_count(self) -> Int { 2 * point_count(@curves) + @unpaired_lines.size }
 
 // The points, starting from the warm end, or from the end with the stronger field.
-spec fn Curve.from_normal_end(self) -> [Point] {
+pub spec fn Curve.from_normal_end(self) -> [Point] {
   (some(first), some(last)) = (@points.first(), @points.last()) else return @points
   is_backward = match @direction {
     :cooling => false
@@ -85,7 +85,7 @@ spec fn changes_side(points: [Point], at: Int, threshold: Threshold) -> Bool {
 }
 
 // The levels of a point and the one before it, lower first, in millionths.
-spec fn span_before(points: [Point], at: Int, axis: Axis) -> (Int, Int) {
+pub spec fn span_before(points: [Point], at: Int, axis: Axis) -> (Int, Int) {
   (some(from), some(to)) = (points.get(at - 1), points.get(at)) else return (0, 0)
   (a, b) = match axis {
     :temperature => (from.temperature.units, to.temperature.units)
@@ -95,7 +95,7 @@ spec fn span_before(points: [Point], at: Int, axis: Axis) -> (Int, Int) {
   (min(a, b), max(a, b))
 }
 
-spec fn distances(points: [Point], axis: Axis) -> [Int] {
+pub spec fn distances(points: [Point], axis: Axis) -> [Int] {
   range_list(1, points.size)
     .map(at => span_before(points, at, axis).1 - span_before(points, at, axis).0)
 }
@@ -109,7 +109,7 @@ pub spec fn is_median(median: Int, values: [Int]) -> Bool {
 
 // To be more than five times the median is to be more than five times each of at least half of
 // them.
-spec fn is_hole(width: Int, all: [Int], tolerance: Tolerance) -> Bool {
+pub spec fn is_hole(width: Int, all: [Int], tolerance: Tolerance) -> Bool {
   width >= tolerance.units and 2 * all.count(other => width > 5 * other) >= all.size
 }
 

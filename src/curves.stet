@@ -94,7 +94,7 @@ pub fn measure(
 pub fn Point.is_below(self, threshold: Threshold) -> Bool { @ohms < threshold }
 
 // A superconductor is normal at the warm end of a curve, or at the end with the stronger field.
-fn Curve.ends_normal(self) -> Bool {
+pub fn Curve.ends_normal(self) -> Bool {
   (some(first), some(last)) = (@points.first(), @points.last()) else return false
   match @direction.swept {
     :temperature => @direction.is_rising
@@ -103,7 +103,7 @@ fn Curve.ends_normal(self) -> Bool {
 }
 
 // Where a straight line between two points on opposite sides of the threshold meets it.
-fn interpolate(a: Point, b: Point, axis: Axis, threshold: Threshold) -> Level {
+pub fn interpolate(a: Point, b: Point, axis: Axis, threshold: Threshold) -> Level {
   proved require a.is_below(threshold) != b.is_below(threshold)
   claim never panics
   claim min(a.level(axis), b.level(axis)) <= result <= max(a.level(axis), b.level(axis))
@@ -134,7 +134,7 @@ proof fn share_of_span_fits(span: Int, share: F64) {
 fn distance(a: Point, b: Point, axis: Axis) -> Micro { (b.level(axis) - a.level(axis)).abs() }
 
 // Of two middle distances, this is the smaller.
-fn median_distance(points: [Point], axis: Axis) -> Micro {
+pub fn median_distance(points: [Point], axis: Axis) -> Micro {
   require points.size >= 2
   claim is_median(result.units, distances(points, axis))
 
@@ -156,12 +156,12 @@ pub proof fn middle_is_median(values: [Int]) {
 }
 
 // Comparing a width with the median is as good as counting the distances that it dwarfs.
-proof fn median_decides_holes(width: Int, median: Int, all: [Int], tolerance: Tolerance) {
+pub proof fn median_decides_holes(width: Int, median: Int, all: [Int], tolerance: Tolerance) {
   require is_median(median, all)
   claim is_hole(width, all, tolerance) == (width >= tolerance.units and width > 5 * median)
 }
 
-fn hole_between(a: Point, b: Point, axis: Axis, tolerance: Tolerance, median: Micro) -> Hole? {
+pub fn hole_between(a: Point, b: Point, axis: Axis, tolerance: Tolerance, median: Micro) -> Hole? {
   (low, high) = (min(a.level(axis), b.level(axis)), max(a.level(axis), b.level(axis)))
   if high - low >= tolerance and high - low > median * 5 { Hole { low, high } } else { none }
 }

@@ -1,0 +1,93 @@
+// One onset, midpoint and foot for a curve, however often noise takes it across their levels.
+part transition_rules
+
+import ./curves { Curve, Point, Threshold }
+import ./logs { Level, Micro }
+import ./normal_state { Normal }
+import ./sweeps { Axis, Tolerance, Tolerances }
+
+// A place between two neighboring points. `cut` is the number of points before it.
+pub data Place { cut: Size, temperature: Level, field: Level, is_in_hole: Bool }
+
+// Where a curve falls below a level.
+pub type Fall = before_first | between(Place) | after_last
+
+pub data Transition { normal: Normal, onset: Fall, midpoint: Fall, foot: Fall }
+
+// What decides where a whole curve has holes.
+data Spacing { axis: Axis, tolerance: Tolerance, median: Micro }
+
+pub fn Place.level(self, axis: Axis) -> Level {
+  match axis {
+    :temperature => @temperature
+    :field => @field
+  }
+}
+
+fn Spacing.of(curve: Curve, tolerances: Tolerances) -> Spacing {
+  axis = curve.direction.swept
+
+  // One point has no distances, and no two points for a place to lie between.
+  median: Micro = if curve.points.size < 2 { 0 } else { curves.median_distance(curve.points, axis) }
+  Spacing { axis, tolerance: tolerances.along(axis), median }
+}
+
+// The earliest cut that leaves the fewest points on the wrong side of the level.
+fn best_cut(points: [Point], level: Threshold) -> Size {
+  claim is_best_cut(result, points, level)
+
+  // `excess` is how many more are on the wrong side of the latest cut than of the best.
+  var best: Size = 0, excess = 0
+  for at, point in points {
+    invariant best <= at and 0 <= excess <= at
+    invariant excess == misplaced(points, at, level) - misplaced(points, best, level)
+    invariant every cut in 0..=at { beats(best, cut, points, level) }
+
+    proof moving_cut(points, at, level)
+    excess += if point.is_below(level) { 1 } else { -1 }
+    if excess < 0 {
+      best = at + 1
+      excess = 0
+    }
+  }
+
+  best
+}
+
+fn fall(points: [Point], level: Threshold, spacing: Spacing) -> Fall {
+  claim is_best_cut(result.cut(points), points, level)
+  claim result.lies_on(points, level)
+
+  cut = best_cut(points, level)
+  if cut == 0 { return :before_first }
+  if cut == points.size { return :after_last }
+
+  proof best_cut_is_a_fall(cut, points, level)
+  (a, b) = (points[cut - 1], points[cut])
+  hole = curves.hole_between(a, b, spacing.axis, spacing.tolerance, spacing.median)
+  :between(Place {
+    cut,
+    temperature: curves.interpolate(a, b, :temperature, level),
+    field: curves.interpolate(a, b, :field, level),
+    is_in_hole: hole is not none,
+  })
+}
+
+// The points begin at the normal end. There's no transition without a normal resistance.
+fn judge(points: [Point], given: Normal?, spacing: Spacing) -> Transition? {
+  normal = try (given else normal_state.find(points))
+  Transition {
+    normal,
+    onset: fall(points, normal.onset, spacing),
+    midpoint: fall(points, normal.midpoint, spacing),
+    foot: fall(points, normal.foot, spacing),
+  }
+}
+
+pub fn find(curve: Curve, given: Normal?, tolerances: Tolerances) -> Transition? {
+  claim never panics
+  claim terminates
+
+  points = if curve.ends_normal() { curve.points.reversed() } else { curve.points }
+  judge(points, given, Spacing.of(curve, tolerances))
+}
