@@ -109,7 +109,7 @@ pub spec fn is_median(median: Int, values: [Int]) -> Bool {
 
 // To be more than five times the median is to be more than five times each of at least half of
 // them.
-pub spec fn is_hole(width: Int, all: [Int], tolerance: Tolerance) -> Bool {
+spec fn is_hole(width: Int, all: [Int], tolerance: Tolerance) -> Bool {
   width >= tolerance.units and 2 * all.count(other => width > 5 * other) >= all.size
 }
 

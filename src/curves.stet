@@ -131,6 +131,36 @@ proof fn share_of_span_fits(span: Int, share: F64) {
   }
 }
 
+// Where a curve falls through two thresholds at once, rounding can't put the lower one first.
+pub proof fn interpolation_keeps_order(
+  a: Point,
+  b: Point,
+  axis: Axis,
+  high: Threshold,
+  low: Threshold,
+) {
+  require a.ohms >= high >= low > b.ohms
+  claim if a.level(axis) <= b.level(axis) {
+    interpolate(a, b, axis, high) <= interpolate(a, b, axis, low)
+  } else {
+    interpolate(a, b, axis, high) >= interpolate(a, b, axis, low)
+  }
+
+  span = (b.level(axis) - a.level(axis)).units
+  prove high - a.ohms >= low - a.ohms
+  prove b.ohms - a.ohms < 0.0
+  (near, far) = ((high - a.ohms) / (b.ohms - a.ohms), (low - a.ohms) / (b.ohms - a.ohms))
+  prove near <= far
+  prove 0.0 <= near and far <= 1.0
+  if span >= 0 {
+    prove F64(span) * near <= F64(span) * far
+    prove (F64(span) * near).round() <= (F64(span) * far).round()
+  } else {
+    prove F64(span) * near >= F64(span) * far
+    prove (F64(span) * near).round() >= (F64(span) * far).round()
+  }
+}
+
 fn distance(a: Point, b: Point, axis: Axis) -> Micro { (b.level(axis) - a.level(axis)).abs() }
 
 // Of two middle distances, this is the smaller.
@@ -156,7 +186,7 @@ pub proof fn middle_is_median(values: [Int]) {
 }
 
 // Comparing a width with the median is as good as counting the distances that it dwarfs.
-pub proof fn median_decides_holes(width: Int, median: Int, all: [Int], tolerance: Tolerance) {
+proof fn median_decides_holes(width: Int, median: Int, all: [Int], tolerance: Tolerance) {
   require is_median(median, all)
   claim is_hole(width, all, tolerance) == (width >= tolerance.units and width > 5 * median)
 }

@@ -39,6 +39,63 @@ spec fn Fall.lies_on(self, points: [Point], level: Threshold) -> Bool {
     and is_between(place.field, a.field, b.field)
 }
 
+spec fn Transition.lies_on(self, points: [Point]) -> Bool {
+  opaque
+  @onset.lies_on(points, @normal.onset)
+    and @midpoint.lies_on(points, @normal.midpoint)
+    and @foot.lies_on(points, @normal.foot)
+    and is_best_cut(@onset.cut(points), points, @normal.onset)
+    and is_best_cut(@midpoint.cut(points), points, @normal.midpoint)
+    and is_best_cut(@foot.cut(points), points, @normal.foot)
+}
+
+// A place is where a crossing of the same level would be.
+spec fn Fall.is_interpolated(self, points: [Point], level: Threshold) -> Bool {
+  :between(place) = self else return true
+  (some(a), some(b)) = (points.get(place.cut - 1), points.get(place.cut)) else return false
+  a.is_below(level) != b.is_below(level)
+    and place.temperature == curves.interpolate(a, b, :temperature, level)
+    and place.field == curves.interpolate(a, b, :field, level)
+}
+
+// It's at an earlier cut, or at the same one and no farther from the point before it.
+spec fn Fall.is_no_later_than(self, other: Fall, points: [Point]) -> Bool {
+  if self is :between(first) and other is :between(second) and first.cut == second.cut {
+    from = points.get(first.cut - 1) else return false
+    return is_between(first.temperature, from.temperature, second.temperature)
+      and is_between(first.field, from.field, second.field)
+  }
+
+  @cut(points) <= other.cut(points)
+}
+
+spec fn Transition.is_in_order(self, points: [Point]) -> Bool {
+  opaque
+  @onset.is_no_later_than(@midpoint, points) and @midpoint.is_no_later_than(@foot, points)
+}
+
+// It tells which distances `curves` would take for holes.
+spec fn Spacing.is_of(self, curve: Curve, tolerances: Tolerances) -> Bool {
+  @axis == curve.direction.swept
+    and @tolerance == tolerances.along(@axis)
+    and (curve.points.size < 2
+      or curves.is_median(@median.units, curves.distances(curve.points, @axis)))
+}
+
+spec fn Fall.is_marked_by(self, spacing: Spacing, points: [Point]) -> Bool {
+  :between(place) = self else return true
+  (low, high) = curves.span_before(points, place.cut, spacing.axis)
+  place.is_in_hole
+    == (high - low >= spacing.tolerance.units and high - low > 5 * spacing.median.units)
+}
+
+spec fn Transition.is_marked_by(self, spacing: Spacing, points: [Point]) -> Bool {
+  opaque
+  @onset.is_marked_by(spacing, points)
+    and @midpoint.is_marked_by(spacing, points)
+    and @foot.is_marked_by(spacing, points)
+}
+
 // Moving a cut past a point changes only that point's side.
 proof fn moving_cut(points: [Point], at: Int, level: Threshold) {
   require 0 <= at < points.size
@@ -53,4 +110,49 @@ proof fn best_cut_is_a_fall(cut: Int, points: [Point], level: Threshold) {
 
   moving_cut(points, cut - 1, level)
   moving_cut(points, cut, level)
+}
+
+// A point that's below the lower level is below the higher one too, so moving a cut onward never
+// helps the higher level more.
+proof fn later_cut_favors_lower_level(
+  points: [Point],
+  from: Int,
+  to: Int,
+  high: Threshold,
+  low: Threshold,
+) {
+  require 0 <= from <= to <= points.size, high >= low
+  claim misplaced(points, to, high) - misplaced(points, from, high)
+    >= misplaced(points, to, low) - misplaced(points, from, low)
+  decreases to - from
+
+  if from < to {
+    later_cut_favors_lower_level(points, from, to - 1, high, low)
+    moving_cut(points, to - 1, high)
+    moving_cut(points, to - 1, low)
+  }
+}
+
+proof fn higher_level_comes_first(
+  first: Fall,
+  second: Fall,
+  points: [Point],
+  high: Threshold,
+  low: Threshold,
+) {
+  require high >= low
+  require is_best_cut(first.cut(points), points, high), is_best_cut(second.cut(points), points, low)
+  require first.lies_on(points, high), second.lies_on(points, low)
+  require first.is_interpolated(points, high), second.is_interpolated(points, low)
+  claim first.is_no_later_than(second, points)
+
+  if second.cut(points) < first.cut(points) {
+    later_cut_favors_lower_level(points, second.cut(points), first.cut(points), high, low)
+  }
+
+  prove first.cut(points) <= second.cut(points)
+  if first is :between(one) and second is :between(other) and one.cut == other.cut {
+    curves.interpolation_keeps_order(points[one.cut - 1], points[one.cut], :temperature, high, low)
+    curves.interpolation_keeps_order(points[one.cut - 1], points[one.cut], :field, high, low)
+  }
 }

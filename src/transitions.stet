@@ -25,6 +25,8 @@ pub fn Place.level(self, axis: Axis) -> Level {
 }
 
 fn Spacing.of(curve: Curve, tolerances: Tolerances) -> Spacing {
+  claim result.is_of(curve, tolerances)
+
   axis = curve.direction.swept
 
   // One point has no distances, and no two points for a place to lie between.
@@ -57,6 +59,8 @@ fn best_cut(points: [Point], level: Threshold) -> Size {
 fn fall(points: [Point], level: Threshold, spacing: Spacing) -> Fall {
   claim is_best_cut(result.cut(points), points, level)
   claim result.lies_on(points, level)
+  claim result.is_interpolated(points, level)
+  claim result.is_marked_by(spacing, points)
 
   cut = best_cut(points, level)
   if cut == 0 { return :before_first }
@@ -75,13 +79,18 @@ fn fall(points: [Point], level: Threshold, spacing: Spacing) -> Fall {
 
 // The points begin at the normal end. There's no transition without a normal resistance.
 fn judge(points: [Point], given: Normal?, spacing: Spacing) -> Transition? {
+  claim identical(result?.normal, given else normal_state.find(points))
+  claim if result is some(found) { found.lies_on(points) }
+  claim if result is some(found) { found.is_marked_by(spacing, points) }
+  claim if result is some(found) { found.is_in_order(points) }
+
   normal = try (given else normal_state.find(points))
-  Transition {
-    normal,
-    onset: fall(points, normal.onset, spacing),
-    midpoint: fall(points, normal.midpoint, spacing),
-    foot: fall(points, normal.foot, spacing),
-  }
+  onset = fall(points, normal.onset, spacing)
+  midpoint = fall(points, normal.midpoint, spacing)
+  foot = fall(points, normal.foot, spacing)
+  proof higher_level_comes_first(onset, midpoint, points, normal.onset, normal.midpoint)
+  proof higher_level_comes_first(midpoint, foot, points, normal.midpoint, normal.foot)
+  Transition { normal, onset, midpoint, foot }
 }
 
 pub fn find(curve: Curve, given: Normal?, tolerances: Tolerances) -> Transition? {
