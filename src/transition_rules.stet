@@ -1,6 +1,38 @@
 // The terms that the claims about transitions use, and their lemmas.
 part of transitions
 
+spec fn is_halved(curve: Curve, tolerance: Tolerance) -> Bool {
+  (some(first), some(last)) = (curve.points.first(), curve.points.last()) else return false
+  (from, to) = (first.field.units, last.field.units)
+  curve.direction is :field_down | :field_up
+    and (from < 0) != (to < 0)
+    and from.abs() >= tolerance.units
+    and to.abs() >= tolerance.units
+}
+
+pub spec fn part_count(curve: Curve, tolerance: Tolerance) -> Int {
+  if is_halved(curve, tolerance) { 2 } else { 1 }
+}
+
+spec fn is_first_weakest(at: Int, points: [Point]) -> Bool {
+  0 <= at < points.size and every i, point in points {
+    (weakest, other) = (points[at].field.units.abs(), point.field.units.abs())
+    weakest < other or (weakest == other and at <= i)
+  }
+}
+
+spec fn are_parts_of(all: [List<Point>], curve: Curve, tolerance: Tolerance) -> Bool {
+  if not is_halved(curve, tolerance) {
+    return all.size == 1 and identical(all[0], curve.from_normal_end())
+  }
+
+  if all.size != 2 { return false }
+  shared = all[0].size - 1
+  is_first_weakest(shared, curve.points)
+    and identical(all[0], curve.points[..shared + 1])
+    and identical(all[1], curve.points[shared..].reversed())
+}
+
 // The points on the wrong side: below the level before the cut, or at or above it after.
 spec fn misplaced(points: [Point], cut: Int, level: Threshold) -> Int {
   opaque

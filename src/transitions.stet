@@ -93,10 +93,44 @@ fn judge(points: [Point], given: Normal?, spacing: Spacing) -> Transition? {
   Transition { normal, onset, midpoint, foot }
 }
 
-pub fn find(curve: Curve, given: Normal?, tolerances: Tolerances) -> Transition? {
+// Where a magnet curve that goes through zero is halved: at its first point of weakest field.
+fn halving_point(curve: Curve, tolerance: Tolerance) -> Size? {
+  claim (result is not none) == is_halved(curve, tolerance)
+  claim if result is some(at) { is_first_weakest(at, curve.points) }
+
+  if curve.direction.swept != :field { return none }
+  (first, last) = ((try curve.points.first()).field, (try curve.points.last()).field)
+  if min(first, last) > -tolerance or max(first, last) < tolerance { return none }
+  try curve.points.find_min_by(point => point.field.abs())
+}
+
+// The whole curve or its two halves, in the log's order. Each begins at its own normal end.
+fn parts(curve: Curve, tolerance: Tolerance) -> List<List<Point>> {
+  claim result.size == part_count(curve, tolerance)
+  claim are_parts_of(result, curve, tolerance)
+
+  points = curve.points
+  if halving_point(curve, tolerance) is some(at) {
+    return [points[..at + 1], points[at..].reversed()]
+  }
+
+  [if curve.ends_normal() { points.reversed() } else { points }]
+}
+
+// Gives an answer for the curve, or one for each half.
+pub fn find(curve: Curve, given: Normal?, tolerances: Tolerances) -> List<Transition?> {
   claim never panics
   claim terminates
+  claim result.size == part_count(curve, tolerances.field)
+  claim every i, points in parts(curve, tolerances.field) {
+    identical(result[i]?.normal, given else normal_state.find(points))
+      and if result[i] is some(found) {
+        found.lies_on(points)
+          and found.is_in_order(points)
+          and found.is_marked_by(Spacing.of(curve, tolerances), points)
+      }
+  }
 
-  points = if curve.ends_normal() { curve.points.reversed() } else { curve.points }
-  judge(points, given, Spacing.of(curve, tolerances))
+  spacing = Spacing.of(curve, tolerances)
+  parts(curve, tolerances.field).map(points => judge(points, given, spacing))
 }

@@ -39,19 +39,26 @@ test "of equally good cuts, the earliest is taken" {
 
 test "a point that's right on the level isn't below it" { expect cut_of([2, 1, 1, 0]) == 3 }
 
-// The onset, midpoint and foot, for a normal resistance of 2 ohms.
-fn described(measured: Curve) -> Text {
-  found = find(measured, Normal.given(2.0), tolerances) else panic("the resistance is given")
-  words = [found.onset, found.midpoint, found.foot].map(each_fall => match each_fall {
+fn fall_text(found: Fall, axis: Axis) -> Text {
+  match found {
     :before_first => "before"
     :between(place) => {
-      level = place.level(measured.direction.swept).text().without_trailing_zeros()
+      level = place.level(axis).text().without_trailing_zeros()
       if place.is_in_hole { "{level} (hole)" } else { level }
     }
     :after_last => "after"
+  }
+}
+
+// The onset, midpoint and foot of each part, for a normal resistance of 2 ohms.
+fn described(measured: Curve) -> Text {
+  texts = find(measured, Normal.given(2.0), tolerances).map(answer => {
+    found = answer else panic("the resistance is given")
+    falls = [found.onset, found.midpoint, found.foot]
+    falls.map(one => fall_text(one, measured.direction.swept)).join(", ")
   })
 
-  words.join(", ")
+  texts.join("; ")
 }
 
 test "a curve is read from its warm end, or its stronger field" {
@@ -71,7 +78,40 @@ test "each place knows whether it's in a hole" {
 }
 
 test "a curve with no flat end has no transition, unless its resistance is given" {
-  expect find(cooling([5, 4, 3, 2, 1, 0]), none, tolerances) is none
-  expect find(cooling([4, 4, 4, 4, 4, 0]), none, tolerances)?.normal == Normal.given(4.0)
-  expect find(cooling([4, 4, 4, 4, 4, 0]), Normal.given(3.0), tolerances)?.normal.ohms == 3.0
+  expect find(cooling([5, 4, 3, 2, 1, 0]), none, tolerances) == [none]
+  expect find(cooling([4, 4, 4, 4, 4, 0]), none, tolerances)[0]?.normal == Normal.given(4.0)
+  expect find(cooling([4, 4, 4, 4, 4, 0]), Normal.given(3.0), tolerances)[0]?.normal.ohms == 3.0
+}
+
+// The fields of each part of a magnet curve.
+fn parts_at(fields: [Level]) -> List<List<Level>> {
+  whole = curve(each(:field_up, :field_down), fields.map(field => (field, Pico(0))))
+  parts(whole, 1).map(points => points.map(point => point.field))
+}
+
+test "a magnet curve is halved if its ends are a tolerance from zero, on opposite sides" {
+  expect parts_at([-1, 0, 1]) == [[-1, 0], [1, 0]]
+  expect parts_at([1, 0, -1]) == [[1, 0], [-1, 0]]
+  expect parts_at([-0.999999, 0, 2]) == [[2, 0, -0.999999]]
+  expect parts_at([-2, 0, 0.999999]) == [[-2, 0, 0.999999]]
+  expect parts_at([1, -1, 2]) == [[2, -1, 1]]
+}
+
+test "it's halved at its first point of weakest field, even at an end" {
+  expect parts_at([-3, -1, 1, 3]) == [[-3, -1], [3, 1, -1]]
+  expect parts_at([-3, 0, 0, 3]) == [[-3, 0], [3, 0, 0]]
+  expect parts_at([-1, 2, 3]) == [[-1], [3, 2, -1]]
+  expect parts_at([-3, -2, 1]) == [[-3, -2, 1], [1]]
+}
+
+test "a temperature curve is never halved" {
+  row = Row { line: 0, time: 0, temperature: 9, field: -5, current: 1, voltage: 0 }
+  later = Row { ..row, temperature: 8, field: 5 }
+  rows = [row, Row { ..row, current: -1 }, later, Row { ..later, current: -1 }]
+  expect parts(curves.measure(rows, :cooling, tolerances, 300).curves[0], 1).size == 1
+}
+
+test "a half's holes are those of the whole curve" {
+  expect described(curve(:field_up, [(-10, 2), (0, 0), (1, 0), (2, 0), (3, 2)]))
+    == "-9 (hole), -5 (hole), -1 (hole); 2.9, 2.5, 2.1"
 }
