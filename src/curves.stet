@@ -15,7 +15,7 @@ pub data Point { temperature: Level, field: Level, current: Amplitude, swing: Sw
 
 pub type Curve {
   pub readonly direction: Direction,
-  pub readonly current: Signal,
+  pub readonly current: Amplitude,
   pub readonly points: List<Point>,
 }
   // A superconductor's resistance depends on the current, so a line from a point at one current to

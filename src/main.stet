@@ -1,4 +1,5 @@
 // untangle curves LOG --threshold OHMS
+// untangle transitions LOG
 // untangle rows LOG
 import cli
 import io
@@ -6,11 +7,13 @@ import system
 import ./comparison { Disagreement }
 import ./curves { Threshold }
 import ./logs { CryoLog, Damage, Row }
+import ./normal_state { Normal }
 import ./old_reader { OldReader }
 import ./pairs { MaxWait }
 import ./report
 import ./sweep_report { Request }
 import ./sweeps { Tolerance, Tolerances }
+import ./transition_table
 
 // Reads a cryostat log, and checks its rows against the old Python reader's.
 data Options {
@@ -20,36 +23,61 @@ data Options {
 
 type Command =
   | curves(log: cli.File, CurveOptions)  // print each sweep's resistance curve
+  | transitions(log: cli.File, TransitionOptions)  // print each curve's transition as CSV
   | rows(log: cli.File)  // print every row as CSV, with the omitted columns filled in
 
 data CurveOptions {
   threshold: Threshold,  // say where each curve falls below this resistance
+  sweeps: SweepOptions,
+  summary: Bool,  // leave out the curves' points
+}
+
+data TransitionOptions {
+  normal: Threshold?,  // take this as every curve's normal resistance
+  sweeps: SweepOptions,
+}
+
+data SweepOptions {
   tolerance: Tolerance = 0.05,  // a smaller temperature wobble, peak to trough, starts no sweep
   field_tolerance: Tolerance = 0.001,  // the same for the field
   min_rows: RowCount = 4,  // list a shorter sweep as unused
   max_wait: MaxWait = 300,  // don't pair readings that are further apart in time
-  summary: Bool,  // leave out the curves' points
 }
 
 type RowCount = Int where it >= 1, "must be at least 1"
 
 Options is cli.Cli { command as "COMMAND" }
 
-CurveOptions is cli.Cli {
-  threshold as "--threshold OHMS",
+CurveOptions is cli.Cli { threshold as "--threshold OHMS" }
+TransitionOptions is cli.Cli { normal as "--normal OHMS" }
+
+SweepOptions is cli.Cli {
   tolerance as "--tolerance KELVINS",
   field_tolerance as "--field-tolerance TESLAS",
   min_rows as "--min-rows N",
   max_wait as "--max-wait SECONDS"
 }
 
+fn SweepOptions.tolerances(self) -> Tolerances {
+  Tolerances { temperature: @tolerance, field: @field_tolerance }
+}
+
 fn CurveOptions.request(self) -> Request {
   Request {
     threshold: @threshold,
-    tolerances: Tolerances { temperature: @tolerance, field: @field_tolerance },
-    min_rows: @min_rows,
-    max_wait: @max_wait,
+    tolerances: @sweeps.tolerances(),
+    min_rows: @sweeps.min_rows,
+    max_wait: @sweeps.max_wait,
     shows_points: not @summary,
+  }
+}
+
+fn TransitionOptions.request(self) -> transition_table.Request {
+  transition_table.Request {
+    normal: @normal.map(ohms => Normal.given(ohms)),
+    tolerances: @sweeps.tolerances(),
+    min_rows: @sweeps.min_rows,
+    max_wait: @sweeps.max_wait,
   }
 }
 
@@ -77,6 +105,13 @@ fn load(file: cli.File, no_compare: Bool) -> CryoLog {
   }
 }
 
+// A CSV has no place to list an unfinished line.
+fn warn_if_unfinished(log: CryoLog) {
+  if log.unfinished_line is some(line) {
+    io.print_error("untangle: line {line} is left out, since it has no line ending")
+  }
+}
+
 spec fn old_reader_gave(rows: [Row]) -> Bool {
   any OldReader.read(_) returned old_rows { comparison.are_same(rows, old_rows) }
 }
@@ -84,18 +119,21 @@ spec fn old_reader_gave(rows: [Row]) -> Bool {
 fn run(options: Options) {
   // Unless the comparison is turned off, only rows that the old reader also gave are reported.
   claim before sweep_report.write(log, _) { options.no_compare or old_reader_gave(log.rows) }
+  claim before transition_table.write(rows, _) { options.no_compare or old_reader_gave(rows) }
   claim before report.rows_as_csv(rows) { options.no_compare or old_reader_gave(rows) }
   claim before io.with_stdout(_) { options.no_compare or comparison.parse_with_both returned _ }
   claim if succeeds { options.no_compare or comparison.parse_with_both returned _ }
 
   output = match options.command {
     :curves(file, chosen) => sweep_report.write(load(file, options.no_compare), chosen.request())
+    :transitions(file, chosen) => {
+      log = load(file, options.no_compare)
+      warn_if_unfinished(log)
+      transition_table.write(log.rows, chosen.request())
+    }
     :rows(file) => {
       log = load(file, options.no_compare)
-      if log.unfinished_line is some(line) {
-        io.print_error("untangle: line {line} is left out, since it has no line ending")
-      }
-
+      warn_if_unfinished(log)
       report.rows_as_csv(log.rows)
     }
   }

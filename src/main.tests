@@ -37,15 +37,16 @@ test "rows warns of an unfinished line" with scenarios {
 
 test "a damaged or missing log gives no output" with scenarios {
   with_log(short_log + "T=1 T=2\n", () => {
-    expect run_command("rows log")
+    command = each("rows", "transitions")
+    expect run_command("{command} log")
       == CommandResult { exit_code: 1, stderr: "untangle: line 4: a column is given twice\n" }
-    expect run_command("rows x")
+    expect run_command("{command} x")
       == CommandResult { exit_code: 2, stderr: "untangle: \"x\": no such file or folder\n" }
   })
 }
 
 test "nothing is printed if the readers disagree" with scenarios {
-  command = each("rows log", "curves log --threshold 1")
+  command = each("rows log", "curves log --threshold 1", "transitions log")
   row = OldRow { time: 0.0, temperature: 10.5, field: 0.0, current: 0.001, voltage: none }
   OldReader.read.answer_next([row, row])
   with_log(short_log, () => {
@@ -59,6 +60,7 @@ test "--no-compare leaves the old reader out" with scenarios {
   with_log(short_log, () => {
     expect run_command("rows log --no-compare") == CommandResult { stdout: short_csv }
     expect run_command("curves log --threshold 1 --no-compare").exit_code == 0
+    expect run_command("transitions log --no-compare") == table_of([])
   })
 
   expect OldReader.read never called
@@ -498,5 +500,55 @@ test "a threshold, a tolerance or a wait that makes no sense is refused" with sc
 
     expect run_command("curves log --threshold 1 --max-wait 0.001").exit_code == 0
     expect run_command("rows log --max-wait 300").exit_code == 2
+  })
+}
+
+fn table_of(lines: [Str]) -> CommandResult {
+  header = "sweep,direction,current_A,normal_ohm,temperature_K,field_T,onset,foot,width,unit,note"
+  CommandResult { stdout: "{header}\n" + lines.map(line => "{line}\n").join("") }
+}
+
+const unfinished_warning = "untangle: line 14 is left out, since it has no line ending\n"
+
+test "transitions leaves out unused rows, and warns of an unfinished line" with scenarios {
+  expected = table_of([
+    "1,cooling,0.001,1.000000e+00,7.5,0,7.9,7.1,0.8,K,",
+    "2,field up,0.001,1.000000e+00,4,2.5,2.9,2.1,0.8,T,",
+  ])
+
+  with_log(two_sweeps, () => {
+    expect run_command("transitions log --normal 1")
+      == CommandResult { ..expected, stderr: unfinished_warning }
+  })
+}
+
+test "transitions finds sweeps and pairs by the options of curves" with scenarios {
+  (option, lines) = each(
+    ("--min-rows 5", "1,field up,0.001,,,,,,,T,no normal end"),
+    ("--tolerance 6", "1,field up,0.001,,,,,,,T,no normal end"),
+    ("--field-tolerance 4", "1,cooling,0.001,,,,,,,K,no normal end"),
+    ("--max-wait 0.5 --normal 1", "1,cooling,,,,,,,,K,no pairs\n2,field up,,,,,,,,T,no pairs"),
+  )
+
+  with_log(two_sweeps, () => {
+    expect run_command("transitions log {option}")
+      == CommandResult { ..table_of([lines]), stderr: unfinished_warning }
+  })
+}
+
+test "--normal accepts what --threshold does, and isn't for curves" with scenarios {
+  with_log(two_sweeps, () => {
+    for ohms in ["0", "-1", "nan", "inf", "1e999", ""] {
+      refused = run_command("transitions log --normal={ohms}")
+      expect refused.exit_code == 2 and refused.stdout == "" and refused.stderr.contains("--normal")
+    }
+
+    expect run_command("transitions log --normal 5e-324").stdout
+      .contains("1,cooling,0.001,4.940656e-324,7,0,7,7,0,K,\n")
+    expect run_command("transitions log --normal 1.7e308").stdout
+      .contains("1,cooling,0.001,1.700000e+308,,,,,,K,below half\n")
+    expect run_command("transitions log --threshold 1").exit_code == 2
+    expect run_command("transitions log --summary").exit_code == 2
+    expect run_command("curves log --threshold 1 --normal 2").exit_code == 2
   })
 }

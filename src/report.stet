@@ -1,8 +1,11 @@
 // The text of a log's rows, and of what can go wrong in reading them.
+import printf
 import ./comparison { Disagreement }
 import ./logs { Damage, Row }
 
 pub fn plain<D: Decimal>(number: D) -> Text { number.text().without_trailing_zeros() }
+
+pub fn scientific(ohms: F64) -> Text { printf.format_double(ohms, 'e', 6) }
 
 // Unlike `with_noun`, this adds no commas, which the numbers beside it don't have either.
 pub fn counted(count: Int, noun: Str) -> Text {

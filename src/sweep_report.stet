@@ -2,11 +2,10 @@
 // program can read the report as it is.
 part sweep_report_rules
 
-import printf
 import ./curves { Curve, Measurement, Threshold }
 import ./logs { CryoLog, Level, Row }
 import ./pairs { MaxWait }
-import ./report { counted, plain }
+import ./report { counted, plain, scientific }
 import ./sweeps { Axis, Direction, Reason, Role, Stretch, Tolerances }
 
 pub data Request {
@@ -17,7 +16,7 @@ pub data Request {
   shows_points: Bool,
 }
 
-table title(direction: Direction) -> Str {
+pub table title(direction: Direction) -> Str {
   :cooling    => "cooling"
   :warming    => "warming"
   :field_down => "field down"
@@ -30,12 +29,12 @@ table explanation(reason: Reason) -> Str {
   :too_short => "too few rows for a sweep"
 }
 
-fn with_unit(level: Level, axis: Axis) -> Text {
-  match axis {
-    :temperature => "{plain(level)} K"
-    :field => "{plain(level)} T"
-  }
+pub table unit(axis: Axis) -> Str {
+  :temperature => "K"
+  :field       => "T"
 }
+
+fn with_unit(level: Level, axis: Axis) -> Text { "{plain(level)} {unit(axis)}" }
 
 fn line_range(rows: [Row]) -> Text {
   (first, last) = (rows[0].line, rows[rows.size - 1].line)
@@ -86,7 +85,7 @@ fn verdicts(all: [Curve], threshold: Threshold, tolerances: Tolerances) -> List<
 fn add_points(edit text: Text, curve: Curve) {
   text.add("# temperature_K       field_T       current_A  resistance_ohm\n")
   for point in curve.points {
-    ohms = printf.format_double(point.ohms, 'e', 6)
+    ohms = scientific(point.ohms)
     text.add("{point.temperature.text().pad_start(15)} {point.field.text().pad_start(13)} ")
     text.add("{plain(point.current).pad_start(15)} {ohms.pad_start(15)}\n")
   }

@@ -5,7 +5,7 @@ spec fn rows_in_sweeps(stretches: [Stretch]) -> Int {
   stretches.sum(stretch => if stretch.role is :sweep(_) { stretch.end - stretch.start } else { 0 })
 }
 
-spec fn only_sweeps(stretches: [Stretch]) -> [Stretch] {
+pub spec fn only_sweeps(stretches: [Stretch]) -> [Stretch] {
   stretches.filter(stretch => stretch.role is :sweep(_))
 }
 

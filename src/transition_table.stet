@@ -1,0 +1,139 @@
+// The table of a log's transitions, as CSV.
+import ./curves { Amplitude, Curve }
+import ./logs { Level, Row }
+import ./normal_state { Normal }
+import ./pairs { MaxWait }
+import ./report { plain, scientific }
+import ./sweep_report
+import ./sweeps { Axis, Direction, Stretch, Tolerances }
+import ./transitions { Fall, Transition }
+
+pub data Request { normal: Normal?, tolerances: Tolerances, min_rows: Int, max_wait: MaxWait }
+
+const header =
+  "sweep,direction,current_A,normal_ohm,temperature_K,field_T,onset,foot,width,unit,note\n"
+
+// A sweep with no curve has no current, and a curve with no normal resistance has no transition.
+data Line { current: Amplitude?, transition: Transition? }
+
+table Note      | words: Str {
+  no_pairs      | "no pairs"
+  no_normal_end | "no normal end"
+  above_half    | "above half"
+  below_half    | "below half"
+  hole          | "hole"
+}
+
+fn is_in_hole(fall: Fall) -> Bool { fall is :between(place) and place.is_in_hole }
+
+fn Line.note(self) -> Note? {
+  if @current is none { return :no_pairs }
+  found = @transition else return :no_normal_end
+  match found.midpoint {
+    :after_last => :above_half
+    :before_first => :below_half
+    :between(_) => {
+      falls = [found.onset, found.midpoint, found.foot]
+      if falls.any(fall => is_in_hole(fall)) { :hole } else { none }
+    }
+  }
+}
+
+fn level_of(fall: Fall, axis: Axis) -> Level? {
+  :between(place) = fall else return none
+  place.level(axis)
+}
+
+fn cell(level: Level?) -> Text { level.map(value => plain(value)) else "" }
+
+// The cells from temperature_K to width, which are all empty without a midpoint.
+fn Line.position_cells(self, swept: Axis) -> Text {
+  (some(found), some(:between(midpoint))) = (@transition, @transition?.midpoint) else return ",,,,"
+  (onset, foot) = (level_of(found.onset, swept), level_of(found.foot, swept))
+  width = if (onset, foot) is (some(from), some(to)) { plain((to - from).abs()) } else { "" }
+  "{plain(midpoint.temperature)},{plain(midpoint.field)},{cell(onset)},{cell(foot)},{width}"
+}
+
+fn Line.csv(self, number: Int, direction: Direction) -> Text {
+  current = @current.map(amperes => plain(amperes)) else ""
+  normal = @transition.map(found => scientific(found.normal.ohms)) else ""
+  "{number},{sweep_report.title(direction)},{current},{normal},{@position_cells(direction.swept)},"
+    + "{sweep_report.unit(direction.swept)},{@note()?.words else ""}\n"
+}
+
+fn as_csv(lines: [Line], number: Int, direction: Direction) -> Text {
+  lines.map(line => line.csv(number, direction)).join("")
+}
+
+fn curve_lines(curve: Curve, request: Request) -> List<Line> {
+  spec found = transitions.find(curve, request.normal, request.tolerances)
+  claim result.size == transitions.part_count(curve, request.tolerances.field)
+  claim every i, line in result {
+    line.current == curve.current and identical(line.transition, found[i])
+  }
+
+  transitions.find(curve, request.normal, request.tolerances)
+    .map(transition => Line { current: curve.current, transition })
+}
+
+fn sweep_lines(all: [Curve], request: Request) -> List<Line> {
+  // Every sweep is in the table, and every curve has exactly one line, or two if it's halved.
+  claim result.size >= 1
+  claim if all.is_empty() {
+    result.size == 1 and result[0].note() == :no_pairs
+  } else {
+    identical(result, all.flat_map(curve => curve_lines(curve, request)))
+      and result.size == all.sum(curve => transitions.part_count(curve, request.tolerances.field))
+  }
+
+  if all.is_empty() { return [Line { current: none, transition: none }] }
+  all.flat_map(curve => curve_lines(curve, request))
+}
+
+// `number` is that of the latest sweep.
+fn describe(stretch: Stretch, number: Int, rows: [Row], request: Request) -> Text {
+  require stretch.start < stretch.end <= rows.size
+
+  // A sweep's lines are made from its own rows, and unused rows get none.
+  claim if stretch.role is :sweep(direction) {
+    measured = curves.measure(
+      rows[stretch.start..stretch.end],
+      direction,
+      request.tolerances,
+      request.max_wait,
+    )
+    result == as_csv(sweep_lines(measured.curves, request), number, direction)
+  } else {
+    result.is_empty()
+  }
+
+  :sweep(direction) = stretch.role else return ""
+  own = rows[stretch.start..stretch.end]
+  found = curves.measure(own, direction, request.tolerances, request.max_wait)
+  as_csv(sweep_lines(found.curves, request), number, direction)
+}
+
+// The text for the first `count` stretches.
+spec fn entries(stretches: [Stretch], count: Int, rows: [Row], request: Request) -> [u8] {
+  range_list(0, count).flat_map(i => {
+    describe(stretches[i], sweep_report.only_sweeps(stretches[..i + 1]).size, rows, request).bytes
+  })
+}
+
+pub fn write(rows: [Row], request: Request) -> Text {
+  spec listed = sweeps.split(rows, request.tolerances, request.min_rows)
+
+  // The table has each sweep's lines, once and in order, under the number that `curves` gives it.
+  claim result == header.bytes + entries(listed, listed.size, rows, request)
+
+  var text = "{header}", sweep_count = 0
+  for done, stretch in sweeps.split(rows, request.tolerances, request.min_rows) {
+    invariant sweep_count == sweep_report.only_sweeps(listed[..done]).size
+    invariant text == header.bytes + entries(listed, done, rows, request)
+
+    if stretch.role is :sweep(_) { sweep_count += 1 }
+    text.add(describe(stretch, sweep_count, rows, request))
+  }
+
+  text
+}
