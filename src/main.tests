@@ -552,3 +552,233 @@ test "--normal accepts what --threshold does, and isn't for curves" with scenari
     expect run_command("curves log --threshold 1 --normal 2").exit_code == 2
   })
 }
+
+test "a cooling and a warming each get a line" with scenarios {
+  log = """
+    CRYOLOG 1
+    t=0 T=12 B=0 I=0.001 V=0.0021
+    t=1 I=-0.001 V=-0.0019
+    t=2 T=11 I=0.001 V=0.0021
+    t=3 I=-0.001 V=-0.0019
+    t=4 T=10 I=0.001 V=0.0021
+    t=5 I=-0.001 V=-0.0019
+    t=6 T=9 I=0.001 V=0.0021
+    t=7 I=-0.001 V=-0.0019
+    t=8 T=8 I=0.001 V=0.0021
+    t=9 I=-0.001 V=-0.0019
+    t=10 T=7 I=0.001 V=0.0001
+    t=11 I=-0.001
+    t=12 T=6 I=0.001
+    t=13 I=-0.001
+    t=14 T=3 B=2 I=0.001
+    t=15 I=-0.001
+    t=16 T=4 I=0.001 V=0.0006
+    t=17 I=-0.001 V=-0.0004
+    t=18 T=5 I=0.001 V=0.0031
+    t=19 I=-0.001 V=-0.0029
+    t=20 T=6 I=0.001 V=0.0041
+    t=21 I=-0.001 V=-0.0039
+    t=22 T=7 I=0.001 V=0.0042
+    t=23 I=-0.001 V=-0.004
+    t=24 T=8 I=0.001 V=0.004
+    t=25 I=-0.001 V=-0.0038
+    t=26 T=9 I=0.001 V=0.0041
+    t=27 I=-0.001 V=-0.0039
+    t=28 T=10 I=0.001 V=0.0043
+    t=29 I=-0.001 V=-0.0041
+
+    """
+
+  with_log(log, () => {
+    expect run_command("transitions log") == table_of([
+      "1,cooling,0.001,2.000000e+00,7.5,0,7.9,7.1,0.8,K,",
+      "2,warming,0.001,4.000000e+00,4.6,2,5.6,3.8,1.8,K,",
+    ])
+  })
+}
+
+test "a noisy cooling with seven crossings has one transition" with scenarios {
+  milliohms = [
+    2040, 1960, 2000, 2020, 2060, 1980, 2000, 2000, 2000, 2000, 0, 2000, 2000, 2000, 2000, 2000,
+    2000, 2000, 2000, 2000, 2000, 2000, 2000, 2000, 2000, 1900, 1400, 900, 1100, 600, 100, 0, 0, 0,
+    0, 0, 0, 0, 0, 0, 2000, 0, 0, 0, 0, 0, 0, 0, 0, 0, 0,
+  ]
+  var log = "CRYOLOG 1\n"
+  for at, value in milliohms {
+    (forward, reversed) = (logs.Micro.units(100 + value), logs.Micro.units(100 - value))
+    kelvins = logs.Milli.units(10_000 - 100 * at)
+    log.add("t={2 * at} T={kelvins} B=0 I=0.001 V={forward}\n")
+    log.add("t={2 * at + 1} I=-0.001 V={reversed}\n")
+  }
+
+  with_log(log, () => {
+    expect run_command("transitions log")
+      == table_of(["1,cooling,0.001,2.000000e+00,7.32,0,7.48,7.02,0.46,K,"])
+  })
+}
+
+test "a magnet sweep through zero gets a line for each half" with scenarios {
+  log = """
+    CRYOLOG 1
+    t=0 T=4 B=-7 I=0.001 V=0.0021
+    t=1 I=-0.001 V=-0.0019
+    t=2 T=4.002 B=-6 I=0.001 V=0.0021
+    t=3 I=-0.001 V=-0.0019
+    t=4 T=4.004 B=-5 I=0.001 V=0.0021
+    t=5 I=-0.001 V=-0.0019
+    t=6 T=4.006 B=-4 I=0.001 V=0.0021
+    t=7 I=-0.001 V=-0.0019
+    t=8 T=4.008 B=-3 I=0.001 V=0.0021
+    t=9 I=-0.001 V=-0.0019
+    t=10 T=4.01 B=-2 I=0.001 V=0.0001
+    t=11 I=-0.001
+    t=12 T=4.012 B=-1 I=0.001
+    t=13 I=-0.001
+    t=14 T=4.014 B=0 I=0.001
+    t=15 I=-0.001
+    t=16 T=4.016 B=1 I=0.001
+    t=17 I=-0.001
+    t=18 T=4.018 B=2 I=0.001 V=0.0041
+    t=19 I=-0.001 V=-0.0039
+    t=20 T=4.02 B=3 I=0.001 V=0.0041
+    t=21 I=-0.001 V=-0.0039
+    t=22 T=4.022 B=4 I=0.001 V=0.0041
+    t=23 I=-0.001 V=-0.0039
+    t=24 T=4.024 B=5 I=0.001 V=0.0041
+    t=25 I=-0.001 V=-0.0039
+    t=26 T=4.026 B=6 I=0.001 V=0.0041
+    t=27 I=-0.001 V=-0.0039
+
+    """
+
+  with_log(log, () => {
+    expect run_command("transitions log") == table_of([
+      "1,field up,0.001,2.000000e+00,4.009,-2.5,-2.9,-2.1,0.8,T,",
+      "1,field up,0.001,4.000000e+00,4.017,1.5,1.9,1.1,0.8,T,",
+    ])
+  })
+}
+
+test "each current gets a line, with empty cells for what it doesn't reach" with scenarios {
+  log = """
+    CRYOLOG 1
+    t=0 T=12 B=0 I=0.002 V=0.0041
+    t=1 I=-0.002 V=-0.0039
+    t=2 I=0.001 V=0.0021
+    t=3 I=-0.001 V=-0.0019
+    t=4 T=11 I=0.002 V=0.0041
+    t=5 I=-0.002 V=-0.0039
+    t=6 I=0.001 V=0.0021
+    t=7 I=-0.001 V=-0.0019
+    t=8 T=10 I=0.002 V=0.0041
+    t=9 I=-0.002 V=-0.0039
+    t=10 I=0.001 V=0.0021
+    t=11 I=-0.001 V=-0.0019
+    t=12 T=9 I=0.002 V=0.0041
+    t=13 I=-0.002 V=-0.0039
+    t=14 I=0.001 V=0.0021
+    t=15 I=-0.001 V=-0.0019
+    t=16 T=8 I=0.002 V=0.0041
+    t=17 I=-0.002 V=-0.0039
+    t=18 I=0.001 V=0.0021
+    t=19 I=-0.001 V=-0.0019
+    t=20 T=7 I=0.002 V=0.0041
+    t=21 I=-0.002 V=-0.0039
+    t=22 I=0.001 V=0.0017
+    t=23 I=-0.001 V=-0.0015
+    t=24 T=6 I=0.002 V=0.0039
+    t=25 I=-0.002 V=-0.0037
+    t=26 I=0.001 V=0.0007
+    t=27 I=-0.001 V=-0.0005
+    t=28 T=5 I=0.002 V=0.0031
+    t=29 I=-0.002 V=-0.0029
+    t=30 I=0.001 V=0.0005
+    t=31 I=-0.001 V=-0.0003
+
+    """
+
+  with_log(log, () => {
+    expect run_command("transitions log") == table_of([
+      "1,cooling,0.001,2.000000e+00,6.4,0,7.5,,,K,",
+      "1,cooling,0.002,2.000000e+00,,,,,,K,above half",
+    ])
+  })
+}
+
+test "a curve with no flat end needs --normal, and a sweep with no pairs is listed" with scenarios {
+  log = """
+    CRYOLOG 1
+    t=0 T=9 B=0 I=0.001 V=0.0017
+    t=1 I=-0.001 V=-0.0015
+    t=2 T=8 I=0.001 V=0.0013
+    t=3 I=-0.001 V=-0.0011
+    t=4 T=7 I=0.001 V=0.0005
+    t=5 I=-0.001 V=-0.0003
+    t=6 T=6 I=0.001 V=0.0001
+    t=7 I=-0.001
+    t=8 T=5 I=0.001
+    t=9 I=-0.001
+    t=10 T=4 I=0.001
+    t=11 I=-0.001
+    t=12 T=12 B=1 I=0.001 V=0.0021
+    t=13 I=-0.001 V=-0.0019
+    t=14 T=4 B=2 I=0.001 V=0.0001
+    t=15 I=-0.001
+    t=16 B=3 I=0.001
+    t=17 I=-0.001
+    t=18 B=4 I=0.001
+    t=19 I=-0.001
+    t=20 T=10 B=6 I=0.001 V=OVER
+    t=21 I=-0.001
+    t=22 T=11 I=0.001
+    t=23 I=-0.001
+    t=24 T=12 I=0.001
+    t=25 I=-0.001
+
+    """
+
+  with_log(log, () => {
+    expect run_command("transitions log") == table_of([
+      "1,cooling,0.001,,,,,,,K,no normal end",
+      "2,field up,0.001,,,,,,,T,no normal end",
+      "3,warming,,,,,,,,K,no pairs",
+    ])
+
+    expect run_command("transitions log --normal 2") == table_of([
+      "1,cooling,0.001,2.000000e+00,7.75,0,,6.5,,K,",
+      "2,field up,0.001,2.000000e+00,,,,,,T,below half",
+      "3,warming,,,,,,,,K,no pairs",
+    ])
+  })
+}
+
+test "a transition whose onset is in a hole is noted" with scenarios {
+  log = """
+    CRYOLOG 1
+    t=0 T=12 B=0 I=0.001 V=0.0021
+    t=1 I=-0.001 V=-0.0019
+    t=2 T=11.9 I=0.001 V=0.0021
+    t=3 I=-0.001 V=-0.0019
+    t=4 T=11.8 I=0.001 V=0.0021
+    t=5 I=-0.001 V=-0.0019
+    t=6 T=11.7 I=0.001 V=0.0021
+    t=7 I=-0.001 V=-0.0019
+    t=8 T=11.6 I=0.001 V=0.0021
+    t=9 I=-0.001 V=-0.0019
+    t=10 T=7.6 I=0.001 V=0.0016
+    t=11 I=-0.001 V=-0.0014
+    t=12 T=7.5 I=0.001 V=0.0001
+    t=13 I=-0.001
+    t=14 T=7.4 I=0.001
+    t=15 I=-0.001
+
+    """
+
+  with_log(log, () => {
+    expect run_command("transitions log --no-compare")
+      == table_of(["1,cooling,0.001,2.000000e+00,7.566667,0,10,7.513333,2.486667,K,hole"])
+
+    refused = run_command("transitions log --normal 0")
+    expect refused.exit_code == 2 and refused.stdout == "" and refused.stderr.contains("--normal")
+  })
+}
