@@ -66,6 +66,21 @@ fn split_by_current(points: [Point], direction: Direction) -> List<Curve> {
   curves
 }
 
+// What's true of all the points is true of each curve's.
+proof fn points_stay_within(
+  curves: [Curve],
+  points: [Point],
+  direction: Direction,
+  sweep: [Row],
+  max_wait: MaxWait,
+) {
+  require are_curves_of(curves, points, direction)
+  require every point in points { point.comes_from(sweep, max_wait) }
+  claim every curve in curves {
+    every point in curve.points { point.comes_from(sweep, max_wait) }
+  }
+}
+
 pub fn measure(
   sweep: [Row],
   direction: Direction,
@@ -85,10 +100,19 @@ pub fn measure(
   pairing = pairs.pair_up(sweep, direction.swept, tolerances.along(direction.swept), max_wait)
   points = pairing.pairs.map(pair => Point.of(sweep[pair.first], sweep[pair.second]))
   prove every point in points { point.comes_from(sweep, max_wait) }
-  Measurement {
-    curves: split_by_current(points, direction),
-    unpaired_lines: pairing.unpaired.map(at => sweep[at].line),
+  curves = split_by_current(points, direction)
+  prove are_curves_of(curves, points, direction)
+  unpaired_lines = pairing.unpaired.map(at => sweep[at].line)
+  prove every pair in pairing.pairs {
+    pair.first < pair.second < sweep.size and pairs.can_pair(sweep[pair.first], sweep[pair.second])
   }
+
+  prove every i, row in pairing.unpaired {
+    row < sweep.size and unpaired_lines[i] == sweep[row].line
+  }
+
+  proof points_stay_within(curves, points, direction, sweep, max_wait)
+  Measurement { curves, unpaired_lines }
 }
 
 pub fn Point.is_below(self, threshold: Threshold) -> Bool { @ohms < threshold }
