@@ -782,3 +782,18 @@ test "a transition whose onset is in a hole is noted" with scenarios {
     expect refused.exit_code == 2 and refused.stdout == "" and refused.stderr.contains("--normal")
   })
 }
+
+test "a flat end partway through a transition is taken for normal, unless it's given"
+    with scenarios {
+  var log = "CRYOLOG 1\n"
+  for at, ohms in [1, 1, 1, 1, 1, 0] {
+    log.add("t=0 T={9 - at} B=0 I=1 V={ohms}\nI=-1 V={-ohms}\n")
+  }
+
+  with_log(log, () => {
+    expect run_command("transitions log")
+      == table_of(["1,cooling,1,1.000000e+00,4.5,0,4.9,4.1,0.8,K,"])
+    expect run_command("transitions log --normal 1.6")
+      == table_of(["1,cooling,1,1.600000e+00,4.8,0,,4.16,,K,"])
+  })
+}

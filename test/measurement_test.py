@@ -1,6 +1,8 @@
 #!/usr/bin/env python3
 """Runs the built program, $PROGRAM, on simulated measurements whose true answers are known."""
 
+import csv
+import math
 import os
 import re
 import subprocess
@@ -13,6 +15,7 @@ from simulate import LEGS, resistance, simulate, write_log
 
 KINDS = ["cooling", "field up", "field down", "warming"]
 TRANSITIONS = [7.2, 3.2, 3.2, 5.2]
+WIDTH = 2 * 0.15 * math.atanh(0.8)  # From 90% to 10% of the sample's resistance.
 SWEEP = re.compile(
     r"# Sweep \d+, lines (\d+)-(\d+) .*: (.*) from .*\n#   falls below 1 ohm at (\S+) [KT]"
 )
@@ -23,6 +26,11 @@ def report_on(rows):
         write_log(file, rows)
     command = [os.environ["PROGRAM"], "curves", "run.cryo", "--threshold", "1"]
     return subprocess.run(command, check=True, capture_output=True, text=True).stdout
+
+
+def table_of_last_log():
+    command = [os.environ["PROGRAM"], "transitions", "run.cryo", "--no-compare"]
+    return list(csv.DictReader(subprocess.check_output(command, text=True).splitlines()))
 
 
 class MeasurementTest(unittest.TestCase):
@@ -48,6 +56,19 @@ class MeasurementTest(unittest.TestCase):
         for temperature, field, _, ohms in points:
             true_ohms = resistance(float(temperature), float(field))
             self.assertAlmostEqual(float(ohms), true_ohms, delta=0.07)
+
+        table = table_of_last_log()
+        self.assertEqual([int(line["sweep"]) for line in table], list(range(1, len(legs) + 1)))
+        for index, line in enumerate(table):
+            leg = index % 5
+            if leg == len(KINDS):
+                self.assertEqual(line["note"], "above half")
+                continue
+            midpoint = line["temperature_K" if line["unit"] == "K" else "field_T"]
+            self.assertEqual((line["direction"], line["note"]), (KINDS[leg], ""))
+            self.assertAlmostEqual(float(line["normal_ohm"]), 2, delta=0.001)
+            self.assertAlmostEqual(float(midpoint), TRANSITIONS[leg], delta=0.02)
+            self.assertAlmostEqual(float(line["width"]), WIDTH, delta=0.02)
 
     # A sweep may be cut early or late by the rows that 0.05 K of tolerance and 0.02 K of wobble take.
     def test_a_short_run(self):
@@ -88,6 +109,7 @@ class MeasurementTest(unittest.TestCase):
         listed = re.findall(r"^#   at (\S+) A: ", report, re.MULTILINE)
         self.assertEqual([round(float(text) * 1e9) for text in listed], list(range(1, 100_001)))
         self.assertEqual(report.count("# temperature_K"), len(listed))
+        self.assertEqual([line["current_A"] for line in table_of_last_log()], listed)
 
 
 if __name__ == "__main__":
