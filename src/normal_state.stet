@@ -33,11 +33,13 @@ spec fn is_share(level: F64, share: F64, whole: F64) -> Bool {
   (level - share * whole).abs() <= 1e-14 * whole
 }
 
+spec fn Normal.has_right_levels(self) -> Bool {
+  is_share(@onset, 0.9, @ohms) and is_share(@midpoint, 0.5, @ohms) and is_share(@foot, 0.1, @ohms)
+}
+
 fn Normal.measured(swing: Swing, current: Amplitude) -> Normal {
   require swing > 0
-  claim is_share(result.onset, 0.9, result.ohms)
-  claim is_share(result.midpoint, 0.5, result.ohms)
-  claim is_share(result.foot, 0.1, result.ohms)
+  claim result.has_right_levels()
 
   (volts, amperes) = (swing.units, 2 * current.units)
   Normal {
@@ -101,6 +103,7 @@ pub fn find(points: [Point]) -> Normal? {
   claim (result is none) == (flat_swing(points) is none)
   claim if result is some(normal) and flat_swing(points) is some(median) {
     normal.ohms == F64(median.units) / F64(2 * points[0].current.units)
+      and normal.has_right_levels()
   }
 
   swing = try flat_swing(points)
