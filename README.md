@@ -1,5 +1,5 @@
 # Resistance Sweep Untangler
-`untangle` reads a cryostat log, separates its unmarked temperature and magnet sweeps, and pairs forward and reversed currents to cancel stray voltage. It prints each resistance curve, and where it falls below your threshold.
+`untangle` reads a cryostat log, separates its unmarked temperature and magnet sweeps, and pairs forward and reversed currents to cancel stray voltage. It prints each resistance curve, and where it falls below your threshold, or a table of the curves' transitions.
 
 It replaces the reader in legacy/cryolog.py, the old Python module, which also describes the log's format. Each run calls that reader too, in a sandbox, and stops if their expanded rows differ.
 
@@ -31,15 +31,40 @@ A crossing is marked if it lies in a hole. Two neighboring points of a curve hav
 
     #   falls below 1 ohm at 9 K (no points from 6 K to 12 K)
 
+## The table of transitions
+`transitions` finds the same sweeps and curves, and prints a line of CSV for each curve, however noisy it is.
+
+    $ tmp/main transitions tmp/sample.cryo
+    sweep,direction,current_A,normal_ohm,temperature_K,field_T,onset,foot,width,unit,note
+    1,cooling,0.00001,1.999950e+00,7.208559,0,7.369516,7.027714,0.341802,K,
+    2,field up,0.00001,1.999971e+00,3.999719,3.200158,3.368842,3.033472,0.33537,T,
+    3,field down,0.00001,2.000025e+00,4.000104,3.199963,3.366082,3.034063,0.332019,T,
+    4,warming,0.00001,2.000013e+00,5.205343,2,5.361714,5.029908,0.331806,K,
+
+- **The normal end** is a curve's warm end, or the one with the stronger field. If a magnet curve's ends have opposite fields, each at least the field tolerance from zero, it's halved at its first point of weakest field. That point is in both halves. Each half gets a line, in the log's order, and its outer end is its normal end.
+- **The normal resistance** comes from the tenth of the points nearest that end, rounded up, but at least five. It's their median (of two middle ones, the smaller), if that's more than 0 and at least three quarters of them are within 10% of it. `--normal` gives it instead, for a curve of any length.
+- **The onset, midpoint and foot** are at 90%, 50% and 10% of it. For each level, the curve is read from its normal end, and cut at the earliest place that leaves the fewest points on the wrong side. A cut between two points is interpolated as a crossing is, and one at either end gives no value.
+
+`temperature_K` and `field_T` are at the midpoint. `onset`, `foot` and the `width` between them are in the swept quantity, whose `unit` is K or T. A cell with no value is empty, and with no midpoint all five are. The note is the first of these that applies:
+
+| Note | Meaning |
+|-|-|
+| `no pairs` | The sweep has no curve, so it gets just this line |
+| `no normal end` | There's no normal resistance |
+| `above half`, `below half` | The midpoint's cut is after the last point, or before the first |
+| `hole` | The onset, midpoint or foot is in a hole, as found on the whole curve |
+
+## Options
 | Option | Default | Meaning |
 |-|-|-|
-| `--threshold OHMS` | required | The resistance to fall below |
+| `--threshold OHMS` | required | For `curves`, the resistance to fall below |
+| `--normal OHMS` | | For `transitions`, every curve's normal resistance |
 | `--tolerance KELVINS` | 0.05 | A smaller temperature wobble, from peak to trough, starts no sweep |
 | `--field-tolerance TESLAS` | 0.001 | The same for the field |
 | `--min-rows N` | 4 | A shorter sweep is listed as unused |
 | `--max-wait SECONDS` | 300 | Readings that are further apart in time aren't paired. It's more than 0, with up to three decimals |
-| `--summary` | | Leaves out the points |
-| `--no-compare` | | Skips the old reader, for either command. Two million rows then take about 1.5 seconds, and not 20 |
+| `--summary` | | For `curves`, leaves out the points |
+| `--no-compare` | | Skips the old reader, for any command. Two million rows then take about 1.5 seconds, and not 20 |
 
 The exit code is 1 for a damaged log, 2 for a wrong option or a file that can't be read, and 3 if the readers disagree.
 
@@ -47,6 +72,7 @@ The exit code is 1 for a damaged log, 2 for a wrong option or a file that can't 
 - **A real drift cuts a sweep,** once the held quantity has moved by its tolerance. A transition right at the cut is then in neither half. To keep the sweep whole, raise `--tolerance` above the drift for a magnet sweep, or `--field-tolerance` for a temperature sweep.
 - **A slow reversal in a fast ramp looks like a step.** If the current goes +, -, -, + and a reversal takes more than twice as long as a repeat, nothing is paired. To get the pairs back, raise `--tolerance` above the ramp's largest gap, or `--field-tolerance` for a magnet sweep.
 - **Settling and a wobble can add up to a short sweep.** So 0.04 K of settling and then a dip of 0.01 K, both before the magnet starts, are listed as a short cooling. Raise `--tolerance` above their sum, or `--field-tolerance` if it's the field that settles. A larger `--min-rows` lists those rows as unused instead.
+- **Any flat end is taken for the normal state,** even if it's far above the transition or partway through it. To get round that, give the normal resistance with `--normal`.
 
 ## What's proved
 - **Reading.** A log that's accepted gives one row for each logged line, in order and with that line's number. A last row with no line ending is marked as unfinished. The values in the rows, and which logs are refused, are only tested.
@@ -58,11 +84,14 @@ The exit code is 1 for a damaged log, 2 for a wrong option or a file that can't 
 - **Resistances.** A resistance is its pair's change in voltage over their change in current, and adding the same voltage to both readings doesn't change it. If the readings follow Ohm's law exactly, for a whole number of micro-ohms up to a gigaohm, that resistance comes back to 14 digits.
 - **Crossings.** A curve is read from its warm end, or the end with the stronger field. Each change of side has exactly one crossing, in order, which lies between its two points and says rightly whether the curve falls or rises. Those points have the same size of current. The crossing is marked if they have a hole between them and not otherwise, and the mark has their two levels, lower first. Just where a crossing lies between its points is only tested.
 - **The report.** It has one entry for each stretch, in order, and a sweep's entry is made from that sweep's rows alone. The wording of an entry and of the totals is only tested, including how line numbers, points, crossings and marks are written out, and the span of "always below" or "never below".
-- **No crash or hang** while finding sweeps, pairs or crossings, short of running out of memory. That doesn't cover reading the log or writing the report.
+- **Normal resistance.** Without `--normal`, a curve or half has one just when its end is flat by the rule above. It's then that end's median, and the three levels are 90%, 50% and 10% of it, to 14 digits. With `--normal`, the levels are only tested, and that they're in order is checked on each run. That a point exactly on a level isn't below it by rounding is only tested.
+- **Transitions.** A curve is halved just when and where the rule says, and each part is read from its normal end. Each onset, midpoint and foot is at the earliest best cut, and lies between two neighboring points, the first at or above its level and the second below it. Along the curve, the onset never comes after the midpoint, nor the midpoint after the foot, even between the same two points. Each is known to be in a hole just if its points have one, by the whole curve's median. Just where it lies between them is only tested.
+- **The table.** Every sweep is in it, in order, and its lines are made from its own rows alone. Every curve has exactly one line, or two if it's halved, and a sweep with no curve has one, noted `no pairs`. The other notes, the width and how a line is written out are only tested.
+- **No crash or hang** while finding sweeps, pairs, crossings or transitions, short of running out of memory. That doesn't cover reading the log or `--normal`, or writing the report or the table.
 
 The claims stand at the top of their functions, and most of the terms that they use are in src/*_rules.stet.
 
 ## What's only tested
 Besides the parts named above, the options, the exit codes, the CSV and the old Python module are only tested.
 
-The readers are compared on generated and damaged logs, and the pairing is compared with a slow version that makes two passes. The built program is run on simulated measurements of up to 500,000 rows, and on a sweep with 100,000 sizes of current. Smaller ones have negative fields, currents of several orders and sizes, steps, rests, overloads and missed readings, and each of their printed points is checked against the two lines that it comes from. It hasn't been tried on a real cryostat's log.
+The readers are compared on generated and damaged logs, and the pairing is compared with a slow version that makes two passes. The table is compared with a slow model in exact fractions, on 300 noisy sweeps. The built program is run on simulated measurements of up to 500,000 rows, and on a sweep with 100,000 sizes of current. Smaller ones have negative fields, currents of several orders and sizes, steps, rests, overloads and missed readings, and each of their printed points is checked against the two lines that it comes from. It hasn't been tried on a real cryostat's log.
