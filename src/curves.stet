@@ -99,6 +99,8 @@ pub fn measure(
 
   pairing = pairs.pair_up(sweep, direction.swept, tolerances.along(direction.swept), max_wait)
   points = pairing.pairs.map(pair => Point.of(sweep[pair.first], sweep[pair.second]))
+
+  // These steps spare the prover a long search inside `pair_up`.
   prove every point in points { point.comes_from(sweep, max_wait) }
   curves = split_by_current(points, direction)
   prove are_curves_of(curves, points, direction)

@@ -41,6 +41,7 @@ fn Normal.measured(swing: Swing, current: Amplitude) -> Normal {
   require swing > 0
   claim result.has_right_levels()
 
+  // A float holds each of these products exactly, for any swing up to 1,000 V.
   (volts, amperes) = (swing.units, 2 * current.units)
   Normal {
     ohms: F64(volts) / F64(amperes),

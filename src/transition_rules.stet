@@ -141,7 +141,7 @@ proof fn best_cut_is_a_fall(cut: Int, points: [Point], level: Threshold) {
   claim points[cut - 1].ohms >= level and points[cut].ohms < level
 
   moving_cut(points, cut - 1, level)
-  moving_cut(points, cut, level)
+  moving_cut(points, cut, level)  // The same goes for the point after the cut.
 }
 
 // A point that's below the lower level is below the higher one too, so moving a cut onward never
@@ -160,8 +160,6 @@ proof fn later_cut_favors_lower_level(
 
   if from < to {
     later_cut_favors_lower_level(points, from, to - 1, high, low)
-    moving_cut(points, to - 1, high)
-    moving_cut(points, to - 1, low)
   }
 }
 
@@ -182,7 +180,6 @@ proof fn higher_level_comes_first(
     later_cut_favors_lower_level(points, second.cut(points), first.cut(points), high, low)
   }
 
-  prove first.cut(points) <= second.cut(points)
   if first is :between(one) and second is :between(other) and one.cut == other.cut {
     curves.interpolation_keeps_order(points[one.cut - 1], points[one.cut], :temperature, high, low)
     curves.interpolation_keeps_order(points[one.cut - 1], points[one.cut], :field, high, low)

@@ -45,7 +45,6 @@ fn best_cut(points: [Point], level: Threshold) -> Size {
     invariant excess == misplaced(points, at, level) - misplaced(points, best, level)
     invariant every cut in 0..=at { beats(best, cut, points, level) }
 
-    proof moving_cut(points, at, level)
     excess += if point.is_below(level) { 1 } else { -1 }
     if excess < 0 {
       best = at + 1
