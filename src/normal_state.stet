@@ -3,7 +3,6 @@
 // Each level is worked out exactly and then rounded once, as a point's resistance is. So a point
 // that's right on a level gets the same float, and isn't below it. Multiplying floats wouldn't do,
 // since 0.1 * 3.0 is more than 0.3.
-import arrays
 import ./curves { Amplitude, Point, Threshold }
 import ./logs { Pico }
 import ./pairs { Swing }
@@ -14,19 +13,19 @@ const fewest_points = 5
 pub data Normal { ohms: Threshold, onset: Threshold, midpoint: Threshold, foot: Threshold }
   where onset >= midpoint >= foot
 
-// A normal resistance that the user typed.
-pub fn Normal.given(ohms: Threshold) -> Normal {
-  claim result.ohms == ohms
-
+// Works from the decimal digits that the user typed.
+fn tenths_of(ohms: Threshold, tenths: Int) -> Threshold {
   (digits, exponent) = ohms.decimal_digits() else panic("a threshold is finite")
 
   // A level that's too small for a float is rounded up, so that 0 ohms is still below it.
   smallest = F64.from_bits(1)
-  [onset, midpoint, foot] = arrays.map([9, 5, 1], tenths => {
-    max(F64.from_decimal(tenths * digits, exponent - 1), smallest)
-  })
+  max(F64.from_decimal(tenths * digits, exponent - 1), smallest)
+}
 
-  Normal { ohms, onset, midpoint, foot }
+pub fn Normal.given(ohms: Threshold) -> Normal {
+  claim result.ohms == ohms
+
+  Normal { ohms, onset: tenths_of(ohms, 9), midpoint: tenths_of(ohms, 5), foot: tenths_of(ohms, 1) }
 }
 
 spec fn is_share(level: F64, share: F64, whole: F64) -> Bool {
