@@ -1,7 +1,7 @@
 # Notes
 
 ## Open questions
-- **Should a half of just one point have a line?** It does. A magnet curve that barely passes zero, such as one at -0.1, 0.4 and 0.9 T, is weakest at one of its ends, and is halved there. That half's note is `no normal end`, or with `--normal`, `above half` or `below half`.
+None.
 
 ## Rules that must always hold
 1. Every row that I logged is in exactly one sweep, or is listed as unused.
@@ -14,6 +14,8 @@
 8. Every sweep is in the table of transitions, and every curve has exactly one line, or two if it's halved.
 9. Each onset, midpoint and foot lies between two neighboring points of its curve, the first at or above its level and the second below it.
 10. Along the curve, however noisy, the onset never comes after the midpoint, nor the midpoint after the foot.
+11. No point is ever made from a skipped row.
+12. Every row that isn't skipped keeps its line number and its values, even those that it inherits from a skipped row.
 
 ## Other rules
 - A wobble is measured from peak to trough, so noise of ±0.02 K is a wobble of 0.04 K. One of exactly the tolerance counts as a real move.
@@ -42,5 +44,11 @@
 - A point at exactly 90%, 50% or 10% of the normal resistance isn't below that level, and one that's exactly 10% from the median is within 10% of it.
 - "Along the curve" means in the order of its points, from the normal end. If the swept quantity wobbles between them, an onset may be colder than its midpoint, or at a weaker field.
 - A half's normal resistance comes from a tenth of that half's points, counting the one that the halves share.
+- A half of just one point keeps its line. A magnet curve that barely passes zero, such as one at -0.1, 0.4 and 0.9 T, is weakest at one of its ends, and is halved there. That half's note is `no normal end`, or with `--normal`, `above half` or `below half`.
+- Sweeps, pairs, curves, holes and transitions are found from the rows that `--skip` leaves, as if those had been logged one after another. They keep their times, so the longest wait still counts across skipped rows.
+- A skipped row is in no sweep, so by rule 1 `curves` lists it as unused, and counts it in the totals. Skipped rows come after the sweeps, in order, and those with no other row between them are listed as one.
+- A heading gives the first and last lines of its own rows. Skipped rows may lie between those, as comments may, and aren't in its count.
+- Skipping the header, a comment, an empty line, an unfinished last line or a line past the end does nothing. A skipped row is still read, and compared with the old reader's.
+- A line number for `--skip` is 1 to 12 digits, counting any leading zeros, and at least 1. A range may have equal ends, but may not run backward.
 - A last row with no line ending isn't read, since it may be cut short. `curves` lists it as unused, and `rows` and `transitions` warn of it.
-- Any other damage stops the run, since every later row could inherit a wrong value.
+- Any other damage stops the run, even on a skipped line, since every later row could inherit a wrong value.
