@@ -797,3 +797,15 @@ test "a flat end partway through a transition is taken for normal, unless it's g
       == table_of(["1,cooling,1,1.600000e+00,4.8,0,,4.16,,K,"])
   })
 }
+
+test "a half of one point keeps its line" with scenarios {
+  weakest = "t=0 T=4 B=-0.1 I=1 V=0\nI=-1\n"
+  with_log("CRYOLOG 1\n{weakest}B=0.4 I=1\nI=-1\nB=0.9 I=1 V=2\nI=-1 V=-2\n", () => {
+    expect run_command("transitions log")
+      == table_of(["1,field up,1,,,,,,,T,no normal end", "1,field up,1,,,,,,,T,no normal end"])
+    expect run_command("transitions log --normal 2") == table_of([
+      "1,field up,1,2.000000e+00,,,,,,T,below half",
+      "1,field up,1,2.000000e+00,4,0.65,0.85,0.45,0.4,T,",
+    ])
+  })
+}
