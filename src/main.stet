@@ -6,11 +6,13 @@ import io
 import system
 import ./comparison { Disagreement }
 import ./curves { Threshold }
+import ./line_lists { LineList }
 import ./logs { CryoLog, Damage, Row }
 import ./normal_state { Normal }
 import ./old_reader { OldReader }
 import ./pairs { MaxWait }
 import ./report
+import ./skips { Selection }
 import ./sweep_report { Request }
 import ./sweeps { Tolerance, Tolerances }
 import ./transition_table
@@ -42,6 +44,7 @@ data SweepOptions {
   field_tolerance: Tolerance = 0.001,  // the same for the field
   min_rows: RowCount = 4,  // list a shorter sweep as unused
   max_wait: MaxWait = 300,  // don't pair readings that are further apart in time
+  skip: List<LineList>,  // leave the rows on these lines out of the measurement, as in 282,400-450
 }
 
 type RowCount = Int where it >= 1, "must be at least 1"
@@ -55,7 +58,8 @@ SweepOptions is cli.Cli {
   tolerance as "--tolerance KELVINS",
   field_tolerance as "--field-tolerance TESLAS",
   min_rows as "--min-rows N",
-  max_wait as "--max-wait SECONDS"
+  max_wait as "--max-wait SECONDS",
+  skip as "--skip LINES"
 }
 
 fn SweepOptions.tolerances(self) -> Tolerances {
@@ -116,20 +120,41 @@ spec fn old_reader_gave(rows: [Row]) -> Bool {
   any OldReader.read(_) returned old_rows { comparison.are_same(rows, old_rows) }
 }
 
+// The log is read and compared as a whole, and then just the lines that the command names are
+// skipped.
+spec fn Options.selects(self, selection: Selection) -> Bool {
+  any load(_, _) returned log {
+    (@no_compare or old_reader_gave(log.rows)) and match @command {
+      :curves(_, chosen) => selection.divides(log, chosen.sweeps.skip)
+      :transitions(_, chosen) => selection.divides(log, chosen.sweeps.skip)
+      :rows(_) => false
+    }
+  }
+}
+
 fn run(options: Options) {
   // Unless the comparison is turned off, only rows that the old reader also gave are reported.
-  claim before sweep_report.write(log, _) { options.no_compare or old_reader_gave(log.rows) }
-  claim before transition_table.write(rows, _) { options.no_compare or old_reader_gave(rows) }
+  // Those that are measured are all of them that --skip doesn't name.
+  claim before sweep_report.write(selection, _) { options.selects(selection) }
+  claim before transition_table.write(rows, _) {
+    any skips.select(_, _) returned selection {
+      rows == selection.rows and options.selects(selection)
+    }
+  }
+
   claim before report.rows_as_csv(rows) { options.no_compare or old_reader_gave(rows) }
   claim before io.with_stdout(_) { options.no_compare or comparison.parse_with_both returned _ }
   claim if succeeds { options.no_compare or comparison.parse_with_both returned _ }
 
   output = match options.command {
-    :curves(file, chosen) => sweep_report.write(load(file, options.no_compare), chosen.request())
+    :curves(file, chosen) => {
+      log = load(file, options.no_compare)
+      sweep_report.write(skips.select(log, chosen.sweeps.skip), chosen.request())
+    }
     :transitions(file, chosen) => {
       log = load(file, options.no_compare)
       warn_if_unfinished(log)
-      transition_table.write(log.rows, chosen.request())
+      transition_table.write(skips.select(log, chosen.sweeps.skip).rows, chosen.request())
     }
     :rows(file) => {
       log = load(file, options.no_compare)
@@ -143,8 +168,15 @@ fn run(options: Options) {
   }
 }
 
+// The shell splits `--skip 2, 3` at its space, and cli would only complain of a second LOG.
+fn report_usage(e: cli.Error) -> u8 {
+  has_skip = Env.args().any(arg => arg.cut('=').0 == "--skip")
+  if e.reason != :too_many or not has_skip { return cli.report(e) }
+  cli.report(cli.invalid("untangle", "too many arguments: give one LOG, and no spaces in --skip"))
+}
+
 fn main() -> u8 {
-  options = cli.read<Options>("untangle") catch e { return cli.report(e) }
+  options = cli.read<Options>("untangle") catch e { return report_usage(e) }
   run(options) catch failure {
     return io.report(failure.trouble.exit_code, "untangle: {system.unquoted_line(failure.message)}")
   }

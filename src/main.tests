@@ -809,3 +809,64 @@ test "a half of one point keeps its line" with scenarios {
     ])
   })
 }
+
+test "curves lists skipped rows as unused, and counts them" with scenarios {
+  stdout = """
+    # Sweep 1, lines 2-5 (4 rows): cooling from 9 K to 7 K at 0 T
+    #   falls below 0.5 ohm at 7.5 K
+    # Sweep 2, lines 9-13 (4 rows): field up from 2 T to 3 T at 4 K
+    #   falls below 0.5 ohm at 2.5 T
+    # Unused, lines 7-8 (2 rows): skipped with --skip
+    # Unused, line 11: skipped with --skip
+    # Unused, line 14: it has no line ending, so it may be cut short
+    # 12 rows: 8 in 2 sweeps, 4 unused
+
+    """
+
+  skip = each("--skip 7-8,11", "--skip 11,14-99 --skip=6-7 --skip 8")
+  with_log(two_sweeps, () => {
+    expect run_command("curves log --threshold 0.5 --summary {skip}") == CommandResult { stdout }
+  })
+}
+
+test "every row may be skipped, and an unfinished line is still reported" with scenarios {
+  stdout = """
+    # Unused, lines 2-13 (11 rows): skipped with --skip
+    # Unused, line 14: it has no line ending, so it may be cut short
+    # 12 rows: 0 in 0 sweeps, 12 unused
+
+    """
+
+  with_log(two_sweeps, () => {
+    expect run_command("curves log --threshold 1 --skip 1-999999999999") == CommandResult { stdout }
+    expect run_command("transitions log --skip 1-999999999999")
+      == CommandResult { ..table_of([]), stderr: unfinished_warning }
+  })
+}
+
+test "a wrong list of lines is refused, and so is --skip for rows" with scenarios {
+  with_log(two_sweeps, () => {
+    var commands: List<Text> = ["rows log --skip 2"]
+    for lines in [
+      "", "''", "0", "-3", "-x", "2,", "'2, 3'", "2, 3", "1234567890123", "2 --skip 5-4",
+    ] {
+      commands.push("curves log --threshold 1 --skip {lines}")
+      commands.push("transitions log --skip {lines}")
+    }
+
+    for command in commands {
+      refused = run_command(command)
+      expect refused.exit_code == 2 and refused.stdout == "" and refused.stderr.contains("--skip")
+    }
+  })
+}
+
+test "a skipped row is still compared with the old reader's" with scenarios {
+  command = each("curves log --threshold 1", "transitions log")
+  row = OldRow { time: 0.0, temperature: 10.5, field: 0.0, current: 0.001, voltage: none }
+  OldReader.read.answer_next([row, row])
+  with_log(short_log, () => {
+    refused = run_command("{command} --skip 2-3")
+    expect refused.exit_code == 3 and refused.stdout == "" and refused.stderr.contains("line 2")
+  })
+}

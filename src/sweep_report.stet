@@ -3,9 +3,10 @@
 part sweep_report_rules
 
 import ./curves { Curve, Measurement, Threshold }
-import ./logs { CryoLog, Level, Row }
+import ./logs { Level, Row }
 import ./pairs { MaxWait }
 import ./report { counted, plain, scientific }
+import ./skips { Selection }
 import ./sweeps { Axis, Direction, Reason, Role, Stretch, Tolerances }
 
 pub data Request {
@@ -122,7 +123,7 @@ fn describe_sweep(
 }
 
 // `number` is that of the latest sweep.
-fn describe(stretch: Stretch, number: Int, log: CryoLog, request: Request) -> Text {
+fn describe(stretch: Stretch, number: Int, log: Selection, request: Request) -> Text {
   require stretch.start < stretch.end <= log.rows.size
 
   // A sweep's entry is made from its own rows, and no others.
@@ -142,9 +143,11 @@ fn describe(stretch: Stretch, number: Int, log: CryoLog, request: Request) -> Te
   }
 }
 
+fn describe_skipped(run: [Row]) -> Text { "# Unused, {line_range(run)}: skipped with --skip\n" }
+
 // Lists a last line that's unfinished, and gives the totals.
-fn ending(log: CryoLog, sweep_count: Int, used: Int) -> Text {
-  var text = "", unused = log.rows.size - used
+fn ending(log: Selection, sweep_count: Int, used: Int) -> Text {
+  var text = "", unused = log.rows.size - used + log.skipped.sum(run => run.size)
   if log.unfinished_line is some(line) {
     unused += 1
     text.add("# Unused, line {line}: it has no line ending, so it may be cut short\n")
@@ -196,12 +199,14 @@ fn outline(rows: [Row], request: Request) -> List<Stretch> {
   merge_unused(sweeps.split(rows, request.tolerances, request.min_rows))
 }
 
-pub fn write(log: CryoLog, request: Request) -> Text {
+pub fn write(log: Selection, request: Request) -> Text {
   spec listed = outline(log.rows, request)
 
-  // The report is each stretch's entry, once and in order, and then their totals.
+  // The report is each stretch's entry, once and in order, then each skipped run's, and then the
+  // totals.
   claim result
     == entries(listed, listed.size, log, request)
+      + log.skipped.flat_map(run => describe_skipped(run).bytes)
       + ending(log, only_sweeps(listed).size, rows_in_sweeps(listed)).bytes
 
   var text = "", sweep_count = 0, used = 0
@@ -217,6 +222,8 @@ pub fn write(log: CryoLog, request: Request) -> Text {
 
     text.add(describe(stretch, sweep_count, log, request))
   }
+
+  for run in log.skipped { text.add(describe_skipped(run)) }
 
   text + ending(log, sweep_count, used)
 }

@@ -43,7 +43,7 @@ test "the printed report names every row exactly once" (
     rows.push(Row { line, time: 0, temperature, field, current: Pico(amperes), voltage: 0 })
   }
 
-  log = CryoLog { rows, unfinished_line: if is_cut_short { steps.size } else { none } }
+  log = Selection { rows, unfinished_line: if is_cut_short { steps.size } else { none } }
   tolerances = Tolerances { temperature: 2, field: 1 }
   printed = write(log, Request {
     threshold: 1.0,
@@ -95,7 +95,7 @@ test "whichever readings are lost, always and never are true of the sample" (
 
   tolerances = Tolerances { temperature: 1, field: 1 }
   request = Request { threshold: 1.0, tolerances, min_rows: 1, max_wait: 300, shows_points: false }
-  printed = write(CryoLog { rows, unfinished_line: none }, request)
+  printed = write(Selection { rows, unfinished_line: none }, request)
   [title_line, verdict, ..] = printed.lines() else return  // An empty log has just the totals.
 
   // A verdict that names no span of its own speaks for the heading's.
@@ -161,7 +161,7 @@ test "a crossing is marked just when its two points have a hole between them" (
   }
 
   request = Request { threshold: 1.0, tolerances, min_rows: 1, max_wait: 300, shows_points: false }
-  verdict = write(CryoLog { rows, unfinished_line: none }, request).lines()[1]
+  verdict = write(Selection { rows, unfinished_line: none }, request).lines()[1]
   phrases = verdict.split_text(", then ").filter(phrase => phrase.contains(" ohm at "))
   expect phrases.map(phrase => phrase.cut('(').1.map(mark => "{mark}")) == marks
 }
@@ -194,7 +194,7 @@ test "a stray voltage that changes during long waits spoils no point" (steps: Li
     shows_points: true,
   }
 
-  printed = write(CryoLog { rows, unfinished_line: none }, request).lines()
+  printed = write(Selection { rows, unfinished_line: none }, request).lines()
   points = printed.filter(line => line.starts_with(" "))
   expect points.all(point => point.ends_with(" 2.000000e+00"))
 

@@ -17,7 +17,7 @@ spec fn roles_of(stretches: [Stretch], at: Int) -> [Role] {
 }
 
 // The text for the first `count` stretches.
-spec fn entries(stretches: [Stretch], count: Int, log: CryoLog, request: Request) -> [u8] {
+spec fn entries(stretches: [Stretch], count: Int, log: Selection, request: Request) -> [u8] {
   range_list(0, count)
     .flat_map(i => describe(stretches[i], only_sweeps(stretches[..i + 1]).size, log, request).bytes)
 }
