@@ -870,3 +870,225 @@ test "a skipped row is still compared with the old reader's" with scenarios {
     expect refused.exit_code == 3 and refused.stdout == "" and refused.stderr.contains("line 2")
   })
 }
+
+test "skipping a bad temperature keeps the sweep whole, with its transition" with scenarios {
+  log = """
+    CRYOLOG 1
+    t=0 T=12 B=0 I=0.001 V=0.002003
+    t=1 I=-0.001 V=-0.001997
+    t=2 T=11 I=0.001 V=0.002003
+    t=3 I=-0.001 V=-0.001997
+    t=4 T=10 I=0.001 V=0.002003
+    t=5 I=-0.001 V=-0.001997
+    t=6 T=9 I=0.001 V=0.002003
+    t=7 I=-0.001 V=-0.001997
+    t=8 T=8 I=0.001 V=0.002003
+    t=9 I=-0.001 V=-0.001997
+    t=10 T=11 I=0.001 V=0.002003
+    t=11 T=7 V=0.000003
+    t=12 I=-0.001
+    t=13 T=6 I=0.001
+    t=14 I=-0.001
+    t=15 T=5 I=0.001
+    t=16 I=-0.001
+
+    """
+
+  with_log(log, () => {
+    expect run_command("transitions log --skip 12")
+      == table_of(["1,cooling,0.001,2.000000e+00,7.5,0,7.9,7.1,0.8,K,"])
+  })
+}
+
+test "two readings with only a skipped row between them pair" with scenarios {
+  log = """
+    CRYOLOG 1
+    t=0 T=10 B=0 I=0.001 V=0.002003
+    t=1 I=-0.001 V=-0.001997
+    t=2 T=9 I=0.001 V=0.002003
+    t=3 I=-0.001 V=-0.001997
+    t=4 T=8 I=0.001 V=0.009
+    t=5 I=-0.001 V=-0.001997
+    t=6 I=0.001 V=0.002003
+    t=7 T=7 V=0.000003
+    t=8 I=-0.001
+    t=9 T=6 I=0.001
+    t=10 I=-0.001
+
+    """
+
+  with_log(log, () => {
+    expect run_command("transitions log --normal 2 --skip 6")
+      == table_of(["1,cooling,0.001,2.000000e+00,7.5,0,7.9,7.1,0.8,K,"])
+  })
+}
+
+test "items may be in any order, repeat, overlap or run past the end" with scenarios {
+  log = """
+    CRYOLOG 1
+    t=0 T=16 B=0 I=0.001 V=0.005003
+    t=1 I=-0.001 V=-0.004997
+    t=2 T=15 I=0.001 V=0.005003
+    t=3 I=-0.001 V=-0.004997
+    t=4 T=14 I=0.001 V=0.005003
+    t=5 I=-0.001 V=-0.004997
+    t=6 T=13 I=0.001 V=0.005003
+    t=7 I=-0.001 V=-0.004997
+    t=8 T=12 I=0.001 V=0.002003
+    t=9 I=-0.001 V=-0.001997
+    t=10 T=11 I=0.001 V=0.002003
+    t=11 I=-0.001 V=-0.001997
+    t=12 T=10 I=0.001 V=0.002003
+    t=13 I=-0.001 V=-0.001997
+    t=14 T=9 I=0.001 V=0.002003
+    t=15 I=-0.001 V=-0.001997
+    t=16 T=8 I=0.001 V=0.002003
+    t=17 I=-0.001 V=-0.001997
+    t=18 T=7 I=0.001 V=0.000003
+    t=19 I=-0.001
+    t=20 T=6 I=0.001
+    t=21 I=-0.001
+
+    """
+
+  with_log(log, () => {
+    expect run_command("transitions log --skip 6-9,2-7,3,3,22-999999999999")
+      == table_of(["1,cooling,0.001,2.000000e+00,7.5,0,7.9,7.1,0.8,K,"])
+  })
+}
+
+test "skipped rows can leave a hole" with scenarios {
+  log = """
+    CRYOLOG 1
+    t=0 T=4 B=1 I=0.001 V=0.000003
+    t=1 I=-0.001
+    t=2 B=2 I=0.001
+    t=3 I=-0.001
+    t=4 B=3 I=0.001
+    t=5 I=-0.001
+    t=6 B=4 I=0.001
+    t=7 I=-0.001
+    t=8 B=5 I=0.001 V=0.002003
+    t=9 I=-0.001 V=-0.001997
+    t=10 B=6 I=0.001 V=0.002003
+    t=11 I=-0.001 V=-0.001997
+    t=12 B=7 I=0.001 V=0.002003
+    t=13 I=-0.001 V=-0.001997
+    t=14 B=8 I=0.001 V=0.002003
+    t=15 I=-0.001 V=-0.001997
+    t=16 B=9 I=0.001 V=0.002003
+    t=17 I=-0.001 V=-0.001997
+    t=18 B=10 I=0.001 V=0.002003
+    t=19 I=-0.001 V=-0.001997
+    t=20 B=11 I=0.001 V=0.002003
+    t=21 I=-0.001 V=-0.001997
+    t=22 B=12 I=0.001 V=0.002003
+    t=23 I=-0.001 V=-0.001997
+
+    """
+
+  with_log(log, () => {
+    expect run_command("transitions log --normal 2 --skip 8-19")
+      == table_of(["1,field up,0.001,2.000000e+00,4,6.5,9.3,3.7,5.6,T,hole"])
+  })
+}
+
+test "a pair spans skipped rows, but not a long wait across them" with scenarios {
+  log = """
+    CRYOLOG 1
+    t=0 T=10 B=0 I=0.001 V=0.002003
+    t=1 I=-0.001 V=-0.001997
+    t=2 T=9 I=0.001 V=0.002003
+    t=3 I=-0.001 V=-0.001997
+    t=4 T=8 I=0.001 V=0.001503
+    t=5 T=30 I=0.002 V=0.01
+    t=6 T=2
+    t=7 T=8 I=-0.001 V=-0.001497
+    t=8 T=7 I=0.001 V=0.001003
+    t=200 T=30 I=0.002 V=0.01
+    t=400 T=7 I=-0.001 V=-0.000997
+    t=401 T=6 I=0 V=0.000003
+    t=402 I=0.001
+    t=403 I=-0.001
+    t=404 T=5 I=0.001
+    t=405 I=-0.001
+
+    """
+
+  with_log(log, () => {
+    expect run_command("transitions log --normal 2 --skip 11,7-8")
+      == table_of(["1,cooling,0.001,2.000000e+00,7.333333,0,8.6,6.266667,2.333333,K,"])
+  })
+}
+
+test "skipping the header, a comment, an empty line or lines past the end does nothing"
+    with scenarios {
+  log = """
+    CRYOLOG 1
+    # Sample 7
+    t=0 T=9 B=0 I=0.001 V=0.002003
+    t=1 I=-0.001 V=-0.001997
+    t=2 T=8 I=0.001 V=0.002003
+    t=3 I=-0.001 V=-0.001997
+
+    t=4 T=7 I=0.001 V=0.000003
+    t=5 I=-0.001
+    t=6 T=6 I=0.001
+    t=7 I=-0.001
+
+    """
+
+  stdout = """
+    # Sweep 1, lines 3-11 (8 rows): cooling from 9 K to 6 K at 0 T
+    #   falls below 1 ohm at 7.5 K
+    # temperature_K       field_T       current_A  resistance_ohm
+           9.000000      0.000000           0.001    2.000000e+00
+           8.000000      0.000000           0.001    2.000000e+00
+           7.000000      0.000000           0.001    0.000000e+00
+           6.000000      0.000000           0.001    0.000000e+00
+
+    # 8 rows: 8 in 1 sweep, 0 unused
+
+    """
+
+  with_log(log, () => {
+    expect run_command("curves log --threshold 1 --skip 1-2,7,12-999999999999")
+      == CommandResult { stdout }
+  })
+}
+
+test "a range that runs backward is a wrong option" with scenarios {
+  log = """
+    CRYOLOG 1
+    t=0 T=9 B=0 I=0.001 V=0.002003
+    t=1 I=-0.001 V=-0.001997
+    t=2 T=8 I=0.001 V=0.002003
+    t=3 I=-0.001 V=-0.001997
+    t=4 T=7 I=0.001 V=0.000003
+    t=5 I=-0.001
+
+    """
+
+  with_log(log, () => {
+    refused = run_command("curves log --threshold 1 --skip 2,5-4")
+    expect refused.exit_code == 2 and refused.stdout == "" and refused.stderr.contains("--skip")
+  })
+}
+
+test "a damaged line stops the run, even if it's skipped" with scenarios {
+  log = """
+    CRYOLOG 1
+    t=0 T=9 B=0 I=0.001 V=0.002003
+    t=1 I=-0.001 V=-0.001997
+    t=2 T=8..1 I=0.001 V=0.002003
+    t=3 I=-0.001 V=-0.001997
+    t=4 T=7 I=0.001 V=0.000003
+    t=5 I=-0.001
+
+    """
+
+  with_log(log, () => {
+    refused = run_command("transitions log --skip 4")
+    expect refused.exit_code == 1 and refused.stdout == "" and refused.stderr.contains("line 4")
+  })
+}
