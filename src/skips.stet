@@ -68,6 +68,11 @@ pub fn select(take log: CryoLog, lists: [LineList]) -> Selection {
 
   claim result.rows.size + result.skipped.sum(run => run.size) == (old log).rows.size
 
+  // This spares a long log two passes.
+  if lists.is_empty() {
+    return Selection { rows: take log.rows, unfinished_line: log.unfinished_line }
+  }
+
   merged = merge(lists)
   skipped = log.rows
     .chunks_by(row => has_line(merged, row.line))
