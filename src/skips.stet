@@ -24,13 +24,27 @@ spec fn are_apart(ranges: [LineRange]) -> Bool {
   }
 }
 
-// Sorts the ranges and joins those that overlap, so that a line can be found by binary search.
-fn merge(lists: [LineList]) -> List<LineRange> {
-  claim are_apart(result)
-  claim every line: Int { covers(result, line) == names(lists, line) }
+// The ranges are sorted and don't overlap, so that a line can be found by binary search.
+type LineSet { ranges: List<LineRange> }
+  claim are_apart(@ranges)
+
+fn LineSet.of(lists: [LineList]) -> LineSet {
+  claim every line: Int { covers(result.ranges, line) == names(lists, line) }
+
+  all = lists.flat_map(list => list.ranges)
+  prove every line: Int { covers(all, line) == names(lists, line) }
+  sorted = all.sorted_by(range => range.first)
+  prove every line: Int { covers(sorted, line) == names(lists, line) }
 
   var merged = List<LineRange>()
-  for range in lists.flat_map(list => list.ranges).sorted_by(range => range.first) {
+  for done, range in sorted {
+    invariant are_apart(merged)
+    invariant if merged.last() is some(latest) {
+      done > 0 and latest.first <= sorted[done - 1].first
+    }
+
+    invariant every line: Int { covers(merged, line) == covers(sorted[..done], line) }
+
     if merged.last() is some(latest) and range.first <= latest.last {
       merged[merged.size - 1] = LineRange { ..latest, last: max(latest.last, range.last) }
     } else {
@@ -38,15 +52,37 @@ fn merge(lists: [LineList]) -> List<LineRange> {
     }
   }
 
-  merged
+  LineSet { ranges: merged }
 }
 
-fn has_line(merged: [LineRange], line: Int) -> Bool {
-  proved require are_apart(merged)
-  claim result == covers(merged, line)
+fn LineSet.has(self, line: Int) -> Bool {
+  claim result == covers(@ranges, line)
 
-  merged.get(merged.partition_point(range => range.last < line)) is some(next)
+  @ranges.get(@ranges.partition_point(range => range.last < line)) is some(next)
     and next.first <= line
+}
+
+fn skipped_runs(rows: [Row], named: LineSet) -> List<List<Row>> {
+  claim result.flat_map(run => run) == rows.filter(row => covers(named.ranges, row.line))
+  claim result.sum(run => run.size) == rows.count(row => covers(named.ranges, row.line))
+
+  var runs = List<List<Row>>(), is_in_run = false
+  for done, row in rows {
+    invariant runs.flat_map(run => run) == rows[..done].filter(it => covers(named.ranges, it.line))
+    invariant runs.sum(run => run.size) == rows[..done].count(it => covers(named.ranges, it.line))
+    invariant if is_in_run { runs.size > 0 }
+
+    is_skipped = named.has(row.line)
+    if is_skipped and is_in_run {
+      runs[runs.size - 1].push(row)
+    } else if is_skipped {
+      runs.push([row])
+    }
+
+    is_in_run = is_skipped
+  }
+
+  runs
 }
 
 // Each row that the lists name is skipped, and each other row is kept, unchanged and in order.
@@ -73,12 +109,8 @@ pub fn select(take log: CryoLog, lists: [LineList]) -> Selection {
     return Selection { rows: take log.rows, unfinished_line: log.unfinished_line }
   }
 
-  merged = merge(lists)
-  skipped = log.rows
-    .chunks_by(row => has_line(merged, row.line))
-    .filter(run => has_line(merged, run[0].line))
-    .map(run => copy run)
-
-  log.rows.retain(row => not has_line(merged, row.line))
+  named = LineSet.of(lists)
+  skipped = skipped_runs(log.rows, named)
+  log.rows.retain(row => not named.has(row.line))
   Selection { rows: take log.rows, skipped, unfinished_line: log.unfinished_line }
 }

@@ -223,7 +223,13 @@ pub fn write(log: Selection, request: Request) -> Text {
     text.add(describe(stretch, sweep_count, log, request))
   }
 
-  for run in log.skipped { text.add(describe_skipped(run)) }
+  for done, run in log.skipped {
+    invariant text
+      == entries(listed, listed.size, log, request)
+        + log.skipped[..done].flat_map(it => describe_skipped(it).bytes)
+
+    text.add(describe_skipped(run))
+  }
 
   text + ending(log, sweep_count, used)
 }
