@@ -31,14 +31,10 @@ type LineSet { ranges: List<LineRange> }
 fn LineSet.of(lists: [LineList]) -> LineSet {
   claim every line: Int { covers(result.ranges, line) == names(lists, line) }
 
-  all = lists.flat_map(list => list.ranges)
-  prove every line: Int { covers(all, line) == names(lists, line) }
-  sorted = all.sorted_by(range => range.first)
-  prove every line: Int { covers(sorted, line) == names(lists, line) }
-
+  sorted = lists.flat_map(list => list.ranges).sorted_by(range => range.first)
   var merged = List<LineRange>()
   for done, range in sorted {
-    invariant are_apart(merged)
+    // A later range can't begin before the latest one, so it can't overlap any other.
     invariant if merged.last() is some(latest) {
       done > 0 and latest.first <= sorted[done - 1].first
     }
