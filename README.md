@@ -54,6 +54,24 @@ A crossing is marked if it lies in a hole. Two neighboring points of a curve hav
 | `above half`, `below half` | The midpoint's cut is after the last point, or before the first |
 | `hole` | The onset, midpoint or foot is in a hole, as found on the whole curve |
 
+## Skipping bad readings
+One bad reading can cut a sweep in two and lose its transition. `--skip` leaves lines out of the measurement, for `curves` and `transitions`, so that the log needn't be edited. Here line 95 reads 9 K in a cooling that has reached 7.2 K, and the last two sweeps aren't wanted:
+
+    $ sed '95s/T=[0-9.]*/T=9/' tmp/sample.cryo > tmp/bad.cryo
+    $ tmp/main curves tmp/bad.cryo --threshold 1 --summary --skip 95,402-999999999999
+    # Sweep 1, lines 2-201 (199 rows): cooling from 9.975275 K to 4.001208 K at 0 T
+    #   falls below 1 ohm at 7.202447 K
+    #   unpaired lines: 94
+    # Sweep 2, lines 202-401 (200 rows): field up from 0.025 T to 5 T at 4.000464 K
+    #   falls below 1 ohm at 3.20016 T
+    # Unused, line 95: skipped with --skip
+    # Unused, lines 402-801 (400 rows): skipped with --skip
+    # 800 rows: 399 in 2 sweeps, 401 unused
+
+An item is a line number or a range that includes both its ends, and the header is line 1. Items have commas and no spaces between them, and may come in any order, repeat or overlap. A damaged line stops the run even if it's named.
+
+The other rows are measured as if they had been logged one after another. They keep their line numbers and their values, so if the next row omits the bad column, it inherits the bad value and needs skipping too. `rows` shows each line's values.
+
 ## Options
 | Option | Default | Meaning |
 |-|-|-|
@@ -63,6 +81,7 @@ A crossing is marked if it lies in a hole. Two neighboring points of a curve hav
 | `--field-tolerance TESLAS` | 0.001 | The same for the field |
 | `--min-rows N` | 4 | A shorter sweep is listed as unused |
 | `--max-wait SECONDS` | 300 | Readings that are further apart in time aren't paired. It's more than 0, with up to three decimals |
+| `--skip LINES` | | The rows on these lines aren't measured, as in `--skip 282,400-450`. If it's given again, the lists add up |
 | `--summary` | | For `curves`, leaves out the points |
 | `--no-compare` | | Skips the old reader, for any command. Two million rows then take about 1.5 seconds, and not 20 |
 
@@ -77,21 +96,22 @@ The exit code is 1 for a damaged log, 2 for a wrong option or a file that can't 
 ## What's proved
 - **Reading.** A log that's accepted gives one row for each logged line, in order and with that line's number. A last row with no line ending is marked as unfinished. The values in the rows, and which logs are refused, are only tested.
 - **The old reader.** Unless you pass `--no-compare`, rows are only reported if the old reader gave the same ones, and the comparison never refuses readers that agree. That they do agree is checked on each run. Rounding a row to the old reader's floats is only tested.
-- **Rows.** Every row is in exactly one sweep or unused stretch, also after neighboring unused stretches are joined. A row is only unused if nothing in its stretch moves by a tolerance, and then the log ends or both quantities move at once, or if its sweep has too few rows.
+- **Skipping.** `curves` and `transitions` measure just the rows that `--skip` doesn't name, in order, with the line numbers and values that they have in the whole log. So no point is made from a skipped row. Each row that it names is set aside once. Reading the option's text, and which skipped rows are listed together, are only tested.
+- **Rows.** Every row that isn't skipped is in exactly one sweep or unused stretch, also after neighboring unused stretches are joined. A row is only unused if nothing in its stretch moves by a tolerance, and then the log ends or both quantities move at once, or if its sweep has too few rows.
 - **Wobbles.** Each sweep really moves by its tolerance. From then on, while the temperature and the field only stray by less than their tolerances, it keeps every row that goes farther than those before it, and runs to the end of the log if that comes first. It has no reversal or drift that reaches a tolerance, with the pause before it judged separately. The exact row at which it gives way to the next is only tested.
 - **Pairs.** Each point of a sweep's curves comes from two rows of that same sweep, and is at their mean temperature and field. They have exactly opposite currents, are no further apart than the longest wait, and are neighbors or have just one row with no current between them. No pair spans a step, which is a gap of at least the tolerance that's more than twice the next gap, or at a sweep's end the one before. Each of the sweep's rows is in one pair or is listed as unpaired, and is only unpaired if it can't pair with the next, nor across a rest with a reading that no neighbor takes. A pair across a rest never takes a reading that could pair with its next row. A ramp whose current alternates, with no overload, no long wait and no gap more than twice its neighbor, leaves at most one reading over, and so does one with a rest after each reading, besides the rests.
 - **Curves.** Every pair is on exactly one curve, which has all of the sweep's pairs with that size of current and no others, in the log's order. The curves come smallest current first.
 - **Resistances.** A resistance is its pair's change in voltage over their change in current, and adding the same voltage to both readings doesn't change it. If the readings follow Ohm's law exactly, for a whole number of micro-ohms up to a gigaohm, that resistance comes back to 14 digits.
 - **Crossings.** A curve is read from its warm end, or the end with the stronger field. Each change of side has exactly one crossing, in order, which lies between its two points and says rightly whether the curve falls or rises. Those points have the same size of current. The crossing is marked if they have a hole between them and not otherwise, and the mark has their two levels, lower first. Just where a crossing lies between its points is only tested.
-- **The report.** It has one entry for each stretch, in order, and a sweep's entry is made from that sweep's rows alone. The wording of an entry and of the totals is only tested, including how line numbers, points, crossings and marks are written out, and the span of "always below" or "never below".
+- **The report.** It has one entry for each stretch, in order, and then one for each run of skipped rows. A sweep's entry is made from that sweep's rows alone. The wording of an entry and of the totals is only tested, including how line numbers, points, crossings and marks are written out, and the span of "always below" or "never below".
 - **Normal resistance.** Without `--normal`, a curve or half has one just when its end is flat by the rule above. It's then that end's median, and the three levels are 90%, 50% and 10% of it, to 14 digits. With `--normal`, the levels are only tested, and that they're in order is checked on each run. That a point exactly on a level isn't below it by rounding is only tested.
 - **Transitions.** A curve is halved just when and where the rule says, and each part is read from its normal end. Each onset, midpoint and foot is at the earliest best cut, and lies between two neighboring points, the first at or above its level and the second below it. Along the curve, the onset never comes after the midpoint, nor the midpoint after the foot, even between the same two points. Each is known to be in a hole just if its points have one, by the whole curve's median. Just where it lies between them is only tested.
 - **The table.** Every sweep is in it, in order, and its lines are made from its own rows alone. Every curve has exactly one line, or two if it's halved, and a sweep with no curve has one, noted `no pairs`. The other notes, the width and how a line is written out are only tested.
-- **No crash or hang** while finding sweeps, pairs, crossings or transitions, short of running out of memory. That doesn't cover reading the log or `--normal`, or writing the report or the table.
+- **No crash or hang** while finding sweeps, pairs, crossings or transitions, short of running out of memory. That doesn't cover reading the log or `--normal`, skipping rows, or writing the report or the table.
 
 The claims stand at the top of their functions, and most of the terms that they use are in src/*_rules.stet.
 
 ## What's only tested
 Besides the parts named above, the options, the exit codes, the CSV and the old Python module are only tested.
 
-The readers are compared on generated and damaged logs, and the pairing is compared with a slow version that makes two passes. The table is compared with a slow model in exact fractions, on 300 noisy sweeps. The built program is run on simulated measurements of up to 500,000 rows, and on a sweep with 100,000 sizes of current. Smaller ones have negative fields, currents of several orders and sizes, steps, rests, overloads and missed readings, and each of their printed points is checked against the two lines that it comes from. It hasn't been tried on a real cryostat's log.
+The readers are compared on generated and damaged logs, and the pairing is compared with a slow version that makes two passes. The table is compared with a slow model in exact fractions, on 300 noisy sweeps. With `--skip`, both commands are compared with their answers for a log that's written without those rows, on 100 logs with bad readings and on one with 40,000 items to skip. The built program is run on simulated measurements of up to 500,000 rows, and on a sweep with 100,000 sizes of current. Smaller ones have negative fields, currents of several orders and sizes, steps, rests, overloads and missed readings, and each of their printed points is checked against the two lines that it comes from. It hasn't been tried on a real cryostat's log.
