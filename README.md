@@ -94,24 +94,31 @@ The exit code is 1 for a damaged log, 2 for a wrong option or a file that can't 
 - **Any flat end is taken for the normal state,** even if it's far above the transition or partway through it. To get round that, give the normal resistance with `--normal`.
 
 ## What's proved
-- **Reading.** A log that's accepted gives one row for each logged line, in order and with that line's number. A last row with no line ending is marked as unfinished. The values in the rows, and which logs are refused, are only tested.
-- **The old reader.** Unless you pass `--no-compare`, rows are only reported if the old reader gave the same ones, and the comparison never refuses readers that agree. That they do agree is checked on each run. Rounding a row to the old reader's floats is only tested.
-- **Skipping.** `curves` and `transitions` measure just the rows that `--skip` doesn't name, in order, with the line numbers and values that they have in the whole log. So no point is made from a skipped row. Each row that it names is set aside once. Reading the option's text, and which skipped rows are listed together, are only tested.
-- **Rows.** Every row that isn't skipped is in exactly one sweep or unused stretch, also after neighboring unused stretches are joined. A row is only unused if nothing in its stretch moves by a tolerance, and then the log ends or both quantities move at once, or if its sweep has too few rows.
-- **Wobbles.** Each sweep really moves by its tolerance. From then on, while the temperature and the field only stray by less than their tolerances, it keeps every row that goes farther than those before it, and runs to the end of the log if that comes first. It has no reversal or drift that reaches a tolerance, with the pause before it judged separately. The exact row at which it gives way to the next is only tested.
-- **Pairs.** Each point of a sweep's curves comes from two rows of that same sweep, and is at their mean temperature and field. They have exactly opposite currents, are no further apart than the longest wait, and are neighbors or have just one row with no current between them. No pair spans a step, which is a gap of at least the tolerance that's more than twice the next gap, or at a sweep's end the one before. Each of the sweep's rows is in one pair or is listed as unpaired, and is only unpaired if it can't pair with the next, nor across a rest with a reading that no neighbor takes. A pair across a rest never takes a reading that could pair with its next row. A ramp whose current alternates, with no overload, no long wait and no gap more than twice its neighbor, leaves at most one reading over, and so does one with a rest after each reading, besides the rests.
-- **Curves.** Every pair is on exactly one curve, which has all of the sweep's pairs with that size of current and no others, in the log's order. The curves come smallest current first.
-- **Resistances.** A resistance is its pair's change in voltage over their change in current, and adding the same voltage to both readings doesn't change it. If the readings follow Ohm's law exactly, for a whole number of micro-ohms up to a gigaohm, that resistance comes back to 14 digits.
-- **Crossings.** A curve is read from its warm end, or the end with the stronger field. Each change of side has exactly one crossing, in order, which lies between its two points and says rightly whether the curve falls or rises. Those points have the same size of current. The crossing is marked if they have a hole between them and not otherwise, and the mark has their two levels, lower first. Just where a crossing lies between its points is only tested.
-- **The report.** It has one entry for each stretch, in order, and then one for each run of skipped rows. A sweep's entry is made from that sweep's rows alone. The wording of an entry and of the totals is only tested, including how line numbers, points, crossings and marks are written out, and the span of "always below" or "never below".
-- **Normal resistance.** Without `--normal`, a curve or half has one just when its end is flat by the rule above. It's then that end's median, and the three levels are 90%, 50% and 10% of it, to 14 digits. With `--normal`, the levels are only tested, and that they're in order is checked on each run. That a point exactly on a level isn't below it by rounding is only tested.
-- **Transitions.** A curve is halved just when and where the rule says, and each part is read from its normal end. Each onset, midpoint and foot is at the earliest best cut, and lies between two neighboring points, the first at or above its level and the second below it. Along the curve, the onset never comes after the midpoint, nor the midpoint after the foot, even between the same two points. Each is known to be in a hole just if its points have one, by the whole curve's median. Just where it lies between them is only tested.
-- **The table.** Every sweep is in it, in order, and its lines are made from its own rows alone. Every curve has exactly one line, or two if it's halved, and a sweep with no curve has one, noted `no pairs`. The other notes, the width and how a line is written out are only tested.
-- **No crash or hang** while finding sweeps, pairs, crossings or transitions, short of running out of memory. That doesn't cover reading the log or `--normal`, skipping rows, or writing the report or the table.
+These rules are proved of the answers that the program works out. **Printing those answers is only tested,** including that every unused row, point, crossing and table line gets printed. So is handing your options and your file to the proved code.
+
+- **Reading.** If a log is accepted, each of its rows is read once, in order and with its own line number. A last row with no line ending is marked as unfinished. The values in the rows, and which logs are refused, are only tested.
+- **The old reader.** Unless you pass `--no-compare`, you only get an answer if the old reader gave the same rows, and the comparison never refuses rows that are the same. That they are the same is checked on each run. Rounding a row to the old reader's floats is only tested.
+- **Skipping.** `curves` and `transitions` measure just the rows that `--skip` doesn't name, so no point is made from a skipped row. The measured rows keep their order, their line numbers and their values. Each skipped row is set aside once.
+- **Rows.** Every row that isn't skipped is either in exactly one sweep or unused. Rows are unused for just three reasons: the log ends before anything moves by its tolerance, temperature and field both move by theirs at once, or the sweep has too few rows.
+- **Wobbles.** Every sweep really moves by its tolerance. Once it has set off, it keeps every row that goes farther, until it turns back by its tolerance or the held quantity moves by its own. It never includes such a move, and nothing smaller starts a new sweep. The exact row at which the next one begins is only tested.
+- **Pairs.** Each of a sweep's rows is either in one pair or unpaired. A pair's two readings are from the same sweep, have exactly opposite currents, and are no further apart than the longest wait. They're neighbors or have one rest between them, and neither is overloaded. Their point is at their mean temperature and field.
+- **Steps.** No pair spans a step. That's a gap in the swept quantity of at least its tolerance, and more than twice the next gap. A sweep's last gap is compared with the one before.
+- **Unpaired readings.** A reading is only left unpaired if those rules give it no free partner, with neighbors paired first. A clean ramp leaves at most one reading over, with or without a rest after each. Clean means that the current alternates, with no overload, no long wait and no gap more than twice the one beside it.
+- **Curves.** Every pair is on exactly one curve, which has just the sweep's pairs with that size of current, in the log's order. The curves come smallest current first.
+- **Resistances.** A resistance is its pair's change in voltage over their change in current, so a steady stray voltage doesn't change it. If the readings follow Ohm's law exactly, for a whole number of micro-ohms up to a gigaohm, that resistance is found to 14 digits.
+- **Crossings.** A curve is read from its warm end, or the end with the stronger field. Whenever two neighboring points are on opposite sides of the threshold, there's one crossing between them, and there are no others. The crossings are in order, and each says rightly whether the curve falls or rises. One is marked just if it's in a hole, and the mark has that hole's ends.
+- **Normal resistance.** Without `--normal`, a curve or half has one just if its end is flat, by the rule under "The table of transitions". It's then that end's median, and the three levels are 90%, 50% and 10% of it, to 14 digits. With `--normal`, the levels are only tested, and that they're in order is checked on each run.
+- **Transitions.** A curve is halved just when and where the rule says, and is read from its normal end. Each onset, midpoint and foot is at the earliest cut that leaves the fewest points on the wrong side. It lies between two neighboring points, the first at or above its level and the second below it, and counts as in a hole just if they have one. In the order of the curve's points, the onset never comes after the midpoint, nor the midpoint after the foot.
+- **The report and the table.** Both take every sweep once, in order, and work from its own rows alone. The table has one line for each curve, or two if it's halved, and one noted `no pairs` for a sweep with no curve.
+- **No crash or hang** while finding sweeps, pairs, crossings or transitions, short of running out of memory. That doesn't cover reading the log or the options, skipping rows, or printing.
 
 The claims stand at the top of their functions, and most of the terms that they use are in src/*_rules.stet.
 
 ## What's only tested
-Besides the parts named above, the options, the exit codes, the CSV and the old Python module are only tested.
+Besides the parts named above, these are only tested:
+- Just where a crossing, onset, midpoint or foot lies between its two points, and that rounding doesn't put a point below a level that it's exactly on.
+- In the report, the headings, the totals, and whether a curve is "always below" or "never below", and over what span.
+- In the table, the width, and every note but `no pairs`.
+- The exit codes, the old Python module, and reading the options, including the text of `--skip`.
 
 The readers are compared on generated and damaged logs, and the pairing is compared with a slow version that makes two passes. The table is compared with a slow model in exact fractions, on 300 noisy sweeps. With `--skip`, both commands are compared with their answers for a log that's written without those rows, on 100 logs with bad readings and on one with 40,000 items to skip. The built program is run on simulated measurements of up to 500,000 rows, and on a sweep with 100,000 sizes of current. Smaller ones have negative fields, currents of several orders and sizes, steps, rests, overloads and missed readings, and each of their printed points is checked against the two lines that it comes from. It hasn't been tried on a real cryostat's log.
