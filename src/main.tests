@@ -1092,3 +1092,45 @@ test "a damaged line stops the run, even if it's skipped" with scenarios {
     expect refused.exit_code == 1 and refused.stdout == "" and refused.stderr.contains("line 4")
   })
 }
+
+test "transitions warns of a cooling that a flickering field left unused" with scenarios {
+  log = """
+    CRYOLOG 1
+    t=0 T=7.23 B=0 I=0.001 V=0.002
+    t=1 T=7.22 B=0.001 I=-0.001 V=-0.002
+    t=2 T=7.21 B=0 I=0.001 V=0.002
+    t=3 T=7.2 B=0.001 I=-0.001 V=-0.002
+    t=4 T=7.19 B=0 I=0.001 V=0
+    t=5 T=7.18 B=0.001 I=-0.001
+    t=6 T=7.17 B=0 I=0.001
+    t=7 T=7.16 B=0.001 I=-0.001
+
+    """
+
+  with_log(log, () => {
+    stderr = "untangle: unused, lines 2-9 (8 rows): too few rows for a sweep\n"
+    expect run_command("transitions log") == CommandResult { ..table_of([]), stderr }
+  })
+}
+
+test "transitions warns of skipped rows" with scenarios {
+  log = """
+    CRYOLOG 1
+    t=0 T=8 B=0 I=0.001 V=0.002
+    t=1 I=-0.001 V=-0.002
+    t=2 T=7 I=0.001 V=0.002
+    t=3 I=-0.001 V=-0.002
+    t=4 T=9 I=0.001 V=0.002
+    t=5 I=-0.001 V=-0.002
+    t=6 T=6 I=0.001 V=0
+    t=7 I=-0.001
+
+    """
+
+  with_log(log, () => {
+    expect run_command("transitions log --normal 2 --skip 6-7") == CommandResult {
+      ..table_of(["1,cooling,0.001,2.000000e+00,6.5,0,6.9,6.1,0.8,K,"]),
+      stderr: "untangle: unused, lines 6-7 (2 rows): skipped with --skip\n",
+    }
+  })
+}
