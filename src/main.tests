@@ -1134,3 +1134,62 @@ test "transitions warns of skipped rows" with scenarios {
     }
   })
 }
+
+// What a row of a drawn log does, and whether --skip names it.
+table Move | kelvins: Int | teslas: Int | is_skipped: Bool {
+  hold     | 0            | 0           | false
+  cool     | -1           | 0           | false
+  warm     | 1            | 0           | false
+  ramp     | 0            | 1           | false
+  both     | 1            | 1           | false
+  skipped  | 0            | 0           | true
+  spike    | 5            | -5          | true
+}
+
+// Reads the number of rows in an entry such as "lines 2-9 (8 rows): ..." or "line 2: ...".
+fn row_count_in(entry: Str) -> Int {
+  (_, some(rest)) = entry.cut(':').0.cut('(') else return 1
+  rest.cut(' ').0.to_int() else panic("a count comes first")
+}
+
+type Few = Int where 1 <= it <= 4
+
+test "transitions has every row in one sweep, or lists it as unused just as curves does" (
+  moves: List<Move>,
+  min_rows: Few,
+  is_cut_short: Bool,
+) with scenarios {
+  var log = "CRYOLOG 1\n", options = "--no-compare --min-rows {min_rows}", kelvins = 0, teslas = 0
+  for at, move in moves {
+    kelvins += move.kelvins
+    teslas += move.teslas
+    log.add("t=0 T={kelvins} B={teslas} I={if at % 2 == 0 { 1 } else { -1 }} V=0\n")
+    if move.is_skipped { options.add(" --skip {at + 2}") }
+  }
+
+  if is_cut_short { log.add("t=1") }
+
+  with_log(log, () => {
+    printed = run_command("curves log --threshold 1 {options}").stdout
+    found = run_command("transitions log {options}")
+    expect found.exit_code == 0
+
+    warnings = printed.lines().filter_map(line => {
+      (place, some(reason)) =
+        (try line.strip_prefix("# Unused, ")).cut(':') else panic("it has one")
+      if reason.contains("no line ending") {
+        "untangle: {place} is left out, since it has no line ending\n"
+      } else {
+        "untangle: unused, {place}:{reason}\n"
+      }
+    })
+
+    expect found.stderr == warnings.join("")
+
+    tabled = Set.of(found.stdout.lines().map(line => line.cut(',').0))
+    headings = printed.lines().filter_map(line => line.strip_prefix("# Sweep "))
+    in_table = headings.filter(heading => tabled.has(heading.cut(',').0))
+    unused = found.stderr.lines().filter_map(line => line.strip_prefix("untangle: unused, "))
+    expect (in_table + unused).sum(entry => row_count_in(entry)) == moves.size
+  })
+}

@@ -15,6 +15,7 @@ from simulate import simulate, write_log
 
 FIRST_LINE = 2
 SKIPPED = re.compile(r"^# Unused, lines? (\d+)(?:-(\d+) \(\d+ rows\))?: skipped with --skip\n", re.M)
+UNUSED = re.compile(r"^# Unused, (.*\n)", re.M)
 TOTALS = re.compile(r"^# (\d+) rows?: (\d+ in \d+ sweeps?), (\d+) unused\n", re.M)
 NAMED_LINES = re.compile(r"(?<=line )\d+|(?<=lines )\d+-\d+|(?<=unpaired lines: ).*")
 
@@ -25,7 +26,8 @@ def save(name, rows):
 
 
 def run(*args):
-    return subprocess.check_output([os.environ["PROGRAM"], *args, "--no-compare"], text=True)
+    command = [os.environ["PROGRAM"], *args, "--no-compare"]
+    return subprocess.run(command, check=True, capture_output=True, text=True)
 
 
 def as_options(ranges, per_option):
@@ -52,11 +54,15 @@ class SkipTest(unittest.TestCase):
         save("shorter.cryo", (by_line[line] for line in kept))
         skip = as_options(ranges, per_option)
 
-        self.assertEqual(run("transitions", "whole.cryo", *skip), run("transitions", "shorter.cryo"))
+        table = run("transitions", "whole.cryo", *skip)
+        self.assertEqual(table.stdout, run("transitions", "shorter.cryo").stdout)
 
-        report = run("curves", "whole.cryo", "--threshold", "1", *skip)
-        expected = renumber(run("curves", "shorter.cryo", "--threshold", "1"), kept)
+        report = run("curves", "whole.cryo", "--threshold", "1", *skip).stdout
+        expected = renumber(run("curves", "shorter.cryo", "--threshold", "1").stdout, kept)
         self.assertEqual(TOTALS.sub("", SKIPPED.sub("", report)), TOTALS.sub("", expected))
+
+        warnings = [f"untangle: unused, {entry}" for entry in UNUSED.findall(report)]
+        self.assertEqual(table.stderr, "".join(warnings))
 
         # Each skipped row is listed once, and counted as unused.
         runs = [range(int(first), int(last or first) + 1) for first, last in SKIPPED.findall(report)]
