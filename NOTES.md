@@ -4,7 +4,7 @@
 None.
 
 ## Rules that must always hold
-1. Every row that I logged is in exactly one sweep, or is listed as unused.
+1. Every row that I logged is in exactly one sweep, or is listed as unused, by `curves` and by `transitions`.
 2. Two readings are only paired if their currents are opposite, they're in the same sweep, and they're no further apart than my longest wait. Each of a sweep's rows is in one pair or is listed as unpaired.
 3. A temperature wobble smaller than my tolerance never starts a new sweep.
 4. The new reader gives me the rows that the old one did. If it doesn't, I'm told, and I get no curves, unless I've turned the comparison off.
@@ -46,9 +46,10 @@ None.
 - A half's normal resistance comes from a tenth of that half's points, counting the one that the halves share.
 - A half of just one point keeps its line. A magnet curve that barely passes zero, such as one at -0.1, 0.4 and 0.9 T, is weakest at one of its ends, and is halved there. That half's note is `no normal end`, or with `--normal`, `above half` or `below half`.
 - Sweeps, pairs, curves, holes and transitions are found from the rows that `--skip` leaves, as if those had been logged one after another. They keep their times, so the longest wait still counts across skipped rows.
-- A skipped row is in no sweep, so by rule 1 `curves` lists it as unused, and counts it in the totals. Skipped rows come after the sweeps, in order, and those with no other row between them are listed as one.
+- A skipped row is in no sweep, so by rule 1 it's listed as unused, and `curves` counts it in the totals. Skipped rows come after the sweeps, in order, and those with no other row between them are listed as one.
 - A heading gives the first and last lines of its own rows. Skipped rows may lie between those, as comments may, and aren't in its count.
 - Skipping the header, a comment, an empty line, an unfinished last line or a line past the end does nothing. A skipped row is still read, and compared with the old reader's.
 - A line number for `--skip` is 1 to 12 digits, counting any leading zeros, and at least 1. A range may have equal ends, but may not run backward.
 - A last row with no line ending isn't read, since it may be cut short. `curves` lists it as unused, and `rows` and `transitions` warn of it.
+- `transitions` prints its warnings before its table, with an unfinished line last, as in `curves`.
 - Any other damage stops the run, even on a skipped line, since every later row could inherit a wrong value.

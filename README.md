@@ -54,6 +54,11 @@ A crossing is marked if it lies in a hole. Two neighboring points of a curve hav
 | `above half`, `below half` | The midpoint's cut is after the last point, or before the first |
 | `hole` | The onset, midpoint or foot is in a hole, as found on the whole curve |
 
+Rows that are in no sweep get no line in the table. Instead, each "Unused" entry that `curves` would list goes to standard error, in the same order, and the exit code is still 0. An unfinished last line has a warning of its own.
+
+    untangle: unused, lines 2-601 (600 rows): too few rows for a sweep
+    untangle: unused, line 95: skipped with --skip
+
 ## Skipping bad readings
 One bad reading can cut a sweep in two and lose its transition. `--skip` leaves lines out of the measurement, for `curves` and `transitions`, so that the log needn't be edited. Here line 95 reads 9 K in a cooling that has reached 7.2 K, and the last two sweeps aren't wanted:
 
@@ -109,7 +114,7 @@ These rules are proved of the answers that the program works out. **Printing tho
 - **Crossings.** A curve is read from its warm end, or the end with the stronger field. Whenever two neighboring points are on opposite sides of the threshold, there's one crossing between them, and there are no others. The crossings are in order, and each says rightly whether the curve falls or rises. One is marked just if it's in a hole, and the mark has that hole's ends.
 - **Normal resistance.** Without `--normal`, a curve or half has one just if its end is flat, by the rule under "The table of transitions". It's then that end's median, and the three levels are 90%, 50% and 10% of it, to 14 digits. With `--normal`, the levels are only tested, and that they're in order is checked on each run.
 - **Transitions.** A curve is halved just when and where the rule says, and is read from its normal end. Each onset, midpoint and foot is at the earliest cut that leaves the fewest points on the wrong side. It lies between two neighboring points, the first at or above its level and the second below it, and counts as in a hole just if they have one. In the order of the curve's points, the onset never comes after the midpoint, nor the midpoint after the foot.
-- **The report and the table.** Both take every sweep once, in order, and work from its own rows alone. The table has one line for each curve, or two if it's halved, and one noted `no pairs` for a sweep with no curve.
+- **The report and the table.** Both take every sweep once, in order, and work from its own rows alone. The table has one line for each curve, or two if it's halved, and one noted `no pairs` for a sweep with no curve. It comes with one warning for each stretch of unused rows and each run of skipped ones. Their order and their wording are only tested.
 - **No crash or hang** while finding sweeps, pairs, crossings or transitions, short of running out of memory. That doesn't cover reading the log or the options, skipping rows, or printing.
 
 The claims stand at the top of their functions, and most of the terms that they use are in src/*_rules.stet.

@@ -110,10 +110,16 @@ fn load(file: cli.File, no_compare: Bool) -> CryoLog {
 }
 
 // A CSV has no place to list an unfinished line.
-fn warn_if_unfinished(log: CryoLog) {
-  if log.unfinished_line is some(line) {
+fn warn_if_unfinished(unfinished_line: Int?) {
+  if unfinished_line is some(line) {
     io.print_error("untangle: line {line} is left out, since it has no line ending")
   }
+}
+
+// There may be one for every few rows, so they're written at once.
+fn warn_of_unused(entries: [Text]) {
+  if entries.is_empty() { return }
+  io.print_error(entries.map(entry => "untangle: unused, {entry}").join("\n"))
 }
 
 spec fn old_reader_gave(rows: [Row]) -> Bool {
@@ -136,15 +142,15 @@ fn run(options: Options) {
   // Unless the comparison is turned off, only rows that the old reader also gave are reported.
   // Those that are measured are all of them that --skip doesn't name.
   claim before sweep_report.write(selection, _) { options.selects(selection) }
-  claim before transition_table.write(rows, _) {
-    any skips.select(_, _) returned selection {
-      rows == selection.rows and options.selects(selection)
-    }
-  }
-
+  claim before transition_table.write(selection, _) { options.selects(selection) }
   claim before report.rows_as_csv(rows) { options.no_compare or old_reader_gave(rows) }
   claim before io.with_stdout(_) { options.no_compare or comparison.parse_with_both returned _ }
   claim if succeeds { options.no_compare or comparison.parse_with_both returned _ }
+
+  // A table is never printed without the warnings about its unused rows.
+  claim before io.with_stdout(_) {
+    every transition_table.write(_, _) returned written { warn_of_unused(written.unused) called }
+  }
 
   output = match options.command {
     :curves(file, chosen) => {
@@ -152,13 +158,15 @@ fn run(options: Options) {
       sweep_report.write(skips.select(log, chosen.sweeps.skip), chosen.request())
     }
     :transitions(file, chosen) => {
-      log = load(file, options.no_compare)
-      warn_if_unfinished(log)
-      transition_table.write(skips.select(log, chosen.sweeps.skip).rows, chosen.request())
+      selection = skips.select(load(file, options.no_compare), chosen.sweeps.skip)
+      written = transition_table.write(selection, chosen.request())
+      warn_of_unused(written.unused)
+      warn_if_unfinished(selection.unfinished_line)
+      take written.csv
     }
     :rows(file) => {
       log = load(file, options.no_compare)
-      warn_if_unfinished(log)
+      warn_if_unfinished(log.unfinished_line)
       report.rows_as_csv(log.rows)
     }
   }

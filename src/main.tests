@@ -60,7 +60,9 @@ test "--no-compare leaves the old reader out" with scenarios {
   with_log(short_log, () => {
     expect run_command("rows log --no-compare") == CommandResult { stdout: short_csv }
     expect run_command("curves log --threshold 1 --no-compare").exit_code == 0
-    expect run_command("transitions log --no-compare") == table_of([])
+    expect run_command("transitions log --no-compare") == table_of([], unused: [
+      "lines 2-3 (2 rows): neither temperature nor field moves by its tolerance",
+    ])
   })
 
   expect OldReader.read never called
@@ -503,36 +505,49 @@ test "a threshold, a tolerance or a wait that makes no sense is refused" with sc
   })
 }
 
-fn table_of(lines: [Str]) -> CommandResult {
+fn table_of(lines: [Str], unused: [Str] = []) -> CommandResult {
   header = "sweep,direction,current_A,normal_ohm,temperature_K,field_T,onset,foot,width,unit,note"
-  CommandResult { stdout: "{header}\n" + lines.map(line => "{line}\n").join("") }
+  CommandResult {
+    stdout: "{header}\n" + lines.map(line => "{line}\n").join(""),
+    stderr: unused.map(entry => "untangle: unused, {entry}\n").join(""),
+  }
 }
 
-const unfinished_warning = "untangle: line 14 is left out, since it has no line ending\n"
+// The last line of `two_sweeps` is unfinished.
+fn table_of_two_sweeps(lines: [Str], unused: [Str]) -> CommandResult {
+  var expected = table_of(lines, unused)
+  expected.stderr.add("untangle: line 14 is left out, since it has no line ending\n")
+  expected
+}
 
-test "transitions leaves out unused rows, and warns of an unfinished line" with scenarios {
-  expected = table_of([
+const both_move = "lines 7-8 (2 rows): temperature and field move together"
+
+test "transitions warns of unused rows, and then of an unfinished line" with scenarios {
+  lines = [
     "1,cooling,0.001,1.000000e+00,7.5,0,7.9,7.1,0.8,K,",
     "2,field up,0.001,1.000000e+00,4,2.5,2.9,2.1,0.8,T,",
-  ])
+  ]
 
   with_log(two_sweeps, () => {
-    expect run_command("transitions log --normal 1")
-      == CommandResult { ..expected, stderr: unfinished_warning }
+    expect run_command("transitions log --normal 1") == table_of_two_sweeps(lines, [both_move])
   })
 }
 
 test "transitions finds sweeps and pairs by the options of curves" with scenarios {
-  (option, lines) = each(
-    ("--min-rows 5", "1,field up,0.001,,,,,,,T,no normal end"),
-    ("--tolerance 6", "1,field up,0.001,,,,,,,T,no normal end"),
-    ("--field-tolerance 4", "1,cooling,0.001,,,,,,,K,no normal end"),
-    ("--max-wait 0.5 --normal 1", "1,cooling,,,,,,,,K,no pairs\n2,field up,,,,,,,,T,no pairs"),
+  too_short = "lines 2-5 (4 rows): too few rows for a sweep"
+  (option, lines, unused) = each<(Str, Str, List<Str>)>(
+    ("--min-rows 5", "1,field up,0.001,,,,,,,T,no normal end", [too_short, both_move]),
+    ("--tolerance 6", "1,field up,0.001,,,,,,,T,no normal end", []),
+    ("--field-tolerance 4", "1,cooling,0.001,,,,,,,K,no normal end", []),
+    (
+      "--max-wait 0.5 --normal 1",
+      "1,cooling,,,,,,,,K,no pairs\n2,field up,,,,,,,,T,no pairs",
+      [both_move],
+    ),
   )
 
   with_log(two_sweeps, () => {
-    expect run_command("transitions log {option}")
-      == CommandResult { ..table_of([lines]), stderr: unfinished_warning }
+    expect run_command("transitions log {option}") == table_of_two_sweeps([lines], unused)
   })
 }
 
@@ -738,17 +753,24 @@ test "a curve with no flat end needs --normal, and a sweep with no pairs is list
     """
 
   with_log(log, () => {
-    expect run_command("transitions log") == table_of([
-      "1,cooling,0.001,,,,,,,K,no normal end",
-      "2,field up,0.001,,,,,,,T,no normal end",
-      "3,warming,,,,,,,,K,no pairs",
-    ])
+    unused = ["lines 14-15 (2 rows): temperature and field move together"]
+    expect run_command("transitions log") == table_of(
+      [
+        "1,cooling,0.001,,,,,,,K,no normal end",
+        "2,field up,0.001,,,,,,,T,no normal end",
+        "3,warming,,,,,,,,K,no pairs",
+      ],
+      unused,
+    )
 
-    expect run_command("transitions log --normal 2") == table_of([
-      "1,cooling,0.001,2.000000e+00,7.75,0,,6.5,,K,",
-      "2,field up,0.001,2.000000e+00,,,,,,T,below half",
-      "3,warming,,,,,,,,K,no pairs",
-    ])
+    expect run_command("transitions log --normal 2") == table_of(
+      [
+        "1,cooling,0.001,2.000000e+00,7.75,0,,6.5,,K,",
+        "2,field up,0.001,2.000000e+00,,,,,,T,below half",
+        "3,warming,,,,,,,,K,no pairs",
+      ],
+      unused,
+    )
   })
 }
 
@@ -840,7 +862,7 @@ test "every row may be skipped, and an unfinished line is still reported" with s
   with_log(two_sweeps, () => {
     expect run_command("curves log --threshold 1 --skip 1-999999999999") == CommandResult { stdout }
     expect run_command("transitions log --skip 1-999999999999")
-      == CommandResult { ..table_of([]), stderr: unfinished_warning }
+      == table_of_two_sweeps([], ["lines 2-13 (11 rows): skipped with --skip"])
   })
 }
 
@@ -896,7 +918,9 @@ test "skipping a bad temperature keeps the sweep whole, with its transition" wit
 
   with_log(log, () => {
     expect run_command("transitions log --skip 12")
-      == table_of(["1,cooling,0.001,2.000000e+00,7.5,0,7.9,7.1,0.8,K,"])
+      == table_of(["1,cooling,0.001,2.000000e+00,7.5,0,7.9,7.1,0.8,K,"], unused: [
+        "line 12: skipped with --skip",
+      ])
   })
 }
 
@@ -919,7 +943,9 @@ test "two readings with only a skipped row between them pair" with scenarios {
 
   with_log(log, () => {
     expect run_command("transitions log --normal 2 --skip 6")
-      == table_of(["1,cooling,0.001,2.000000e+00,7.5,0,7.9,7.1,0.8,K,"])
+      == table_of(["1,cooling,0.001,2.000000e+00,7.5,0,7.9,7.1,0.8,K,"], unused: [
+        "line 6: skipped with --skip",
+      ])
   })
 }
 
@@ -953,7 +979,10 @@ test "items may be in any order, repeat, overlap or run past the end" with scena
 
   with_log(log, () => {
     expect run_command("transitions log --skip 6-9,2-7,3,3,22-999999999999")
-      == table_of(["1,cooling,0.001,2.000000e+00,7.5,0,7.9,7.1,0.8,K,"])
+      == table_of(["1,cooling,0.001,2.000000e+00,7.5,0,7.9,7.1,0.8,K,"], unused: [
+        "lines 2-9 (8 rows): skipped with --skip",
+        "lines 22-23 (2 rows): skipped with --skip",
+      ])
   })
 }
 
@@ -989,7 +1018,9 @@ test "skipped rows can leave a hole" with scenarios {
 
   with_log(log, () => {
     expect run_command("transitions log --normal 2 --skip 8-19")
-      == table_of(["1,field up,0.001,2.000000e+00,4,6.5,9.3,3.7,5.6,T,hole"])
+      == table_of(["1,field up,0.001,2.000000e+00,4,6.5,9.3,3.7,5.6,T,hole"], unused: [
+        "lines 8-19 (12 rows): skipped with --skip",
+      ])
   })
 }
 
@@ -1017,7 +1048,10 @@ test "a pair spans skipped rows, but not a long wait across them" with scenarios
 
   with_log(log, () => {
     expect run_command("transitions log --normal 2 --skip 11,7-8")
-      == table_of(["1,cooling,0.001,2.000000e+00,7.333333,0,8.6,6.266667,2.333333,K,"])
+      == table_of(["1,cooling,0.001,2.000000e+00,7.333333,0,8.6,6.266667,2.333333,K,"], unused: [
+        "lines 7-8 (2 rows): skipped with --skip",
+        "line 11: skipped with --skip",
+      ])
   })
 }
 

@@ -42,6 +42,12 @@ fn line_range(rows: [Row]) -> Text {
   if first == last { "line {first}" } else { "lines {first}-{last} ({counted(rows.size, "row")})" }
 }
 
+pub fn unused_entry(rows: [Row], reason: Reason) -> Text {
+  "{line_range(rows)}: {explanation(reason)}"
+}
+
+pub fn skipped_entry(run: [Row]) -> Text { "{line_range(run)}: skipped with --skip" }
+
 fn heading(number: Int, rows: [Row], direction: Direction) -> Text {
   (swept, held) = (direction.swept, direction.held)
   from = with_unit(swept.level(rows[0]), swept)
@@ -139,11 +145,11 @@ fn describe(stretch: Stretch, number: Int, log: Selection, request: Request) -> 
       found = curves.measure(rows, direction, request.tolerances, request.max_wait)
       describe_sweep(number, rows, direction, found, request)
     }
-    :unused(reason) => "# Unused, {line_range(rows)}: {explanation(reason)}\n"
+    :unused(reason) => "# Unused, {unused_entry(rows, reason)}\n"
   }
 }
 
-fn describe_skipped(run: [Row]) -> Text { "# Unused, {line_range(run)}: skipped with --skip\n" }
+fn describe_skipped(run: [Row]) -> Text { "# Unused, {skipped_entry(run)}\n" }
 
 // Lists a last line that's unfinished, and gives the totals.
 fn ending(log: Selection, sweep_count: Int, used: Int) -> Text {
@@ -183,9 +189,9 @@ fn merge_unused(stretches: [Stretch]) -> List<Stretch> {
   merged
 }
 
-// The stretches that the report lists.
-fn outline(rows: [Row], request: Request) -> List<Stretch> {
-  spec found = sweeps.split(rows, request.tolerances, request.min_rows)
+// The stretches that the report and the table list.
+pub fn outline(rows: [Row], tolerances: Tolerances, min_rows: Int) -> List<Stretch> {
+  spec found = sweeps.split(rows, tolerances, min_rows)
   claim never panics
   claim terminates
   claim sweeps.tile(result, rows.size)
@@ -196,11 +202,11 @@ fn outline(rows: [Row], request: Request) -> List<Stretch> {
     roles_of(result, at).size == 1 and roles_of(result, at) == roles_of(found, at)
   }
 
-  merge_unused(sweeps.split(rows, request.tolerances, request.min_rows))
+  merge_unused(sweeps.split(rows, tolerances, min_rows))
 }
 
 pub fn write(log: Selection, request: Request) -> Text {
-  spec listed = outline(log.rows, request)
+  spec listed = outline(log.rows, request.tolerances, request.min_rows)
 
   // The report is each stretch's entry, once and in order, then each skipped run's, and then the
   // totals.
@@ -210,7 +216,7 @@ pub fn write(log: Selection, request: Request) -> Text {
       + ending(log, only_sweeps(listed).size, rows_in_sweeps(listed)).bytes
 
   var text = "", sweep_count = 0, used = 0
-  for done, stretch in outline(log.rows, request) {
+  for done, stretch in outline(log.rows, request.tolerances, request.min_rows) {
     invariant sweep_count == only_sweeps(listed[..done]).size
     invariant used == rows_in_sweeps(listed[..done])
     invariant text == entries(listed, done, log, request)

@@ -4,11 +4,15 @@ import ./logs { Level, Row }
 import ./normal_state { Normal }
 import ./pairs { MaxWait }
 import ./report { plain, scientific }
+import ./skips { Selection }
 import ./sweep_report
 import ./sweeps { Axis, Direction, Stretch, Tolerances }
 import ./transitions { Fall, Transition }
 
 pub data Request { normal: Normal?, tolerances: Tolerances, min_rows: Int, max_wait: MaxWait }
+
+// A CSV has no place to list the rows that are in no sweep, so they come beside it.
+pub data Table { csv: Text, unused: List<Text> }
 
 const header =
   "sweep,direction,current_A,normal_ohm,temperature_K,field_T,onset,foot,width,unit,note\n"
@@ -120,20 +124,48 @@ spec fn entries(stretches: [Stretch], count: Int, rows: [Row], request: Request)
   })
 }
 
-pub fn write(rows: [Row], request: Request) -> Text {
-  spec listed = sweeps.split(rows, request.tolerances, request.min_rows)
-
-  // The table has each sweep's lines, once and in order, under the number that `curves` gives it.
-  claim result == header.bytes + entries(listed, listed.size, rows, request)
-
-  var text = "{header}", sweep_count = 0
-  for done, stretch in sweeps.split(rows, request.tolerances, request.min_rows) {
-    invariant sweep_count == sweep_report.only_sweeps(listed[..done]).size
-    invariant text == header.bytes + entries(listed, done, rows, request)
-
-    if stretch.role is :sweep(_) { sweep_count += 1 }
-    text.add(describe(stretch, sweep_count, rows, request))
+// The entries that `curves` lists as unused, but for an unfinished line.
+fn unused_entries(listed: [Stretch], log: Selection) -> List<Text> {
+  proved require sweeps.tile(listed, log.rows.size)
+  claim every stretch in listed {
+    if stretch.role is :unused(reason) {
+      result.has(sweep_report.unused_entry(log.rows[stretch.start..stretch.end], reason))
+    }
   }
 
-  text
+  claim every run in log.skipped { result.has(sweep_report.skipped_entry(run)) }
+  claim result.size == listed.count(stretch => stretch.role is :unused(_)) + log.skipped.size
+
+  unswept = listed.filter_map(stretch => {
+    :unused(reason) = stretch.role else return none
+    sweep_report.unused_entry(log.rows[stretch.start..stretch.end], reason)
+  })
+
+  unswept + log.skipped.map(run => sweep_report.skipped_entry(run))
+}
+
+pub fn write(log: Selection, request: Request) -> Table {
+  spec listed = sweep_report.outline(log.rows, request.tolerances, request.min_rows)
+
+  // The table has each sweep's lines, once and in order, under the number that `curves` gives it.
+  claim result.csv == header.bytes + entries(listed, listed.size, log.rows, request)
+
+  // Every row is in exactly one stretch, which is one of those sweeps or is listed as unused.
+  claim every at in 0..log.rows.size {
+    listed.count(stretch => stretch.start <= at < stretch.end) == 1
+  }
+
+  claim result.unused == unused_entries(listed, log)
+
+  stretches = sweep_report.outline(log.rows, request.tolerances, request.min_rows)
+  var csv = "{header}", sweep_count = 0
+  for done, stretch in stretches {
+    invariant sweep_count == sweep_report.only_sweeps(listed[..done]).size
+    invariant csv == header.bytes + entries(listed, done, log.rows, request)
+
+    if stretch.role is :sweep(_) { sweep_count += 1 }
+    csv.add(describe(stretch, sweep_count, log.rows, request))
+  }
+
+  Table { csv, unused: unused_entries(stretches, log) }
 }

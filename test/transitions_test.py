@@ -58,7 +58,7 @@ def random_log(chance):
 
 def run(command, *options):
     arguments = [os.environ["PROGRAM"], command, "run.cryo", *OPTIONS, *options]
-    return subprocess.check_output(arguments, text=True).splitlines()
+    return subprocess.run(arguments, check=True, capture_output=True, text=True).stdout.splitlines()
 
 
 def read_sweeps():
