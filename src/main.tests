@@ -1227,3 +1227,67 @@ test "transitions has every row in one sweep, or lists it as unused just as curv
     expect (in_table + unused).sum(entry => row_count_in(entry)) == moves.size
   })
 }
+
+test "a curve that goes back up within a cooling is read from its own warm end" with scenarios {
+  log = """
+    CRYOLOG 1
+    t=0 T=8 B=0 I=0.001 V=0.002
+    t=1 I=-0.001 V=-0.002
+    t=2 T=7.18 I=0.001 V=0
+    t=3 I=-0.001
+    t=4 I=0.002
+    t=5 I=-0.002
+    t=6 T=7.22 I=0.002 V=0.004
+    t=7 I=-0.002 V=-0.004
+
+    """
+
+  stdout = """
+    # Sweep 1, lines 2-9 (8 rows): cooling from 8 K to 7.22 K at 0 T
+    #   at 0.001 A: falls below 1 ohm at 7.59 K
+    #   at 0.002 A: falls below 1 ohm at 7.2 K
+    # 8 rows: 8 in 1 sweep, 0 unused
+
+    """
+
+  with_log(log, () => {
+    expect run_command("curves log --threshold 1 --summary") == CommandResult { stdout }
+    expect run_command("transitions log --normal 2") == table_of([
+      "1,cooling,0.001,2.000000e+00,7.59,0,7.918,7.262,0.656,K,",
+      "1,cooling,0.002,2.000000e+00,7.2,0,7.216,7.184,0.032,K,",
+    ])
+  })
+}
+
+test "a warming's curve is read from its start if it dips, and from its end if they're as warm"
+    with scenarios {
+  log = """
+    CRYOLOG 1
+    t=0 T=6 B=0 I=0.001 V=0
+    t=1 I=-0.001
+    t=2 T=7.22 I=0.001 V=0.002
+    t=3 I=-0.001 V=-0.002
+    t=4 I=0.002 V=0.004
+    t=5 I=-0.002 V=-0.004
+    t=6 T=7.18 I=0.002 V=0
+    t=7 I=-0.002
+    t=8 T=7.2 I=0.003
+    t=9 I=-0.003
+    t=10 I=0.003 V=0.006
+    t=11 I=-0.003 V=-0.006
+
+    """
+
+  stdout = """
+    # Sweep 1, lines 2-13 (12 rows): warming from 6 K to 7.2 K at 0 T
+    #   at 0.001 A: falls below 1 ohm at 6.61 K
+    #   at 0.002 A: falls below 1 ohm at 7.2 K
+    #   at 0.003 A: falls below 1 ohm at 7.2 K
+    # 12 rows: 12 in 1 sweep, 0 unused
+
+    """
+
+  with_log(log, () => {
+    expect run_command("curves log --threshold 1 --summary") == CommandResult { stdout }
+  })
+}
