@@ -68,16 +68,24 @@ spec fn point_count(curves: [Curve]) -> Int { curves.sum(curve => curve.points.s
 
 pub spec fn Measurement.row_count(self) -> Int { 2 * point_count(@curves) + @unpaired_lines.size }
 
-// The points, starting from the warm end, or from the end with the stronger field.
+// The points, starting from the warmer of their own ends, or from the one with the stronger field.
+// The sweep's direction only settles a tie in temperature.
 pub spec fn Curve.from_normal_end(self) -> [Point] {
   (some(first), some(last)) = (@points.first(), @points.last()) else return @points
   is_backward = match @direction {
-    :cooling => false
-    :warming => true
+    :cooling => last.temperature.units > first.temperature.units
+    :warming => last.temperature.units >= first.temperature.units
     :field_down | :field_up => last.field.units.abs() > first.field.units.abs()
   }
 
   if is_backward { @points.reversed() } else { @points }
+}
+
+// This is none for a magnet curve, and for one whose ends are equally warm.
+spec fn Curve.warmer_end(self) -> Point? {
+  (first, last) = (try @points.first(), try @points.last())
+  if @direction.swept != :temperature or first.temperature == last.temperature { return none }
+  if first.temperature > last.temperature { first } else { last }
 }
 
 spec fn changes_side(points: [Point], at: Int, threshold: Threshold) -> Bool {

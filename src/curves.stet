@@ -289,6 +289,11 @@ pub fn Curve.crossings(self, threshold: Threshold, tolerances: Tolerances) -> Li
   // A transition is never missed, and never made up.
   claim result.is_empty() == stay_on_one_side(@points, threshold)
 
+  // Whichever way the sweep went, a sample that's normal at the warmer end falls below first.
+  claim if @warmer_end() is some(warm) and result.first() is some(first) {
+    first.falls == (warm.ohms >= threshold)
+  }
+
   points = if @ends_normal() { @points.reversed() } else { @points }
   find_crossings(points, @direction.swept, threshold, tolerances.along(@direction.swept))
 }

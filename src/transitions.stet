@@ -108,6 +108,15 @@ fn parts(curve: Curve, tolerance: Tolerance) -> List<List<Point>> {
   claim result.size == part_count(curve, tolerance)
   claim are_parts_of(result, curve, tolerance)
 
+  // Whichever way the sweep went, a temperature curve is never read from its colder end.
+  claim if curve.direction.swept == :temperature {
+    every part in result {
+      if (part.first(), part.last()) is (some(from), some(to)) {
+        from.temperature >= to.temperature
+      }
+    }
+  }
+
   points = curve.points
   if halving_point(curve, tolerance) is some(at) {
     return [points[..at + 1], points[at..].reversed()]

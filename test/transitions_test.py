@@ -79,7 +79,9 @@ def plain(number):
 
 def parts(sweep, points):
     if sweep.unit == "K":
-        return [points if sweep.direction == "cooling" else points[::-1]]
+        first, last = points[0].temperature, points[-1].temperature
+        starts_warm = sweep.direction == "cooling" if first == last else first > last
+        return [points if starts_warm else points[::-1]]
     first, last = points[0].field, points[-1].field
     if first * last < 0 and min(abs(first), abs(last)) >= TOLERANCES["T"]:
         strengths = [abs(point.field) for point in points]
