@@ -16,6 +16,7 @@ None.
 10. Along the curve, however noisy, the onset never comes after the midpoint, nor the midpoint after the foot.
 11. No point is ever made from a skipped row.
 12. Every row that isn't skipped keeps its line number and its values, even those that it inherits from a skipped row.
+13. Every temperature curve is read from its own warm end, whichever way its sweep went.
 
 ## Other rules
 - A wobble is measured from peak to trough, so noise of ±0.02 K is a wobble of 0.04 K. One of exactly the tolerance counts as a real move.
@@ -33,7 +34,7 @@ None.
 - An overloaded reading is never paired. Nor are two readings with a step in either gap between them. A step is a gap in the swept quantity of at least its tolerance, and more than twice the next gap. A sweep's last gap is compared with the one before. A slow reversal in a fast ramp counts as a step too.
 - The longest wait counts either way, in case the clock was set back. A reading that it keeps from one partner may still pair with another.
 - A point is at the mean temperature and field of its pair. A heading gives the median of the held quantity.
-- A temperature curve is read from its warm end, so warming and cooling through one transition give the same answer.
+- A temperature curve's warm end is the warmer of its own first and last points. If they're equally warm, it's the first in a cooling and the last in a warming.
 - A magnet sweep gives the field at which it falls below, beside the temperature that was held. It's read from the end with the stronger field, or from its start if they're equally strong.
 - Each curve is judged from its own points alone, including which of its ends has the stronger field. A current with no pairs in a sweep has no curve there, and doesn't count as one of the sweep's sizes.
 - A crossing is interpolated on a straight line. A resistance equal to the threshold isn't below it, and a negative one is. A curve that crosses several times has them all listed.

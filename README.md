@@ -41,7 +41,7 @@ A crossing is marked if it lies in a hole. Two neighboring points of a curve hav
     3,field down,0.00001,2.000025e+00,4.000104,3.199963,3.366082,3.034063,0.332019,T,
     4,warming,0.00001,2.000013e+00,5.205343,2,5.361714,5.029908,0.331806,K,
 
-- **The normal end** is a curve's warm end, or the one with the stronger field. If a magnet curve's ends have opposite fields, each at least the field tolerance from zero, it's halved at its first point of weakest field. That point is in both halves. Each half gets a line, in the log's order, and its outer end is its normal end.
+- **The normal end** is the warmer of a curve's own first and last points, or the one with the stronger field. If a magnet curve's ends have opposite fields, each at least the field tolerance from zero, it's halved at its first point of weakest field. That point is in both halves. Each half gets a line, in the log's order, and its outer end is its normal end.
 - **The normal resistance** comes from the tenth of the points nearest that end, rounded up, but at least five. It's their median (of two middle ones, the smaller), if that's more than 0 and at least three quarters of them are within 10% of it. `--normal` gives it instead, for a curve of any length.
 - **The onset, midpoint and foot** are at 90%, 50% and 10% of it. For each level, the curve is read from its normal end, and cut at the earliest place that leaves the fewest points on the wrong side. A cut between two points is interpolated as a crossing is, and one at either end gives no value.
 
@@ -111,7 +111,7 @@ These rules are proved of the answers that the program works out. **Printing tho
 - **Unpaired readings.** A reading is only left unpaired if those rules give it no free partner, with neighbors paired first. A clean ramp leaves at most one reading over, with or without a rest after each. Clean means that the current alternates, with no overload, no long wait and no gap more than twice the one beside it.
 - **Curves.** Every pair is on exactly one curve, which has just the sweep's pairs with that size of current, in the log's order. The curves come smallest current first.
 - **Resistances.** A resistance is its pair's change in voltage over their change in current, so a steady stray voltage doesn't change it. If the readings follow Ohm's law exactly, for a whole number of micro-ohms up to a gigaohm, that resistance is found to 14 digits.
-- **Crossings.** A curve is read from its warm end, or the end with the stronger field. Whenever two neighboring points are on opposite sides of the threshold, there's one crossing between them, and there are no others. The crossings are in order, and each says rightly whether the curve falls or rises. One is marked just if it's in a hole, and the mark has that hole's ends.
+- **Crossings.** A curve is read from the warmer of its own two ends, whichever way its sweep went, or from the end with the stronger field. Whenever two neighboring points are on opposite sides of the threshold, there's one crossing between them, and there are no others. The crossings are in order, and each says rightly whether the curve falls or rises. One is marked just if it's in a hole, and the mark has that hole's ends.
 - **Normal resistance.** Without `--normal`, a curve or half has one just if its end is flat, by the rule under "The table of transitions". It's then that end's median, and the three levels are 90%, 50% and 10% of it, to 14 digits. With `--normal`, the levels are only tested, and that they're in order is checked on each run.
 - **Transitions.** A curve is halved just when and where the rule says, and is read from its normal end. Each onset, midpoint and foot is at the earliest cut that leaves the fewest points on the wrong side. It lies between two neighboring points, the first at or above its level and the second below it, and counts as in a hole just if they have one. In the order of the curve's points, the onset never comes after the midpoint, nor the midpoint after the foot.
 - **The report and the table.** Both take every sweep once, in order, and work from its own rows alone. The table has one line for each curve, or two if it's halved, and one noted `no pairs` for a sweep with no curve. It comes with one warning for each stretch of unused rows and each run of skipped ones. Their order and their wording are only tested.

@@ -119,11 +119,13 @@ pub fn measure(
 
 pub fn Point.is_below(self, threshold: Threshold) -> Bool { @ohms < threshold }
 
-// A superconductor is normal at the warm end of a curve, or at the end with the stronger field.
+// A superconductor is normal at the warm end of a curve, or at the end with the stronger field. A
+// curve can run against its sweep within the tolerance, so its own ends decide, unless they tie.
 pub fn Curve.ends_normal(self) -> Bool {
   (some(first), some(last)) = (@points.first(), @points.last()) else return false
   match @direction.swept {
-    :temperature => @direction.is_rising
+    :temperature if first.temperature == last.temperature => @direction.is_rising
+    :temperature => last.temperature > first.temperature
     :field => last.field.abs() > first.field.abs()
   }
 }
