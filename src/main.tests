@@ -1291,3 +1291,83 @@ test "a warming's curve is read from its start if it dips, and from its end if t
     expect run_command("curves log --threshold 1 --summary") == CommandResult { stdout }
   })
 }
+
+test "swapped leads aren't taken for a superconductor" with scenarios {
+  log = """
+    CRYOLOG 1
+    t=0 T=8 B=0 I=0.001 V=-0.002
+    t=1 I=-0.001 V=0.002
+    t=2 T=6 I=0.001 V=0
+    t=3 I=-0.001
+
+    """
+
+  stdout = """
+    # Sweep 1, lines 2-5 (4 rows): cooling from 8 K to 6 K at 0 T
+    #   is always below 1 ohm where it has pairs, from 8 K to 6 K (but reaches -1 ohm, so check the leads)
+    # 4 rows: 4 in 1 sweep, 0 unused
+
+    """
+
+  with_log(log, () => {
+    expect run_command("curves log --threshold 1 --summary") == CommandResult { stdout }
+    expect run_command("transitions log --normal 2")
+      == table_of(["1,cooling,0.001,2.000000e+00,,,,,,K,negative"])
+  })
+}
+
+test "a curve is marked if it reaches minus the threshold and has no crossing" with scenarios {
+  log = """
+    CRYOLOG 1
+    t=0 T=8 B=0 I=0.001 V=-0.001
+    t=1 I=-0.001 V=0.001
+    t=2 I=0.002 V=-0.0018
+    t=3 I=-0.002 V=0.0018
+    t=4 I=0.003 V=0.006
+    t=5 I=-0.003 V=-0.006
+    t=6 T=6 I=0.001 V=0
+    t=7 I=-0.001
+    t=8 I=0.002
+    t=9 I=-0.002
+    t=10 I=0.003 V=-0.006
+    t=11 I=-0.003 V=0.006
+
+    """
+
+  stdout = """
+    # Sweep 1, lines 2-13 (12 rows): cooling from 8 K to 6 K at 0 T
+    #   at 0.001 A: is always below 1 ohm where it has pairs, from 8 K to 6 K (but reaches -1 ohm, so check the leads)
+    #   at 0.002 A: is always below 1 ohm where it has pairs, from 8 K to 6 K
+    #   at 0.003 A: falls below 1 ohm at 7.5 K
+    # 12 rows: 12 in 1 sweep, 0 unused
+
+    """
+
+  with_log(log, () => {
+    expect run_command("curves log --threshold 1 --summary") == CommandResult { stdout }
+  })
+}
+
+test "a half is noted as negative for its own points alone" with scenarios {
+  log = """
+    CRYOLOG 1
+    t=0 T=4 B=-2 I=0.001 V=-0.001
+    t=1 I=-0.001 V=0.001
+    t=2 B=-1 I=0.001 V=0
+    t=3 I=-0.001
+    t=4 B=0 I=0.001
+    t=5 I=-0.001
+    t=6 B=1 I=0.001
+    t=7 I=-0.001
+    t=8 B=2 I=0.001 V=-0.0009
+    t=9 I=-0.001 V=0.0009
+
+    """
+
+  with_log(log, () => {
+    expect run_command("transitions log --normal 2") == table_of([
+      "1,field up,0.001,2.000000e+00,,,,,,T,negative",
+      "1,field up,0.001,2.000000e+00,,,,,,T,below half",
+    ])
+  })
+}
