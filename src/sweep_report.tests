@@ -204,3 +204,34 @@ test "a stray voltage that changes during long waits spoils no point" (steps: Li
     .any(at => at > 0 and not steps[at].0.is_long and steps[at].1 != steps[at - 1].1)
   expect has_pair == not points.is_empty()
 }
+
+type Tenths = Int where -8 <= it <= 8
+
+test "a curve is marked just when it's always below the threshold and reaches minus it" (
+  resistances: List<Tenths>,
+  limit: Whole,
+  direction: Direction,
+) {
+  // At 3 mA, few of these resistances are exact as floats.
+  var rows = List<Row>()
+  for at, tenths in resistances {
+    volts = Pico(tenths * 3).div(10_000, :half_even)
+    var row = Row { line: 0, time: 0, temperature: 0, field: 0, current: 0.003, voltage: volts }
+    match direction.swept {
+      :temperature => row.temperature = Micro(at)
+      :field => row.field = Micro(at)
+    }
+
+    rows.extend([row, Row { ..row, current: -0.003, voltage: -volts }])
+  }
+
+  if not direction.is_rising { rows.reverse() }
+  found = curves.measure(rows, direction, unit_tolerances, 300).curves
+  verdict = verdicts(found, F64(limit) / 10.0, unit_tolerances)[0]
+
+  is_always_below = not resistances.is_empty() and resistances.all(tenths => tenths < limit)
+  is_marked = is_always_below and resistances.any(tenths => tenths <= -limit)
+  expect verdict.starts_with("is always below") == is_always_below
+  expect verdict.contains("leads") == is_marked
+  expect verdict.ends_with(" (but reaches -0.{limit} ohm, so check the leads)") == is_marked
+}

@@ -76,6 +76,13 @@ fn curve_lines(curve: Curve, request: Request) -> List<Line> {
     line.current == curve.current and identical(line.transition, found[i])
   }
 
+  // A curve or half that's noted as below half is never as far below zero as that.
+  claim every i, points in transitions.parts(curve, request.tolerances.field) {
+    if result[i].note() == :below_half and found[i] is some(transition) {
+      every point in points { point.ohms > -transition.normal.midpoint }
+    }
+  }
+
   transitions.find(curve, request.normal, request.tolerances)
     .map(transition => Line { current: curve.current, transition })
 }

@@ -104,7 +104,7 @@ fn halving_point(curve: Curve, tolerance: Tolerance) -> Size? {
 }
 
 // The whole curve or its two halves, in the log's order. Each begins at its own normal end.
-fn parts(curve: Curve, tolerance: Tolerance) -> List<List<Point>> {
+pub fn parts(curve: Curve, tolerance: Tolerance) -> List<List<Point>> {
   claim result.size == part_count(curve, tolerance)
   claim are_parts_of(result, curve, tolerance)
 

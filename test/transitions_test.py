@@ -23,13 +23,14 @@ Point = namedtuple("Point", "temperature field current ohms")
 Sweep = namedtuple("Sweep", "number direction unit curves")
 
 
-def random_log(chance):
-    """Noisy sweeps with holes and overloads. Many points are right on a level, or 10% too high."""
+def random_log(chance, leads):
+    """Noisy sweeps with holes and overloads. Many points are right on a level, or 10% too high.
+    `leads` is -1 if the voltage leads are swapped, and 1 if they aren't."""
     lines = ["CRYOLOG 1"]
     for index in range(300):
         count = chance.choice([2, 4, 5, 6, 12, 30, 51, 75, 120])
         currents = chance.choice([["0.001"], ["0.003"], ["0.007", "0.002"]])
-        normal = Decimal(chance.choice(["1.1", "2", "3", "0.7"]))
+        normal = leads * Decimal(chance.choice(["1.1", "2", "3", "0.7"]))
         is_magnet, sign = chance.random() < 0.6, chance.choice([1, -1])
         noise, is_overloaded = chance.choice([0, 0.1, 0.5]), chance.random() < 0.05
         middle = chance.uniform(0, count / 10)
@@ -116,6 +117,8 @@ def judge(sweep, whole, points, normal):
     if normal is None:
         return [None] * 5, "no normal end"
     cut = best_cut(points, normal / 2)
+    if cut == 0 and min(point.ohms for point in points) <= -normal / 2:
+        return [None] * 5, "negative"
     if cut in (0, len(points)):
         return [None] * 5, "above half" if cut else "below half"
 
@@ -152,9 +155,10 @@ def expected_table(sweeps, given):
 
 
 class TransitionsTest(unittest.TestCase):
-    def test_the_table_matches_the_model(self):
+    def check(self, leads):
+        """Compares the tables of a random log with the model's, and returns their notes."""
         with open("run.cryo", "w") as file:
-            file.write(random_log(random.Random(1)))
+            file.write(random_log(random.Random(1), leads))
         sweeps = read_sweeps()
         notes = set()
         for given in [None, "1.1", "3"]:
@@ -163,9 +167,15 @@ class TransitionsTest(unittest.TestCase):
                 self.assertEqual(line, expected)
             notes |= {line.split(",")[-1] for line in printed[1:]}
 
-        # The log has every kind of line.
-        self.assertEqual(notes, {"", "no pairs", "no normal end", "above half", "below half", "hole"})
         self.assertTrue(any(len(parts(s, curve)) == 2 for s in sweeps for curve in s.curves))
+        return notes
+
+    def test_the_table_matches_the_model(self):
+        notes = self.check(leads=1)
+        self.assertEqual(notes, {"", "no pairs", "no normal end", "above half", "below half", "hole"})
+
+    def test_it_matches_with_the_leads_swapped(self):
+        self.assertLessEqual({"below half", "negative"}, self.check(leads=-1))
 
 
 if __name__ == "__main__":
