@@ -17,6 +17,7 @@ None.
 11. No point is ever made from a skipped row.
 12. Every row that isn't skipped keeps its line number and its values, even those that it inherits from a skipped row.
 13. Every temperature curve is read from its own warm end, whichever way its sweep went.
+14. A curve that reaches minus my threshold is never called "always below" without the mark to check the leads, and no other curve gets that mark.
 
 ## Other rules
 - A wobble is measured from peak to trough, so noise of ±0.02 K is a wobble of 0.04 K. One of exactly the tolerance counts as a real move.
@@ -42,6 +43,7 @@ None.
 - A stepped sweep's steps are usually holes if it takes two or more pairs of one current at each step, since most of its distances are then only a wobble, and so is their median.
 - A hole with no crossing isn't mentioned. A curve of two points has no hole, however far apart they are, since their distance is the median.
 - A curve with no crossing is said to be always or never below the threshold from its first point to its last. That says nothing about unpaired rows.
+- One point is enough for the mark to check the leads, or for the note `negative`, even if it's just noise. The point that two halves share counts for both.
 - A point at exactly 90%, 50% or 10% of the normal resistance isn't below that level, and one that's exactly 10% from the median is within 10% of it.
 - "Along the curve" means in the order of its points, from the normal end. If the swept quantity wobbles between them, an onset may be colder than its midpoint, or at a weaker field.
 - A half's normal resistance comes from a tenth of that half's points, counting the one that the halves share.

@@ -31,6 +31,10 @@ A crossing is marked if it lies in a hole. Two neighboring points of a curve hav
 
     #   falls below 1 ohm at 9 K (no points from 6 K to 12 K)
 
+Resistances keep their signs, so with the voltage leads swapped, a normal sample is below any threshold. A curve that's always below it is marked if any of its points is at or below minus the threshold:
+
+    #   is always below 1 ohm where it has pairs, from 8 K to 6 K (but reaches -1 ohm, so check the leads)
+
 ## The table of transitions
 `transitions` finds the same sweeps and curves, and prints a line of CSV for each curve, however noisy it is.
 
@@ -51,6 +55,7 @@ A crossing is marked if it lies in a hole. Two neighboring points of a curve hav
 |-|-|
 | `no pairs` | The sweep has no curve, so it gets just this line |
 | `no normal end` | There's no normal resistance |
+| `negative` | It would be `below half`, but a point of this curve or half is at or below minus half of the normal resistance, so check the leads |
 | `above half`, `below half` | The midpoint's cut is after the last point, or before the first |
 | `hole` | The onset, midpoint or foot is in a hole, as found on the whole curve |
 
@@ -112,6 +117,7 @@ These rules are proved of the answers that the program works out. **Printing tho
 - **Curves.** Every pair is on exactly one curve, which has just the sweep's pairs with that size of current, in the log's order. The curves come smallest current first.
 - **Resistances.** A resistance is its pair's change in voltage over their change in current, so a steady stray voltage doesn't change it. If the readings follow Ohm's law exactly, for a whole number of micro-ohms up to a gigaohm, that resistance is found to 14 digits.
 - **Crossings.** A curve is read from the warmer of its own two ends, whichever way its sweep went, or from the end with the stronger field. Whenever two neighboring points are on opposite sides of the threshold, there's one crossing between them, and there are no others. The crossings are in order, and each says rightly whether the curve falls or rises. One is marked just if it's in a hole, and the mark has that hole's ends.
+- **Swapped leads.** A curve gets the mark to check the leads just if all its points are below the threshold, and one is at or below minus it. A line whose midpoint's cut is before the first point is noted `negative` if a point of its own curve or half is at or below minus the midpoint's level, and `below half` if none is. No other line gets either note.
 - **Normal resistance.** Without `--normal`, a curve or half has one just if its end is flat, by the rule under "The table of transitions". It's then that end's median, and the three levels are 90%, 50% and 10% of it, to 14 digits. With `--normal`, the levels are only tested, and that they're in order is checked on each run.
 - **Transitions.** A curve is halved just when and where the rule says, and is read from its normal end. Each onset, midpoint and foot is at the earliest cut that leaves the fewest points on the wrong side. It lies between two neighboring points, the first at or above its level and the second below it, and counts as in a hole just if they have one. In the order of the curve's points, the onset never comes after the midpoint, nor the midpoint after the foot.
 - **The report and the table.** Both take every sweep once, in order, and work from its own rows alone. The table has one line for each curve, or two if it's halved, and one noted `no pairs` for a sweep with no curve. It comes with one warning for each stretch of unused rows and each run of skipped ones. Their order and their wording are only tested.
@@ -123,7 +129,7 @@ The claims stand at the top of their functions, and most of the terms that they 
 Besides the parts named above, these are only tested:
 - Just where a crossing, onset, midpoint or foot lies between its two points, and that rounding doesn't put a point below a level that it's exactly on.
 - In the report, the headings, the totals, and whether a curve is "always below" or "never below", and over what span.
-- In the table, the width, and every note but `no pairs`.
+- In the table, the width, and the notes `no normal end`, `above half` and `hole`.
 - The exit codes, the old Python module, and reading the options, including the text of `--skip`.
 
-The readers are compared on generated and damaged logs, and the pairing is compared with a slow version that makes two passes. The table is compared with a slow model in exact fractions, on 300 noisy sweeps. With `--skip`, both commands are compared with their answers for a log that's written without those rows, on 100 logs with bad readings and on one with 40,000 items to skip. The built program is run on simulated measurements of up to 500,000 rows, and on a sweep with 100,000 sizes of current. Smaller ones have negative fields, currents of several orders and sizes, steps, rests, overloads and missed readings, and each of their printed points is checked against the two lines that it comes from. It hasn't been tried on a real cryostat's log.
+The readers are compared on generated and damaged logs, and the pairing is compared with a slow version that makes two passes. The table is compared with a slow model in exact fractions, on 300 noisy sweeps, and on the same with the leads swapped. Its warnings are compared with the unused rows that `curves` lists, on generated logs. With `--skip`, both commands are compared with their answers for a log that's written without those rows, on 100 logs with bad readings and on one with 40,000 items to skip. The built program is run on simulated measurements of up to 500,000 rows, and on a sweep with 100,000 sizes of current. Smaller ones have negative fields, currents of several orders and sizes, steps, rests, overloads and missed readings, and each of their printed points is checked against the two lines that it comes from. It hasn't been tried on a real cryostat's log.

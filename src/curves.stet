@@ -119,6 +119,11 @@ pub fn measure(
 
 pub fn Point.is_below(self, threshold: Threshold) -> Bool { @ohms < threshold }
 
+// With the voltage leads swapped, a normal sample is far below zero, and so below any threshold.
+pub fn reach_minus(points: [Point], threshold: Threshold) -> Bool {
+  points.any(point => point.ohms <= -threshold)
+}
+
 // A superconductor is normal at the warm end of a curve, or at the end with the stronger field. A
 // curve can run against its sweep within the tolerance, so its own ends decide, unless they tie.
 pub fn Curve.ends_normal(self) -> Bool {

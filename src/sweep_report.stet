@@ -59,6 +59,11 @@ fn heading(number: Int, rows: [Row], direction: Direction) -> Text {
 fn transition(curve: Curve, threshold: Threshold, tolerances: Tolerances) -> Text {
   require not curve.points.is_empty()
 
+  // A curve is marked just if it's always below the threshold and reaches minus it.
+  spec is_always_below = every point in curve.points { point.ohms < threshold }
+  claim result.ends_with("so check the leads)")
+    == (is_always_below and any point in curve.points { point.ohms <= -threshold })
+
   (first, last) = (curve.points[0], curve.points[curve.points.size - 1])
   swept = curve.direction.swept
   crossings = curve.crossings(threshold, tolerances)
@@ -66,7 +71,9 @@ fn transition(curve: Curve, threshold: Threshold, tolerances: Tolerances) -> Tex
     // The sweep may go on past its points, as when the normal state overloads the meter.
     side = if first.is_below(threshold) { "always" } else { "never" }
     (from, to) = (with_unit(first.level(swept), swept), with_unit(last.level(swept), swept))
-    return "is {side} below {threshold} ohm where it has pairs, from {from} to {to}"
+    verdict = "is {side} below {threshold} ohm where it has pairs, from {from} to {to}"
+    if not curves.reach_minus(curve.points, threshold) { return verdict }
+    return "{verdict} (but reaches -{threshold} ohm, so check the leads)"
   }
 
   phrases = crossings.map(crossing => {
@@ -76,6 +83,13 @@ fn transition(curve: Curve, threshold: Threshold, tolerances: Tolerances) -> Tex
     "{phrase} (no points from {with_unit(hole.low, swept)} to {with_unit(hole.high, swept)})"
   })
 
+  // The last phrase ends with a unit, so a curve with a crossing has no mark.
+  spec final = phrases[phrases.size - 1]
+  prove final.ends_with("K")
+    or final.ends_with("T")
+    or final.ends_with("K)")
+    or final.ends_with("T)")
+  prove phrases.join(", then ").ends_with(final)
   phrases.join(", then ")
 }
 

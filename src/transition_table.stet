@@ -25,6 +25,7 @@ table Note      | words: Str {
   no_normal_end | "no normal end"
   above_half    | "above half"
   below_half    | "below half"
+  negative      | "negative"
   hole          | "hole"
 }
 
@@ -35,7 +36,7 @@ fn Line.note(self) -> Note? {
   found = @transition else return :no_normal_end
   match found.midpoint {
     :after_last => :above_half
-    :before_first => :below_half
+    :before_first => if found.is_negative { :negative } else { :below_half }
     :between(_) => {
       falls = [found.onset, found.midpoint, found.foot]
       if falls.any(fall => is_in_hole(fall)) { :hole } else { none }
@@ -76,10 +77,16 @@ fn curve_lines(curve: Curve, request: Request) -> List<Line> {
     line.current == curve.current and identical(line.transition, found[i])
   }
 
-  // A curve or half that's noted as below half is never as far below zero as that.
+  // A curve or half that's noted as below half is never as far below zero as that, and one that's
+  // noted as negative always is.
   claim every i, points in transitions.parts(curve, request.tolerances.field) {
-    if result[i].note() == :below_half and found[i] is some(transition) {
-      every point in points { point.ohms > -transition.normal.midpoint }
+    if found[i] is some(transition) {
+      stays_above = every point in points { point.ohms > -transition.normal.midpoint }
+      is_low = transition.midpoint is :before_first
+      (result[i].note() == :below_half) == (is_low and stays_above)
+        and (result[i].note() == :negative) == (is_low and not stays_above)
+    } else {
+      result[i].note() == :no_normal_end
     }
   }
 

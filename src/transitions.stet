@@ -12,7 +12,13 @@ pub data Place { cut: Size, temperature: Level, field: Level, is_in_hole: Bool }
 // Where a curve falls below a level.
 pub type Fall = before_first | between(Place) | after_last
 
-pub data Transition { normal: Normal, onset: Fall, midpoint: Fall, foot: Fall }
+pub data Transition {
+  normal: Normal,
+  onset: Fall,
+  midpoint: Fall,
+  foot: Fall,
+  is_negative: Bool,  // Some point is at or below minus half of the normal resistance.
+}
 
 // What decides where a whole curve has holes.
 data Spacing { axis: Axis, tolerance: Tolerance, median: Micro }
@@ -82,6 +88,9 @@ fn judge(points: [Point], given: Normal?, spacing: Spacing) -> Transition? {
   claim if result is some(found) { found.lies_on(points) }
   claim if result is some(found) { found.is_marked_by(spacing, points) }
   claim if result is some(found) { found.is_in_order(points) }
+  claim if result is some(found) {
+    found.is_negative == curves.reach_minus(points, found.normal.midpoint)
+  }
 
   normal = try (given else normal_state.find(points))
   onset = fall(points, normal.onset, spacing)
@@ -89,7 +98,8 @@ fn judge(points: [Point], given: Normal?, spacing: Spacing) -> Transition? {
   foot = fall(points, normal.foot, spacing)
   proof higher_level_comes_first(onset, midpoint, points, normal.onset, normal.midpoint)
   proof higher_level_comes_first(midpoint, foot, points, normal.midpoint, normal.foot)
-  Transition { normal, onset, midpoint, foot }
+  is_negative = curves.reach_minus(points, normal.midpoint)
+  Transition { normal, onset, midpoint, foot, is_negative }
 }
 
 // Where a magnet curve that goes through zero is halved: at its first point of weakest field.
@@ -135,6 +145,7 @@ pub fn find(curve: Curve, given: Normal?, tolerances: Tolerances) -> List<Transi
       and if result[i] is some(found) {
         found.lies_on(points)
           and found.is_in_order(points)
+          and found.is_negative == curves.reach_minus(points, found.normal.midpoint)
           and found.is_marked_by(Spacing.of(curve, tolerances), points)
       }
   }
