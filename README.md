@@ -102,6 +102,8 @@ The exit code is 1 for a damaged log, 2 for a wrong option or a file that can't 
 - **A slow reversal in a fast ramp looks like a step.** If the current goes +, -, -, + and a reversal takes more than twice as long as a repeat, nothing is paired. To get the pairs back, raise `--tolerance` above the ramp's largest gap, or `--field-tolerance` for a magnet sweep.
 - **Settling and a wobble can add up to a short sweep.** So 0.04 K of settling and then a dip of 0.01 K, both before the magnet starts, are listed as a short cooling. Raise `--tolerance` above their sum, or `--field-tolerance` if it's the field that settles. A larger `--min-rows` lists those rows as unused instead.
 - **Any flat end is taken for the normal state,** even if it's far above the transition or partway through it. To get round that, give the normal resistance with `--normal`.
+- **A magnet sweep can get the next warming's transition,** since it keeps the warming's first rows until the temperature has moved by its tolerance. Sweep to 1 T at 6.18 K and then warm slowly through a sharp transition at 6.2 K, and the magnet sweep "falls below 1 ohm at 1 T", with a width of 0 T, while the warming has no transition. Lower `--tolerance` below the distance to the transition, but keep it above the thermometer's wobble. Here `--tolerance 0.005` puts it right.
+- **A stray voltage that drifts doesn't wholly cancel.** Its change between a pair's two readings, over twice the current, is left in the resistance, with either sign. With 2 µV/K, ±10 µA and 200 rows from 10 K to 4 K, a superconductor reads 0.003 ohm, and is "never below 0.002 ohm". If what's left is negative, a curve can be marked to check the leads although they're right. Choose a `--threshold` well above what's left. To leave less, measure with a larger current, ramp more slowly, or take both readings of each pair at one temperature.
 
 ## What's proved
 These rules are proved of the answers that the program works out. **Printing those answers is only tested,** including that every unused row, point, crossing and table line gets printed. So is handing your options and your file to the proved code.

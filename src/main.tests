@@ -1371,3 +1371,49 @@ test "a half is noted as negative for its own points alone" with scenarios {
     ])
   })
 }
+
+test "a narrower tolerance gives a warming back its transition from a magnet sweep" with scenarios {
+  magnet = "t=0 T=6.18 B=0 I=1 V=0\nI=-1\nB=1 I=1\nI=-1\n"
+  superconducting = "T=6.19 I=1\nT=6.192 I=-1\nT=6.194 I=1\nT=6.196 I=-1\n"
+  var log = "CRYOLOG 1\n{magnet}{superconducting}"
+  for millikelvins in 6205..6300 by 10 {
+    log.add("T={logs.Milli.units(millikelvins)} I=1 V=2\nI=-1 V=-2\n")
+  }
+
+  with_log(log, () => {
+    expect run_command("transitions log --normal 2") == table_of([
+      "1,field up,1,2.000000e+00,6.2,1,1,1,0,T,",
+      "2,warming,1,2.000000e+00,,,,,,K,above half",
+    ])
+
+    expect run_command("transitions log --normal 2 --tolerance 0.005") == table_of([
+      "1,field up,1,2.000000e+00,,,,,,T,below half",
+      "2,warming,1,2.000000e+00,6.2,1,6.204,6.196,0.008,K,",
+    ])
+  })
+}
+
+test "a drifting stray voltage leaves less with more current, a slower ramp or steps"
+    with scenarios {
+  (microamperes, row_count, rows_per_step, ohms, side) = each(
+    (10, 200, 1, "3.000000e-03", "never"),
+    (100, 200, 1, "3.000000e-04", "always"),
+    (10, 2000, 1, "3.000000e-04", "always"),
+    (10, 200, 2, "0.000000e+00", "always"),
+  )
+
+  // A superconductor is cooled from 10 K to 4 K, with a stray 2 microvolts for each kelvin.
+  var log = "CRYOLOG 1\n"
+  for at in 0..row_count {
+    millikelvins = 10_000 - 6000 * (at - at % rows_per_step) / row_count
+    (kelvins, volts) = (logs.Milli.units(millikelvins), logs.Pico.units(2000 * millikelvins))
+    amperes = logs.Micro.units(if at % 2 == 0 { microamperes } else { -microamperes })
+    log.add("t=0 T={kelvins} B=0 I={amperes} V={volts}\n")
+  }
+
+  with_log(log, () => {
+    printed = run_command("curves log --threshold 0.002 --no-compare").stdout
+    expect printed.contains("is {side} below 0.002 ohm")
+    expect printed.lines().count(line => line.ends_with(" {ohms}")) == row_count / 2
+  })
+}
