@@ -1,11 +1,32 @@
 // Reads a log with both readers, and only passes on what they agree about.
 import ./logs { CryoLog, Row }
+import ./number_formats { counted }
 import ./old_reader { OldReader, OldRow }
 
 pub type Disagreement =
   | row(line: Int, old_row: OldRow)
   | row_count(new_count: Int, old_count: Int)
   | refusal(new_line: Int?, old_line: Int?)  // Where each found damage, if it did.
+
+fn verdict(refused_line: Int?) -> Text {
+  if refused_line is some(line) { "refuses line {line}" } else { "accepts the log" }
+}
+
+pub fn Disagreement.message(self) -> Text {
+  detail = match self {
+    :row(line, row) => {
+      voltage = row.voltage.map(volts => "{volts}") else "OVER"
+      "the old one reads line {line} as "
+        + "t={row.time} T={row.temperature} B={row.field} I={row.current} V={voltage}"
+    }
+    :row_count(new_count, old_count) =>
+      "the new one finds {counted(new_count, "row")}, and the old one {old_count}"
+    :refusal(new_line, old_line) =>
+      "the new one {verdict(new_line)}, and the old one {verdict(old_line)}"
+  }
+
+  "the readers disagree: {detail}"
+}
 
 // The old reader rounds each number to the nearest float. No two numbers of 15 digits share one, so
 // this comparison needs no tolerance.

@@ -82,3 +82,9 @@ test "damage is only agreed on if both readers refuse the same line" {
   OldReader.read.answer_next(Refused { line: 2 })
   expect parse_with_both(one_row + "X=1\n") fails Disagreement.refusal(some(3), some(2))
 }
+
+expect Disagreement.row_count(1, 2).message()
+  == "the readers disagree: the new one finds 1 row, and the old one 2"
+
+expect Disagreement.refusal(3, none).message()
+  == "the readers disagree: the new one refuses line 3, and the old one accepts the log"

@@ -38,6 +38,8 @@ pub table Problem | message: Str {
 
 pub data Damage { line: Int, problem: Problem }
 
+pub fn Damage.message(self) -> Text { "line {@line}: {@problem.message}" }
+
 table Column  | key: Str {
   time        | "t"
   temperature | "T"

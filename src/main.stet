@@ -11,7 +11,7 @@ import ./logs { CryoLog, Damage, Row }
 import ./normal_state { Normal }
 import ./old_reader { OldReader }
 import ./pairs { MaxWait }
-import ./report
+import ./row_table
 import ./skips { Selection }
 import ./sweep_report { Request }
 import ./sweeps { Tolerance, Tolerances }
@@ -103,8 +103,8 @@ fn load(file: cli.File, no_compare: Bool) -> CryoLog {
 
   parse(contents, no_compare) catch e {
     fail match e {
-      Damage(damage) => Failure { trouble: :damaged_log, message: report.damage(damage) }
-      Disagreement(how) => Failure { trouble: :readers_differ, message: report.disagreement(how) }
+      Damage(damage) => Failure { trouble: :damaged_log, message: damage.message() }
+      Disagreement(how) => Failure { trouble: :readers_differ, message: how.message() }
     }
   }
 }
@@ -143,7 +143,7 @@ fn run(options: Options) {
   // Those that are measured are all of them that --skip doesn't name.
   claim before sweep_report.write(selection, _) { options.selects(selection) }
   claim before transition_table.write(selection, _) { options.selects(selection) }
-  claim before report.rows_as_csv(rows) { options.no_compare or old_reader_gave(rows) }
+  claim before row_table.write(rows) { options.no_compare or old_reader_gave(rows) }
   claim before io.with_stdout(_) { options.no_compare or comparison.parse_with_both returned _ }
   claim if succeeds { options.no_compare or comparison.parse_with_both returned _ }
 
@@ -167,7 +167,7 @@ fn run(options: Options) {
     :rows(file) => {
       log = load(file, options.no_compare)
       warn_if_unfinished(log.unfinished_line)
-      report.rows_as_csv(log.rows)
+      row_table.write(log.rows)
     }
   }
 

@@ -4,8 +4,8 @@ part sweep_report_rules
 
 import ./curves { Curve, Measurement, Threshold }
 import ./logs { Level, Row }
+import ./number_formats { counted, plain, scientific }
 import ./pairs { MaxWait }
-import ./report { counted, plain, scientific }
 import ./skips { Selection }
 import ./sweeps { Axis, Direction, Reason, Role, Stretch, Tolerances }
 

@@ -2,8 +2,8 @@
 import ./curves { Amplitude, Curve }
 import ./logs { Level, Row }
 import ./normal_state { Normal }
+import ./number_formats { plain, scientific }
 import ./pairs { MaxWait }
-import ./report { plain, scientific }
 import ./skips { Selection }
 import ./sweep_report
 import ./sweeps { Axis, Direction, Stretch, Tolerances }
