@@ -3,11 +3,13 @@
 part sweep_report_rules
 
 import ./curves { Curve, Measurement, Threshold }
-import ./logs { Level, Row }
+import ./logs { Row }
 import ./number_formats { counted, plain, scientific }
+import ./outline { only_sweeps }
 import ./pairs { MaxWait }
 import ./skips { Selection }
-import ./sweeps { Axis, Direction, Reason, Role, Stretch, Tolerances }
+import ./sweeps { Direction, Stretch, Tolerances }
+import ./wording { line_range, skipped_entry, title, unused_entry, with_unit }
 
 pub data Request {
   threshold: Threshold,
@@ -16,37 +18,6 @@ pub data Request {
   max_wait: MaxWait,
   shows_points: Bool,
 }
-
-pub table title(direction: Direction) -> Str {
-  :cooling    => "cooling"
-  :warming    => "warming"
-  :field_down => "field down"
-  :field_up   => "field up"
-}
-
-table explanation(reason: Reason) -> Str {
-  :steady    => "neither temperature nor field moves by its tolerance"
-  :both_move => "temperature and field move together"
-  :too_short => "too few rows for a sweep"
-}
-
-pub table unit(axis: Axis) -> Str {
-  :temperature => "K"
-  :field       => "T"
-}
-
-fn with_unit(level: Level, axis: Axis) -> Text { "{plain(level)} {unit(axis)}" }
-
-fn line_range(rows: [Row]) -> Text {
-  (first, last) = (rows[0].line, rows[rows.size - 1].line)
-  if first == last { "line {first}" } else { "lines {first}-{last} ({counted(rows.size, "row")})" }
-}
-
-pub fn unused_entry(rows: [Row], reason: Reason) -> Text {
-  "{line_range(rows)}: {explanation(reason)}"
-}
-
-pub fn skipped_entry(run: [Row]) -> Text { "{line_range(run)}: skipped with --skip" }
 
 fn heading(number: Int, rows: [Row], direction: Direction) -> Text {
   (swept, held) = (direction.swept, direction.held)
@@ -177,50 +148,8 @@ fn ending(log: Selection, sweep_count: Int, used: Int) -> Text {
   text + "# {total}: {used} in {counted(sweep_count, "sweep")}, {unused} unused\n"
 }
 
-// Neighbors that are unused for the same reason are listed as one.
-fn merge_unused(stretches: [Stretch]) -> List<Stretch> {
-  spec row_count = stretches.last()?.end else 0
-  proved require sweeps.tile(stretches, row_count)
-  claim sweeps.tile(result, row_count)
-  claim only_sweeps(result) == only_sweeps(stretches)
-
-  // Each row keeps its role, and is listed as often as it was.
-  claim every at in 0..row_count { roles_of(result, at) == roles_of(stretches, at) }
-
-  var merged = List<Stretch>()
-  for done, stretch in stretches {
-    invariant sweeps.tile(merged, stretches[..done].last()?.end else 0)
-    invariant only_sweeps(merged) == only_sweeps(stretches[..done])
-    invariant every at in 0..row_count { roles_of(merged, at) == roles_of(stretches[..done], at) }
-
-    if stretch.role is :unused(_) and merged.last() is some(last) and last.role == stretch.role {
-      merged[merged.size - 1].end = stretch.end
-    } else {
-      merged.push(stretch)
-    }
-  }
-
-  merged
-}
-
-// The stretches that the report and the table list.
-pub fn outline(rows: [Row], tolerances: Tolerances, min_rows: Int) -> List<Stretch> {
-  spec found = sweeps.split(rows, tolerances, min_rows)
-  claim never panics
-  claim terminates
-  claim sweeps.tile(result, rows.size)
-  claim only_sweeps(result) == only_sweeps(found)
-
-  // Every row is in exactly one sweep or is listed as unused, for the reason that `split` gave.
-  claim every at in 0..rows.size {
-    roles_of(result, at).size == 1 and roles_of(result, at) == roles_of(found, at)
-  }
-
-  merge_unused(sweeps.split(rows, tolerances, min_rows))
-}
-
 pub fn write(log: Selection, request: Request) -> Text {
-  spec listed = outline(log.rows, request.tolerances, request.min_rows)
+  spec listed = outline.stretches_of(log.rows, request.tolerances, request.min_rows)
 
   // The report is each stretch's entry, once and in order, then each skipped run's, and then the
   // totals.
@@ -230,7 +159,7 @@ pub fn write(log: Selection, request: Request) -> Text {
       + ending(log, only_sweeps(listed).size, rows_in_sweeps(listed)).bytes
 
   var text = "", sweep_count = 0, used = 0
-  for done, stretch in outline(log.rows, request.tolerances, request.min_rows) {
+  for done, stretch in outline.stretches_of(log.rows, request.tolerances, request.min_rows) {
     invariant sweep_count == only_sweeps(listed[..done]).size
     invariant used == rows_in_sweeps(listed[..done])
     invariant text == entries(listed, done, log, request)

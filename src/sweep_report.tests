@@ -1,4 +1,4 @@
-import ./logs { Micro, Milli, Pico, Seconds }
+import ./logs { Level, Micro, Milli, Pico, Seconds }
 
 const unit_tolerances = Tolerances { temperature: 1, field: 1 }
 

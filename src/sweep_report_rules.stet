@@ -5,17 +5,6 @@ spec fn rows_in_sweeps(stretches: [Stretch]) -> Int {
   stretches.sum(stretch => if stretch.role is :sweep(_) { stretch.end - stretch.start } else { 0 })
 }
 
-pub spec fn only_sweeps(stretches: [Stretch]) -> [Stretch] {
-  stretches.filter(stretch => stretch.role is :sweep(_))
-}
-
-// The role of each stretch that has this row.
-spec fn roles_of(stretches: [Stretch], at: Int) -> [Role] {
-  claim result.size == stretches.count(stretch => stretch.start <= at < stretch.end)
-
-  stretches.filter(stretch => stretch.start <= at < stretch.end).map(stretch => stretch.role)
-}
-
 // The text for the first `count` stretches.
 spec fn entries(stretches: [Stretch], count: Int, log: Selection, request: Request) -> [u8] {
   range_list(0, count)

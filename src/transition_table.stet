@@ -3,11 +3,12 @@ import ./curves { Amplitude, Curve }
 import ./logs { Level, Row }
 import ./normal_state { Normal }
 import ./number_formats { plain, scientific }
+import ./outline
 import ./pairs { MaxWait }
 import ./skips { Selection }
-import ./sweep_report
 import ./sweeps { Axis, Direction, Stretch, Tolerances }
 import ./transitions { Fall, Transition }
+import ./wording
 
 pub data Request { normal: Normal?, tolerances: Tolerances, min_rows: Int, max_wait: MaxWait }
 
@@ -62,8 +63,8 @@ fn Line.position_cells(self, swept: Axis) -> Text {
 fn Line.csv(self, number: Int, direction: Direction) -> Text {
   current = @current.map(amperes => plain(amperes)) else ""
   normal = @transition.map(found => scientific(found.normal.ohms)) else ""
-  "{number},{sweep_report.title(direction)},{current},{normal},{@position_cells(direction.swept)},"
-    + "{sweep_report.unit(direction.swept)},{@note()?.words else ""}\n"
+  "{number},{wording.title(direction)},{current},{normal},{@position_cells(direction.swept)},"
+    + "{wording.unit(direction.swept)},{@note()?.words else ""}\n"
 }
 
 fn as_csv(lines: [Line], number: Int, direction: Direction) -> Text {
@@ -134,7 +135,7 @@ fn describe(stretch: Stretch, number: Int, rows: [Row], request: Request) -> Tex
 // The text for the first `count` stretches.
 spec fn entries(stretches: [Stretch], count: Int, rows: [Row], request: Request) -> [u8] {
   range_list(0, count).flat_map(i => {
-    describe(stretches[i], sweep_report.only_sweeps(stretches[..i + 1]).size, rows, request).bytes
+    describe(stretches[i], outline.only_sweeps(stretches[..i + 1]).size, rows, request).bytes
   })
 }
 
@@ -143,23 +144,23 @@ fn unused_entries(listed: [Stretch], log: Selection) -> List<Text> {
   proved require sweeps.tile(listed, log.rows.size)
   claim every stretch in listed {
     if stretch.role is :unused(reason) {
-      result.has(sweep_report.unused_entry(log.rows[stretch.start..stretch.end], reason))
+      result.has(wording.unused_entry(log.rows[stretch.start..stretch.end], reason))
     }
   }
 
-  claim every run in log.skipped { result.has(sweep_report.skipped_entry(run)) }
+  claim every run in log.skipped { result.has(wording.skipped_entry(run)) }
   claim result.size == listed.count(stretch => stretch.role is :unused(_)) + log.skipped.size
 
   unswept = listed.filter_map(stretch => {
     :unused(reason) = stretch.role else return none
-    sweep_report.unused_entry(log.rows[stretch.start..stretch.end], reason)
+    wording.unused_entry(log.rows[stretch.start..stretch.end], reason)
   })
 
-  unswept + log.skipped.map(run => sweep_report.skipped_entry(run))
+  unswept + log.skipped.map(run => wording.skipped_entry(run))
 }
 
 pub fn write(log: Selection, request: Request) -> Table {
-  spec listed = sweep_report.outline(log.rows, request.tolerances, request.min_rows)
+  spec listed = outline.stretches_of(log.rows, request.tolerances, request.min_rows)
 
   // The table has each sweep's lines, once and in order, under the number that `curves` gives it.
   claim result.csv == header.bytes + entries(listed, listed.size, log.rows, request)
@@ -171,10 +172,10 @@ pub fn write(log: Selection, request: Request) -> Table {
 
   claim result.unused == unused_entries(listed, log)
 
-  stretches = sweep_report.outline(log.rows, request.tolerances, request.min_rows)
+  stretches = outline.stretches_of(log.rows, request.tolerances, request.min_rows)
   var csv = "{header}", sweep_count = 0
   for done, stretch in stretches {
-    invariant sweep_count == sweep_report.only_sweeps(listed[..done]).size
+    invariant sweep_count == outline.only_sweeps(listed[..done]).size
     invariant csv == header.bytes + entries(listed, done, log.rows, request)
 
     if stretch.role is :sweep(_) { sweep_count += 1 }
