@@ -1,9 +1,10 @@
 // A sweep's resistance curves, and where they cross the threshold.
 part curve_rules
 
-import ./logs { Level, Micro, Row, Signal }
-import ./pairs { MaxWait, Ohms, Pairing, Swing }
-import ./sweeps { Axis, Direction, Tolerance, Tolerances }
+import ./logs { Axis, Level, Micro, Row, Signal }
+import ./pairs { Ohms, Pairing, Swing }
+import ./settings { MaxWait, Settings, Tolerance, Tolerances }
+import ./sweeps { Direction }
 
 pub type Threshold = F64 where it > 0.0 and it.is_finite(), "must be more than 0"
 
@@ -81,27 +82,28 @@ proof fn points_stay_within(
   }
 }
 
-pub fn measure(
-  sweep: [Row],
-  direction: Direction,
-  tolerances: Tolerances,
-  max_wait: MaxWait,
-) -> Measurement {
+pub fn measure(sweep: [Row], direction: Direction, settings: Settings) -> Measurement {
   claim never panics
   claim terminates
   claim result.follows(
-    pairs.pair_up(sweep, direction.swept, tolerances.along(direction.swept), max_wait),
+    pairs.pair_up(
+      sweep,
+      direction.swept,
+      settings.tolerances.along(direction.swept),
+      settings.max_wait,
+    ),
     sweep,
     direction,
   )
-  claim result.stays_within(sweep, max_wait)
+  claim result.stays_within(sweep, settings.max_wait)
   claim result.row_count() == sweep.size
 
-  pairing = pairs.pair_up(sweep, direction.swept, tolerances.along(direction.swept), max_wait)
+  tolerance = settings.tolerances.along(direction.swept)
+  pairing = pairs.pair_up(sweep, direction.swept, tolerance, settings.max_wait)
   points = pairing.pairs.map(pair => Point.of(sweep[pair.first], sweep[pair.second]))
 
   // These steps spare the prover a long search inside `pair_up`.
-  prove every point in points { point.comes_from(sweep, max_wait) }
+  prove every point in points { point.comes_from(sweep, settings.max_wait) }
   curves = split_by_current(points, direction)
   prove are_curves_of(curves, points, direction)
   unpaired_lines = pairing.unpaired.map(at => sweep[at].line)
@@ -113,7 +115,7 @@ pub fn measure(
     row < sweep.size and unpaired_lines[i] == sweep[row].line
   }
 
-  proof points_stay_within(curves, points, direction, sweep, max_wait)
+  proof points_stay_within(curves, points, direction, sweep, settings.max_wait)
   Measurement { curves, unpaired_lines }
 }
 

@@ -23,7 +23,8 @@ test "a point is midway between its readings" {
     Row { line: 7, time: 2, temperature: 7, field: 0.1, current: -0.5, voltage: 0 },
   ]
 
-  found = measure(sweep, :cooling, Tolerances { temperature: 0.5, field: 0.5 }, 300)
+  found =
+    measure(sweep, :cooling, Settings { tolerances: Tolerances { temperature: 0.5, field: 0.5 } })
   point = Point { temperature: 8.5, field: 0.15, current: 0.5, swing: 2, ohms: 2.0 }
   expect found.curves == [Curve { direction: :cooling, current: 0.5, points: [point] }]
   expect found.unpaired_lines == [7]
@@ -36,7 +37,8 @@ test "a magnet sweep's steps are judged by the field and its tolerance" {
     Row { ..row, line: 3, field: -1, current: 1, voltage: 3 },
     Row { ..row, line: 4, field: -1, voltage: -3 },
   ]
-  found = measure(sweep, :field_down, Tolerances { temperature: 5, field: 0.5 }, 300)
+  found =
+    measure(sweep, :field_down, Settings { tolerances: Tolerances { temperature: 5, field: 0.5 } })
   point = Point { temperature: 4, field: -1, current: 1, swing: 6, ohms: 3.0 }
   expect found.curves == [Curve { direction: :field_down, current: 1, points: [point] }]
   expect found.unpaired_lines == [2]
@@ -105,7 +107,7 @@ test "any readings and any threshold give crossings that fall and rise in turn" 
     sweep.extend([row, Row { ..row, current: -current, voltage: reversed }])
   }
 
-  for measured in measure(sweep, :cooling, tolerances, 300).curves {
+  for measured in measure(sweep, :cooling, Settings { tolerances }).curves {
     found = measured.crossings(threshold, tolerances)
     for at in 1..found.size { expect found[at].falls != found[at - 1].falls }
   }

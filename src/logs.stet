@@ -23,6 +23,16 @@ pub data Row {
   voltage: Signal?,  // This is none if the meter was overloaded.
 }
 
+// The two quantities that can be swept.
+pub type Axis = temperature | field
+
+pub fn Axis.level(self, row: Row) -> Level {
+  match self {
+    :temperature => row.temperature
+    :field => row.field
+  }
+}
+
 pub data CryoLog {
   rows: List<Row>,
   unfinished_line: Int?,  // A last row with no line ending, which may have lost some digits.

@@ -10,11 +10,10 @@ import ./line_lists { LineList }
 import ./logs { CryoLog, Damage, Row }
 import ./normal_state { Normal }
 import ./old_reader { OldReader }
-import ./pairs { MaxWait }
 import ./row_table
+import ./settings { Settings }
 import ./skips { Selection }
-import ./sweep_report { Request }
-import ./sweeps { Tolerance, Tolerances }
+import ./sweep_report { Contents }
 import ./transition_table
 
 // Reads a cryostat log, and checks its rows against the old Python reader's.
@@ -40,50 +39,15 @@ data TransitionOptions {
 }
 
 data SweepOptions {
-  tolerance: Tolerance = 0.05,  // a smaller temperature wobble, peak to trough, starts no sweep
-  field_tolerance: Tolerance = 0.001,  // the same for the field
-  min_rows: RowCount = 4,  // list a shorter sweep as unused
-  max_wait: MaxWait = 300,  // don't pair readings that are further apart in time
+  settings: Settings,
   skip: List<LineList>,  // leave the rows on these lines out of the measurement, as in 282,400-450
 }
-
-type RowCount = Int where it >= 1, "must be at least 1"
 
 Options is cli.Cli { command as "COMMAND" }
 
 CurveOptions is cli.Cli { threshold as "--threshold OHMS" }
 TransitionOptions is cli.Cli { normal as "--normal OHMS" }
-
-SweepOptions is cli.Cli {
-  tolerance as "--tolerance KELVINS",
-  field_tolerance as "--field-tolerance TESLAS",
-  min_rows as "--min-rows N",
-  max_wait as "--max-wait SECONDS",
-  skip as "--skip LINES"
-}
-
-fn SweepOptions.tolerances(self) -> Tolerances {
-  Tolerances { temperature: @tolerance, field: @field_tolerance }
-}
-
-fn CurveOptions.request(self) -> Request {
-  Request {
-    threshold: @threshold,
-    tolerances: @sweeps.tolerances(),
-    min_rows: @sweeps.min_rows,
-    max_wait: @sweeps.max_wait,
-    shows_points: not @summary,
-  }
-}
-
-fn TransitionOptions.request(self) -> transition_table.Request {
-  transition_table.Request {
-    normal: @normal.map(ohms => Normal.given(ohms)),
-    tolerances: @sweeps.tolerances(),
-    min_rows: @sweeps.min_rows,
-    max_wait: @sweeps.max_wait,
-  }
-}
+SweepOptions is cli.Cli { skip as "--skip LINES" }
 
 table Trouble    | exit_code: u8 {
   damaged_log    | 1
@@ -141,25 +105,27 @@ spec fn Options.selects(self, selection: Selection) -> Bool {
 fn run(options: Options) {
   // Unless the comparison is turned off, only rows that the old reader also gave are reported.
   // Those that are measured are all of them that --skip doesn't name.
-  claim before sweep_report.write(selection, _) { options.selects(selection) }
-  claim before transition_table.write(selection, _) { options.selects(selection) }
+  claim before sweep_report.write(selection, _, _) { options.selects(selection) }
+  claim before transition_table.write(selection, _, _) { options.selects(selection) }
   claim before row_table.write(rows) { options.no_compare or old_reader_gave(rows) }
   claim before io.with_stdout(_) { options.no_compare or comparison.parse_with_both returned _ }
   claim if succeeds { options.no_compare or comparison.parse_with_both returned _ }
 
   // A table is never printed without the warnings about its unused rows.
   claim before io.with_stdout(_) {
-    every transition_table.write(_, _) returned written { warn_of_unused(written.unused) called }
+    every transition_table.write(_, _, _) returned written { warn_of_unused(written.unused) called }
   }
 
   output = match options.command {
     :curves(file, chosen) => {
       log = load(file, options.no_compare)
-      sweep_report.write(skips.select(log, chosen.sweeps.skip), chosen.request())
+      contents = Contents { threshold: chosen.threshold, shows_points: not chosen.summary }
+      sweep_report.write(skips.select(log, chosen.sweeps.skip), chosen.sweeps.settings, contents)
     }
     :transitions(file, chosen) => {
       selection = skips.select(load(file, options.no_compare), chosen.sweeps.skip)
-      written = transition_table.write(selection, chosen.request())
+      normal = chosen.normal.map(ohms => Normal.given(ohms))
+      written = transition_table.write(selection, chosen.sweeps.settings, normal)
       warn_of_unused(written.unused)
       warn_if_unfinished(selection.unfinished_line)
       take written.csv

@@ -2,7 +2,8 @@
 part outline_rules
 
 import ./logs { Row }
-import ./sweeps { Role, Stretch, Tolerances }
+import ./settings { Settings }
+import ./sweeps { Role, Stretch }
 
 // Neighbors that are unused for the same reason are listed as one.
 fn merge_unused(stretches: [Stretch]) -> List<Stretch> {
@@ -31,8 +32,8 @@ fn merge_unused(stretches: [Stretch]) -> List<Stretch> {
 }
 
 // The stretches that the report and the table list.
-pub fn stretches_of(rows: [Row], tolerances: Tolerances, min_rows: Int) -> List<Stretch> {
-  spec found = sweeps.split(rows, tolerances, min_rows)
+pub fn stretches_of(rows: [Row], settings: Settings) -> List<Stretch> {
+  spec found = sweeps.split(rows, settings)
   claim never panics
   claim terminates
   claim sweeps.tile(result, rows.size)
@@ -43,5 +44,5 @@ pub fn stretches_of(rows: [Row], tolerances: Tolerances, min_rows: Int) -> List<
     roles_of(result, at).size == 1 and roles_of(result, at) == roles_of(found, at)
   }
 
-  merge_unused(sweeps.split(rows, tolerances, min_rows))
+  merge_unused(sweeps.split(rows, settings))
 }

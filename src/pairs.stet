@@ -3,16 +3,14 @@
 // one row with the source off.
 part pair_rules
 
-import ./logs { Micro, Milli, Pico, Row }
-import ./sweeps { Axis, Tolerance }
+import ./logs { Axis, Micro, Pico, Row }
+import ./settings { MaxWait, Tolerance }
 
 // The format's largest voltage over its smallest current is within this range.
 pub type Ohms = F64 where it.abs() <= 1e16
 
 // How much higher the voltage is with the forward current than with the reversed one.
 pub type Swing = Pico where -2000 < it < 2000
-
-pub type MaxWait = Milli where it > 0, "must be more than 0"  // Seconds.
 
 // These hold positions in the sweep's rows.
 pub data Pair { first: Size, second: Size }

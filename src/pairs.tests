@@ -1,4 +1,4 @@
-import ./logs { Seconds, Signal }
+import ./logs { Milli, Seconds, Signal }
 
 fn reading(current: Signal, voltage: Signal?) -> Row {
   Row { line: 0, time: 0, temperature: 4, field: 0, current, voltage }

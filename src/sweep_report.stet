@@ -6,18 +6,13 @@ import ./curves { Curve, Measurement, Threshold }
 import ./logs { Row }
 import ./number_formats { counted, plain, scientific }
 import ./outline { only_sweeps }
-import ./pairs { MaxWait }
+import ./settings { Settings, Tolerances }
 import ./skips { Selection }
-import ./sweeps { Direction, Stretch, Tolerances }
+import ./sweeps { Direction, Stretch }
 import ./wording { line_range, skipped_entry, title, unused_entry, with_unit }
 
-pub data Request {
-  threshold: Threshold,
-  tolerances: Tolerances,
-  min_rows: Int,
-  max_wait: MaxWait,
-  shows_points: Bool,
-}
+// What the report says of each curve.
+pub data Contents { threshold: Threshold, shows_points: Bool }
 
 fn heading(number: Int, rows: [Row], direction: Direction) -> Text {
   (swept, held) = (direction.swept, direction.held)
@@ -90,15 +85,16 @@ fn describe_sweep(
   rows: [Row],
   direction: Direction,
   found: Measurement,
-  request: Request,
+  settings: Settings,
+  contents: Contents,
 ) -> Text {
   // Both readings of each printed point are among the rows that the heading names, and each of
   // those rows is accounted for.
-  proved require found.stays_within(rows, request.max_wait)
+  proved require found.stays_within(rows, settings.max_wait)
   proved require found.row_count() == rows.size
 
   var text = "# {heading(number, rows, direction)}\n"
-  for verdict in verdicts(found.curves, request.threshold, request.tolerances) {
+  for verdict in verdicts(found.curves, contents.threshold, settings.tolerances) {
     text.add("#   {verdict}\n")
   }
 
@@ -106,7 +102,7 @@ fn describe_sweep(
     text.add("#   unpaired lines: {found.unpaired_lines.map(line => "{line}").join(", ")}\n")
   }
 
-  if request.shows_points {
+  if contents.shows_points {
     for curve in found.curves { add_points(edit text, curve) }
   }
 
@@ -114,21 +110,27 @@ fn describe_sweep(
 }
 
 // `number` is that of the latest sweep.
-fn describe(stretch: Stretch, number: Int, log: Selection, request: Request) -> Text {
+fn describe(
+  stretch: Stretch,
+  number: Int,
+  log: Selection,
+  settings: Settings,
+  contents: Contents,
+) -> Text {
   require stretch.start < stretch.end <= log.rows.size
 
   // A sweep's entry is made from its own rows, and no others.
   claim if stretch.role is :sweep(direction) {
     own = log.rows[stretch.start..stretch.end]
-    measured = curves.measure(own, direction, request.tolerances, request.max_wait)
-    result == describe_sweep(number, own, direction, measured, request)
+    measured = curves.measure(own, direction, settings)
+    result == describe_sweep(number, own, direction, measured, settings, contents)
   }
 
   rows = log.rows[stretch.start..stretch.end]
   match stretch.role {
     :sweep(direction) => {
-      found = curves.measure(rows, direction, request.tolerances, request.max_wait)
-      describe_sweep(number, rows, direction, found, request)
+      found = curves.measure(rows, direction, settings)
+      describe_sweep(number, rows, direction, found, settings, contents)
     }
     :unused(reason) => "# Unused, {unused_entry(rows, reason)}\n"
   }
@@ -148,33 +150,33 @@ fn ending(log: Selection, sweep_count: Int, used: Int) -> Text {
   text + "# {total}: {used} in {counted(sweep_count, "sweep")}, {unused} unused\n"
 }
 
-pub fn write(log: Selection, request: Request) -> Text {
-  spec listed = outline.stretches_of(log.rows, request.tolerances, request.min_rows)
+pub fn write(log: Selection, settings: Settings, contents: Contents) -> Text {
+  spec listed = outline.stretches_of(log.rows, settings)
 
   // The report is each stretch's entry, once and in order, then each skipped run's, and then the
   // totals.
   claim result
-    == entries(listed, listed.size, log, request)
+    == entries(listed, listed.size, log, settings, contents)
       + log.skipped.flat_map(run => describe_skipped(run).bytes)
       + ending(log, only_sweeps(listed).size, rows_in_sweeps(listed)).bytes
 
   var text = "", sweep_count = 0, used = 0
-  for done, stretch in outline.stretches_of(log.rows, request.tolerances, request.min_rows) {
+  for done, stretch in outline.stretches_of(log.rows, settings) {
     invariant sweep_count == only_sweeps(listed[..done]).size
     invariant used == rows_in_sweeps(listed[..done])
-    invariant text == entries(listed, done, log, request)
+    invariant text == entries(listed, done, log, settings, contents)
 
     if stretch.role is :sweep(_) {
       sweep_count += 1
       used += stretch.end - stretch.start
     }
 
-    text.add(describe(stretch, sweep_count, log, request))
+    text.add(describe(stretch, sweep_count, log, settings, contents))
   }
 
   for done, run in log.skipped {
     invariant text
-      == entries(listed, listed.size, log, request)
+      == entries(listed, listed.size, log, settings, contents)
         + log.skipped[..done].flat_map(it => describe_skipped(it).bytes)
 
     text.add(describe_skipped(run))

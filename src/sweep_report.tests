@@ -1,6 +1,8 @@
 import ./logs { Level, Micro, Milli, Pico, Seconds }
 
 const unit_tolerances = Tolerances { temperature: 1, field: 1 }
+const summary = Contents { threshold: 1.0, shows_points: false }
+const with_points = Contents { ..summary, shows_points: true }
 
 fn cooling_through(resistances: [Int]) -> List<Curve> {
   var rows = List<Row>()
@@ -10,7 +12,7 @@ fn cooling_through(resistances: [Int]) -> List<Curve> {
     rows.extend([row, Row { ..row, current: -1, voltage: -volts }])
   }
 
-  curves.measure(rows, :cooling, unit_tolerances, 300).curves
+  curves.measure(rows, :cooling, Settings { tolerances: unit_tolerances }).curves
 }
 
 expect verdicts(cooling_through([]), 1.0, unit_tolerances) == ["has no paired readings"]
@@ -29,11 +31,12 @@ fn named_lines(heading: Str) -> List<Int> {
   List.filled_by(high - low + 1, offset => low + offset)
 }
 
+type Few = Int where 1 <= it <= 4
 type Step = Int where -2 <= it <= 2
 
 test "the printed report names every row exactly once" (
   steps: List<(Step, Step, Step)>,
-  min_rows: Step,
+  min_rows: Few,
   is_cut_short: Bool,
 ) {
   var rows = List<Row>(), temperature: Level = 0, field: Level = 0
@@ -45,13 +48,7 @@ test "the printed report names every row exactly once" (
 
   log = Selection { rows, unfinished_line: if is_cut_short { steps.size } else { none } }
   tolerances = Tolerances { temperature: 2, field: 1 }
-  printed = write(log, Request {
-    threshold: 1.0,
-    tolerances,
-    min_rows,
-    max_wait: 300,
-    shows_points: true,
-  }).lines()
+  printed = write(log, Settings { tolerances, min_rows }, with_points).lines()
 
   headings = printed.filter(line => line.starts_with("# Sweep") or line.starts_with("# Unused"))
   row_count = steps.size + if is_cut_short { 1 } else { 0 }
@@ -93,9 +90,8 @@ test "whichever readings are lost, always and never are true of the sample" (
     })
   }
 
-  tolerances = Tolerances { temperature: 1, field: 1 }
-  request = Request { threshold: 1.0, tolerances, min_rows: 1, max_wait: 300, shows_points: false }
-  printed = write(Selection { rows, unfinished_line: none }, request)
+  settings = Settings { tolerances: unit_tolerances, min_rows: 1 }
+  printed = write(Selection { rows, unfinished_line: none }, settings, summary)
   [title_line, verdict, ..] = printed.lines() else return  // An empty log has just the totals.
 
   // A verdict that names no span of its own speaks for the heading's.
@@ -160,8 +156,8 @@ test "a crossing is marked just when its two points have a hole between them" (
     :field => Tolerances { temperature: 100, field: Micro(tolerance) }
   }
 
-  request = Request { threshold: 1.0, tolerances, min_rows: 1, max_wait: 300, shows_points: false }
-  verdict = write(Selection { rows, unfinished_line: none }, request).lines()[1]
+  settings = Settings { tolerances, min_rows: 1 }
+  verdict = write(Selection { rows, unfinished_line: none }, settings, summary).lines()[1]
   phrases = verdict.split_text(", then ").filter(phrase => phrase.contains(" ohm at "))
   expect phrases.map(phrase => phrase.cut('(').1.map(mark => "{mark}")) == marks
 }
@@ -186,15 +182,8 @@ test "a stray voltage that changes during long waits spoils no point" (steps: Li
     rows.push(Row { line, time, temperature: Micro(line), field: 0, current, voltage })
   }
 
-  request = Request {
-    threshold: 1.0,
-    tolerances: unit_tolerances,
-    min_rows: 1,
-    max_wait: 300,
-    shows_points: true,
-  }
-
-  printed = write(Selection { rows, unfinished_line: none }, request).lines()
+  settings = Settings { tolerances: unit_tolerances, min_rows: 1, max_wait: 300 }
+  printed = write(Selection { rows, unfinished_line: none }, settings, with_points).lines()
   points = printed.filter(line => line.starts_with(" "))
   expect points.all(point => point.ends_with(" 2.000000e+00"))
 
@@ -226,7 +215,7 @@ test "a curve is marked just when it's always below the threshold and reaches mi
   }
 
   if not direction.is_rising { rows.reverse() }
-  found = curves.measure(rows, direction, unit_tolerances, 300).curves
+  found = curves.measure(rows, direction, Settings { tolerances: unit_tolerances }).curves
   verdict = verdicts(found, F64(limit) / 10.0, unit_tolerances)[0]
 
   is_always_below = not resistances.is_empty() and resistances.all(tenths => tenths < limit)

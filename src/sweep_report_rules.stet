@@ -6,7 +6,14 @@ spec fn rows_in_sweeps(stretches: [Stretch]) -> Int {
 }
 
 // The text for the first `count` stretches.
-spec fn entries(stretches: [Stretch], count: Int, log: Selection, request: Request) -> [u8] {
-  range_list(0, count)
-    .flat_map(i => describe(stretches[i], only_sweeps(stretches[..i + 1]).size, log, request).bytes)
+spec fn entries(
+  stretches: [Stretch],
+  count: Int,
+  log: Selection,
+  settings: Settings,
+  contents: Contents,
+) -> [u8] {
+  range_list(0, count).flat_map(
+    i => describe(stretches[i], only_sweeps(stretches[..i + 1]).size, log, settings, contents).bytes
+  )
 }

@@ -5,9 +5,8 @@
 // one jump, the next sweep is under way by then, so the cut is made earlier.
 part sweep_rules
 
-import ./logs { Level, Micro, Row }
-
-pub type Axis = temperature | field
+import ./logs { Axis, Level, Micro, Row }
+import ./settings { Settings, Tolerance, Tolerances }
 
 pub table Direction | swept: Axis  | held: Axis   | is_rising: Bool {
   cooling           | :temperature | :field       | false
@@ -16,28 +15,11 @@ pub table Direction | swept: Axis  | held: Axis   | is_rising: Bool {
   field_up          | :field       | :temperature | true
 }
 
-pub type Tolerance = Micro where it > 0, "must be more than 0"
-pub data Tolerances { temperature: Tolerance, field: Tolerance }
-
 pub type Reason = steady | both_move | too_short
 pub type Role = sweep(Direction) | unused(Reason)
 
 // The rows from `start` up to, but not including, `end`.
 pub data Stretch { start: Size, end: Size, role: Role }
-
-pub fn Axis.level(self, row: Row) -> Level {
-  match self {
-    :temperature => row.temperature
-    :field => row.field
-  }
-}
-
-pub fn Tolerances.along(self, axis: Axis) -> Tolerance {
-  match axis {
-    :temperature => @temperature
-    :field => @field
-  }
-}
 
 // Grows as the sweep goes on, whichever way it runs.
 fn Direction.progress(self, row: Row) -> Level {
@@ -155,17 +137,19 @@ fn next_stretch(rows: [Row], start: Size, tolerances: Tolerances) -> Stretch {
 }
 
 // Cuts the log into stretches, in order. A sweep of fewer than `min_rows` rows is left unused.
-pub fn split(rows: [Row], tolerances: Tolerances, min_rows: Int) -> List<Stretch> {
+pub fn split(rows: [Row], settings: Settings) -> List<Stretch> {
   // Every row is in exactly one stretch.
   claim every at in 0..rows.size {
     result.count(stretch => stretch.start <= at < stretch.end) == 1
   }
 
   claim tile(result, rows.size)
-  claim every stretch in result { is_right(stretch, rows, tolerances, min_rows) }
+  claim every stretch in result {
+    is_right(stretch, rows, settings.tolerances, settings.min_rows)
+  }
 
   // A thermometer that only wobbles never gives a temperature sweep.
-  claim if temperature_only_wobbles(rows, tolerances.temperature) {
+  claim if temperature_only_wobbles(rows, settings.tolerances.temperature) {
     every stretch in result { stretch.role is not :sweep(:cooling | :warming) }
   }
 
@@ -178,8 +162,8 @@ pub fn split(rows: [Row], tolerances: Tolerances, min_rows: Int) -> List<Stretch
         == if at < start { 1 } else { 0 }
     }
 
-    var stretch = next_stretch(rows, start, tolerances)
-    if stretch.role is :sweep(_) and stretch.end - start < min_rows {
+    var stretch = next_stretch(rows, start, settings.tolerances)
+    if stretch.role is :sweep(_) and stretch.end - start < settings.min_rows {
       stretch.role = :unused(:too_short)
     }
 

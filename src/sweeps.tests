@@ -1,3 +1,5 @@
+import ./settings { RowCount }
+
 const tolerances = Tolerances { temperature: 3, field: 2 }
 
 fn rows_at(levels: [(Int, Int)]) -> List<Row> {
@@ -12,8 +14,9 @@ fn rows_at(levels: [(Int, Int)]) -> List<Row> {
 }
 
 // Each stretch's role, and how many rows it has.
-fn outline(levels: [(Int, Int)], min_rows: Int = 1) -> List<(Role, Int)> {
-  split(rows_at(levels), tolerances, min_rows).map(found => (found.role, found.end - found.start))
+fn outline(levels: [(Int, Int)], min_rows: RowCount = 1) -> List<(Role, Int)> {
+  split(rows_at(levels), Settings { tolerances, min_rows })
+    .map(found => (found.role, found.end - found.start))
 }
 
 fn at_zero_field(temperatures: [Int]) -> List<(Role, Int)> {
@@ -101,7 +104,8 @@ test "a sweep with too few rows is unused" {
 test "a move of exactly the tolerance counts, though floats would round it away" {
   [first] = rows_at([(0, 0)]) else panic("there's one row")
   rows = [Row { ..first, temperature: 4.2 }, Row { ..first, temperature: 4.3 }]
-  expect split(rows, Tolerances { temperature: 0.1, field: 1 }, 1)[0].role == :sweep(:warming)
+  settings = Settings { tolerances: Tolerances { temperature: 0.1, field: 1 }, min_rows: 1 }
+  expect split(rows, settings)[0].role == :sweep(:warming)
 }
 
 type Wobble = Int where 0 <= it <= 2  // From peak to trough, this is under the tolerance of 3.

@@ -1,16 +1,14 @@
 // The table of a log's transitions, as CSV.
 import ./curves { Amplitude, Curve }
-import ./logs { Level, Row }
+import ./logs { Axis, Level, Row }
 import ./normal_state { Normal }
 import ./number_formats { plain, scientific }
 import ./outline
-import ./pairs { MaxWait }
+import ./settings { Settings, Tolerances }
 import ./skips { Selection }
-import ./sweeps { Axis, Direction, Stretch, Tolerances }
+import ./sweeps { Direction, Stretch }
 import ./transitions { Fall, Transition }
 import ./wording
-
-pub data Request { normal: Normal?, tolerances: Tolerances, min_rows: Int, max_wait: MaxWait }
 
 // A CSV has no place to list the rows that are in no sweep, so they come beside it.
 pub data Table { csv: Text, unused: List<Text> }
@@ -71,16 +69,16 @@ fn as_csv(lines: [Line], number: Int, direction: Direction) -> Text {
   lines.map(line => line.csv(number, direction)).join("")
 }
 
-fn curve_lines(curve: Curve, request: Request) -> List<Line> {
-  spec found = transitions.find(curve, request.normal, request.tolerances)
-  claim result.size == transitions.part_count(curve, request.tolerances.field)
+fn curve_lines(curve: Curve, normal: Normal?, tolerances: Tolerances) -> List<Line> {
+  spec found = transitions.find(curve, normal, tolerances)
+  claim result.size == transitions.part_count(curve, tolerances.field)
   claim every i, line in result {
     line.current == curve.current and identical(line.transition, found[i])
   }
 
   // A curve or half that's noted as below half is never as far below zero as that, and one that's
   // noted as negative always is.
-  claim every i, points in transitions.parts(curve, request.tolerances.field) {
+  claim every i, points in transitions.parts(curve, tolerances.field) {
     if found[i] is some(transition) {
       stays_above = every point in points { point.ohms > -transition.normal.midpoint }
       is_low = transition.midpoint is :before_first
@@ -91,51 +89,64 @@ fn curve_lines(curve: Curve, request: Request) -> List<Line> {
     }
   }
 
-  transitions.find(curve, request.normal, request.tolerances)
+  transitions.find(curve, normal, tolerances)
     .map(transition => Line { current: curve.current, transition })
 }
 
-fn sweep_lines(all: [Curve], request: Request) -> List<Line> {
+fn sweep_lines(all: [Curve], normal: Normal?, tolerances: Tolerances) -> List<Line> {
   // Every sweep is in the table, and every curve has exactly one line, or two if it's halved.
   claim result.size >= 1
   claim if all.is_empty() {
     result.size == 1 and result[0].note() == :no_pairs
   } else {
-    identical(result, all.flat_map(curve => curve_lines(curve, request)))
-      and result.size == all.sum(curve => transitions.part_count(curve, request.tolerances.field))
+    identical(result, all.flat_map(curve => curve_lines(curve, normal, tolerances)))
+      and result.size == all.sum(curve => transitions.part_count(curve, tolerances.field))
   }
 
   if all.is_empty() { return [Line { current: none, transition: none }] }
-  all.flat_map(curve => curve_lines(curve, request))
+  all.flat_map(curve => curve_lines(curve, normal, tolerances))
 }
 
 // `number` is that of the latest sweep.
-fn describe(stretch: Stretch, number: Int, rows: [Row], request: Request) -> Text {
+fn describe(
+  stretch: Stretch,
+  number: Int,
+  rows: [Row],
+  settings: Settings,
+  normal: Normal?,
+) -> Text {
   require stretch.start < stretch.end <= rows.size
 
   // A sweep's lines are made from its own rows, and unused rows get none.
   claim if stretch.role is :sweep(direction) {
-    measured = curves.measure(
-      rows[stretch.start..stretch.end],
-      direction,
-      request.tolerances,
-      request.max_wait,
-    )
-    result == as_csv(sweep_lines(measured.curves, request), number, direction)
+    measured = curves.measure(rows[stretch.start..stretch.end], direction, settings)
+    result == as_csv(sweep_lines(measured.curves, normal, settings.tolerances), number, direction)
   } else {
     result.is_empty()
   }
 
   :sweep(direction) = stretch.role else return ""
   own = rows[stretch.start..stretch.end]
-  found = curves.measure(own, direction, request.tolerances, request.max_wait)
-  as_csv(sweep_lines(found.curves, request), number, direction)
+  found = curves.measure(own, direction, settings)
+  as_csv(sweep_lines(found.curves, normal, settings.tolerances), number, direction)
 }
 
 // The text for the first `count` stretches.
-spec fn entries(stretches: [Stretch], count: Int, rows: [Row], request: Request) -> [u8] {
+spec fn entries(
+  stretches: [Stretch],
+  count: Int,
+  rows: [Row],
+  settings: Settings,
+  normal: Normal?,
+) -> [u8] {
   range_list(0, count).flat_map(i => {
-    describe(stretches[i], outline.only_sweeps(stretches[..i + 1]).size, rows, request).bytes
+    describe(
+      stretches[i],
+      outline.only_sweeps(stretches[..i + 1]).size,
+      rows,
+      settings,
+      normal,
+    ).bytes
   })
 }
 
@@ -159,11 +170,11 @@ fn unused_entries(listed: [Stretch], log: Selection) -> List<Text> {
   unswept + log.skipped.map(run => wording.skipped_entry(run))
 }
 
-pub fn write(log: Selection, request: Request) -> Table {
-  spec listed = outline.stretches_of(log.rows, request.tolerances, request.min_rows)
+pub fn write(log: Selection, settings: Settings, normal: Normal?) -> Table {
+  spec listed = outline.stretches_of(log.rows, settings)
 
   // The table has each sweep's lines, once and in order, under the number that `curves` gives it.
-  claim result.csv == header.bytes + entries(listed, listed.size, log.rows, request)
+  claim result.csv == header.bytes + entries(listed, listed.size, log.rows, settings, normal)
 
   // Every row is in exactly one stretch, which is one of those sweeps or is listed as unused.
   claim every at in 0..log.rows.size {
@@ -172,14 +183,14 @@ pub fn write(log: Selection, request: Request) -> Table {
 
   claim result.unused == unused_entries(listed, log)
 
-  stretches = outline.stretches_of(log.rows, request.tolerances, request.min_rows)
+  stretches = outline.stretches_of(log.rows, settings)
   var csv = "{header}", sweep_count = 0
   for done, stretch in stretches {
     invariant sweep_count == outline.only_sweeps(listed[..done]).size
-    invariant csv == header.bytes + entries(listed, done, log.rows, request)
+    invariant csv == header.bytes + entries(listed, done, log.rows, settings, normal)
 
     if stretch.role is :sweep(_) { sweep_count += 1 }
-    csv.add(describe(stretch, sweep_count, log.rows, request))
+    csv.add(describe(stretch, sweep_count, log.rows, settings, normal))
   }
 
   Table { csv, unused: unused_entries(stretches, log) }

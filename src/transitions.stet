@@ -2,9 +2,9 @@
 part transition_rules
 
 import ./curves { Curve, Point, Threshold }
-import ./logs { Level, Micro }
+import ./logs { Axis, Level, Micro }
 import ./normal_state { Normal }
-import ./sweeps { Axis, Tolerance, Tolerances }
+import ./settings { Tolerance, Tolerances }
 
 // A place between two neighboring points. `cut` is the number of points before it.
 pub data Place { cut: Size, temperature: Level, field: Level, is_in_hole: Bool }

@@ -1,4 +1,5 @@
 import ./logs { Pico, Row }
+import ./settings { Settings }
 import ./sweeps { Direction }
 
 const tolerances = Tolerances { temperature: 1, field: 1 }
@@ -15,7 +16,7 @@ fn curve(direction: Direction, values: [(Level, Pico)]) -> Curve {
     [row, Row { ..row, current: -1, voltage: -volts }]
   })
 
-  curves.measure(rows, direction, tolerances, 300).curves[0]
+  curves.measure(rows, direction, Settings { tolerances }).curves[0]
 }
 
 fn cooling(resistances: [Pico]) -> Curve {
@@ -108,7 +109,7 @@ test "a temperature curve is never halved" {
   row = Row { line: 0, time: 0, temperature: 9, field: -5, current: 1, voltage: 0 }
   later = Row { ..row, temperature: 8, field: 5 }
   rows = [row, Row { ..row, current: -1 }, later, Row { ..later, current: -1 }]
-  expect parts(curves.measure(rows, :cooling, tolerances, 300).curves[0], 1).size == 1
+  expect parts(curves.measure(rows, :cooling, Settings { tolerances }).curves[0], 1).size == 1
 }
 
 test "a half's holes are those of the whole curve" {

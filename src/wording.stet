@@ -1,7 +1,7 @@
 // The words that `curves` and `transitions` share.
-import ./logs { Level, Row }
+import ./logs { Axis, Level, Row }
 import ./number_formats { counted, plain }
-import ./sweeps { Axis, Direction, Reason }
+import ./sweeps { Direction, Reason }
 
 pub table title(direction: Direction) -> Str {
   :cooling    => "cooling"
