@@ -49,6 +49,12 @@ CurveOptions is cli.Cli { threshold as "--threshold OHMS" }
 TransitionOptions is cli.Cli { normal as "--normal OHMS" }
 SweepOptions is cli.Cli { skip as "--skip LINES" }
 
+fn Command.log_file(self) -> cli.File {
+  match self {
+    :curves(file, _) | :transitions(file, _) | :rows(file) => file
+  }
+}
+
 table Trouble    | exit_code: u8 {
   damaged_log    | 1
   unreadable     | 2
@@ -116,22 +122,22 @@ fn run(options: Options) {
     every transition_table.write(_, _, _) returned written { warn_of_unused(written.unused) called }
   }
 
+  log = load(options.command.log_file(), options.no_compare)
   output = match options.command {
-    :curves(file, chosen) => {
-      log = load(file, options.no_compare)
+    :curves(_, chosen) => {
+      selection = skips.select(log, chosen.sweeps.skip)
       contents = Contents { threshold: chosen.threshold, shows_points: not chosen.summary }
-      sweep_report.write(skips.select(log, chosen.sweeps.skip), chosen.sweeps.settings, contents)
+      sweep_report.write(selection, chosen.sweeps.settings, contents)
     }
-    :transitions(file, chosen) => {
-      selection = skips.select(load(file, options.no_compare), chosen.sweeps.skip)
+    :transitions(_, chosen) => {
+      selection = skips.select(log, chosen.sweeps.skip)
       normal = chosen.normal.map(ohms => Normal.given(ohms))
       written = transition_table.write(selection, chosen.sweeps.settings, normal)
       warn_of_unused(written.unused)
-      warn_if_unfinished(selection.unfinished_line)
+      warn_if_unfinished(selection.kept.unfinished_line)
       take written.csv
     }
-    :rows(file) => {
-      log = load(file, options.no_compare)
+    :rows(_) => {
       warn_if_unfinished(log.unfinished_line)
       row_table.write(log.rows)
     }

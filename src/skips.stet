@@ -5,9 +5,8 @@ import ./logs { CryoLog, Row }
 
 // A log's rows, divided into those that are measured and those that are skipped.
 pub data Selection {
-  rows: List<Row>,
+  kept: CryoLog,                  // The log without its skipped rows.
   skipped: List<List<Row>> = [],  // Each run of skipped rows that has no other row in it.
-  unfinished_line: Int?,
 }
 
 spec fn covers(ranges: [LineRange], line: Int) -> Bool {
@@ -83,30 +82,28 @@ fn skipped_runs(rows: [Row], named: LineSet) -> List<List<Row>> {
 
 // Each row that the lists name is skipped, and each other row is kept, unchanged and in order.
 pub spec fn Selection.divides(self, log: CryoLog, lists: [LineList]) -> Bool {
-  @rows == log.rows.filter(row => not names(lists, row.line))
+  @kept.rows == log.rows.filter(row => not names(lists, row.line))
     and @skipped.flat_map(run => run) == log.rows.filter(row => names(lists, row.line))
-    and @unfinished_line == log.unfinished_line
+    and @kept.unfinished_line == log.unfinished_line
 }
 
 pub fn select(take log: CryoLog, lists: [LineList]) -> Selection {
   claim result.divides(old log, lists)
 
   // No row that's measured is on a line of any range, and none is lost.
-  claim every row in result.rows {
+  claim every row in result.kept.rows {
     every list in lists {
       every range in list.ranges { row.line < range.first or row.line > range.last }
     }
   }
 
-  claim result.rows.size + result.skipped.sum(run => run.size) == (old log).rows.size
+  claim result.kept.rows.size + result.skipped.sum(run => run.size) == (old log).rows.size
 
   // This spares a long log two passes.
-  if lists.is_empty() {
-    return Selection { rows: take log.rows, unfinished_line: log.unfinished_line }
-  }
+  if lists.is_empty() { return Selection { kept: log } }
 
   named = LineSet.of(lists)
   skipped = skipped_runs(log.rows, named)
   log.rows.retain(row => not named.has(row.line))
-  Selection { rows: take log.rows, skipped, unfinished_line: log.unfinished_line }
+  Selection { kept: log, skipped }
 }

@@ -113,20 +113,20 @@ fn describe_sweep(
 fn describe(
   stretch: Stretch,
   number: Int,
-  log: Selection,
+  selection: Selection,
   settings: Settings,
   contents: Contents,
 ) -> Text {
-  require stretch.start < stretch.end <= log.rows.size
+  require stretch.start < stretch.end <= selection.kept.rows.size
 
   // A sweep's entry is made from its own rows, and no others.
   claim if stretch.role is :sweep(direction) {
-    own = log.rows[stretch.start..stretch.end]
+    own = selection.kept.rows[stretch.start..stretch.end]
     measured = curves.measure(own, direction, settings)
     result == describe_sweep(number, own, direction, measured, settings, contents)
   }
 
-  rows = log.rows[stretch.start..stretch.end]
+  rows = selection.kept.rows[stretch.start..stretch.end]
   match stretch.role {
     :sweep(direction) => {
       found = curves.measure(rows, direction, settings)
@@ -139,9 +139,9 @@ fn describe(
 fn describe_skipped(run: [Row]) -> Text { "# Unused, {skipped_entry(run)}\n" }
 
 // Lists a last line that's unfinished, and gives the totals.
-fn ending(log: Selection, sweep_count: Int, used: Int) -> Text {
-  var text = "", unused = log.rows.size - used + log.skipped.sum(run => run.size)
-  if log.unfinished_line is some(line) {
+fn ending(selection: Selection, sweep_count: Int, used: Int) -> Text {
+  var text = "", unused = selection.kept.rows.size - used + selection.skipped.sum(run => run.size)
+  if selection.kept.unfinished_line is some(line) {
     unused += 1
     text.add("# Unused, line {line}: it has no line ending, so it may be cut short\n")
   }
@@ -150,37 +150,37 @@ fn ending(log: Selection, sweep_count: Int, used: Int) -> Text {
   text + "# {total}: {used} in {counted(sweep_count, "sweep")}, {unused} unused\n"
 }
 
-pub fn write(log: Selection, settings: Settings, contents: Contents) -> Text {
-  spec listed = outline.stretches_of(log.rows, settings)
+pub fn write(selection: Selection, settings: Settings, contents: Contents) -> Text {
+  spec listed = outline.stretches_of(selection.kept.rows, settings)
 
   // The report is each stretch's entry, once and in order, then each skipped run's, and then the
   // totals.
   claim result
-    == entries(listed, listed.size, log, settings, contents)
-      + log.skipped.flat_map(run => describe_skipped(run).bytes)
-      + ending(log, only_sweeps(listed).size, rows_in_sweeps(listed)).bytes
+    == entries(listed, listed.size, selection, settings, contents)
+      + selection.skipped.flat_map(run => describe_skipped(run).bytes)
+      + ending(selection, only_sweeps(listed).size, rows_in_sweeps(listed)).bytes
 
   var text = "", sweep_count = 0, used = 0
-  for done, stretch in outline.stretches_of(log.rows, settings) {
+  for done, stretch in outline.stretches_of(selection.kept.rows, settings) {
     invariant sweep_count == only_sweeps(listed[..done]).size
     invariant used == rows_in_sweeps(listed[..done])
-    invariant text == entries(listed, done, log, settings, contents)
+    invariant text == entries(listed, done, selection, settings, contents)
 
     if stretch.role is :sweep(_) {
       sweep_count += 1
       used += stretch.end - stretch.start
     }
 
-    text.add(describe(stretch, sweep_count, log, settings, contents))
+    text.add(describe(stretch, sweep_count, selection, settings, contents))
   }
 
-  for done, run in log.skipped {
+  for done, run in selection.skipped {
     invariant text
-      == entries(listed, listed.size, log, settings, contents)
-        + log.skipped[..done].flat_map(it => describe_skipped(it).bytes)
+      == entries(listed, listed.size, selection, settings, contents)
+        + selection.skipped[..done].flat_map(it => describe_skipped(it).bytes)
 
     text.add(describe_skipped(run))
   }
 
-  text + ending(log, sweep_count, used)
+  text + ending(selection, sweep_count, used)
 }

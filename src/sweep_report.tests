@@ -1,8 +1,10 @@
-import ./logs { Level, Micro, Milli, Pico, Seconds }
+import ./logs { CryoLog, Level, Micro, Milli, Pico, Seconds }
 
 const unit_tolerances = Tolerances { temperature: 1, field: 1 }
 const summary = Contents { threshold: 1.0, shows_points: false }
 const with_points = Contents { ..summary, shows_points: true }
+
+fn whole(rows: [Row]) -> Selection { Selection { kept: CryoLog { rows, unfinished_line: none } } }
 
 fn cooling_through(resistances: [Int]) -> List<Curve> {
   var rows = List<Row>()
@@ -46,9 +48,9 @@ test "the printed report names every row exactly once" (
     rows.push(Row { line, time: 0, temperature, field, current: Pico(amperes), voltage: 0 })
   }
 
-  log = Selection { rows, unfinished_line: if is_cut_short { steps.size } else { none } }
+  kept = CryoLog { rows, unfinished_line: if is_cut_short { steps.size } else { none } }
   tolerances = Tolerances { temperature: 2, field: 1 }
-  printed = write(log, Settings { tolerances, min_rows }, with_points).lines()
+  printed = write(Selection { kept }, Settings { tolerances, min_rows }, with_points).lines()
 
   headings = printed.filter(line => line.starts_with("# Sweep") or line.starts_with("# Unused"))
   row_count = steps.size + if is_cut_short { 1 } else { 0 }
@@ -91,7 +93,7 @@ test "whichever readings are lost, always and never are true of the sample" (
   }
 
   settings = Settings { tolerances: unit_tolerances, min_rows: 1 }
-  printed = write(Selection { rows, unfinished_line: none }, settings, summary)
+  printed = write(whole(rows), settings, summary)
   [title_line, verdict, ..] = printed.lines() else return  // An empty log has just the totals.
 
   // A verdict that names no span of its own speaks for the heading's.
@@ -157,7 +159,7 @@ test "a crossing is marked just when its two points have a hole between them" (
   }
 
   settings = Settings { tolerances, min_rows: 1 }
-  verdict = write(Selection { rows, unfinished_line: none }, settings, summary).lines()[1]
+  verdict = write(whole(rows), settings, summary).lines()[1]
   phrases = verdict.split_text(", then ").filter(phrase => phrase.contains(" ohm at "))
   expect phrases.map(phrase => phrase.cut('(').1.map(mark => "{mark}")) == marks
 }
@@ -183,7 +185,7 @@ test "a stray voltage that changes during long waits spoils no point" (steps: Li
   }
 
   settings = Settings { tolerances: unit_tolerances, min_rows: 1, max_wait: 300 }
-  printed = write(Selection { rows, unfinished_line: none }, settings, with_points).lines()
+  printed = write(whole(rows), settings, with_points).lines()
   points = printed.filter(line => line.starts_with(" "))
   expect points.all(point => point.ends_with(" 2.000000e+00"))
 

@@ -9,11 +9,17 @@ spec fn rows_in_sweeps(stretches: [Stretch]) -> Int {
 spec fn entries(
   stretches: [Stretch],
   count: Int,
-  log: Selection,
+  selection: Selection,
   settings: Settings,
   contents: Contents,
 ) -> [u8] {
   range_list(0, count).flat_map(
-    i => describe(stretches[i], only_sweeps(stretches[..i + 1]).size, log, settings, contents).bytes
+    i => describe(
+      stretches[i],
+      only_sweeps(stretches[..i + 1]).size,
+      selection,
+      settings,
+      contents,
+    ).bytes
   )
 }

@@ -151,47 +151,48 @@ spec fn entries(
 }
 
 // The entries that `curves` lists as unused, but for an unfinished line.
-fn unused_entries(listed: [Stretch], log: Selection) -> List<Text> {
-  proved require sweeps.tile(listed, log.rows.size)
+fn unused_entries(listed: [Stretch], selection: Selection) -> List<Text> {
+  proved require sweeps.tile(listed, selection.kept.rows.size)
   claim every stretch in listed {
     if stretch.role is :unused(reason) {
-      result.has(wording.unused_entry(log.rows[stretch.start..stretch.end], reason))
+      result.has(wording.unused_entry(selection.kept.rows[stretch.start..stretch.end], reason))
     }
   }
 
-  claim every run in log.skipped { result.has(wording.skipped_entry(run)) }
-  claim result.size == listed.count(stretch => stretch.role is :unused(_)) + log.skipped.size
+  claim every run in selection.skipped { result.has(wording.skipped_entry(run)) }
+  claim result.size == listed.count(stretch => stretch.role is :unused(_)) + selection.skipped.size
 
   unswept = listed.filter_map(stretch => {
     :unused(reason) = stretch.role else return none
-    wording.unused_entry(log.rows[stretch.start..stretch.end], reason)
+    wording.unused_entry(selection.kept.rows[stretch.start..stretch.end], reason)
   })
 
-  unswept + log.skipped.map(run => wording.skipped_entry(run))
+  unswept + selection.skipped.map(run => wording.skipped_entry(run))
 }
 
-pub fn write(log: Selection, settings: Settings, normal: Normal?) -> Table {
-  spec listed = outline.stretches_of(log.rows, settings)
+pub fn write(selection: Selection, settings: Settings, normal: Normal?) -> Table {
+  spec listed = outline.stretches_of(selection.kept.rows, settings)
 
   // The table has each sweep's lines, once and in order, under the number that `curves` gives it.
-  claim result.csv == header.bytes + entries(listed, listed.size, log.rows, settings, normal)
+  claim result.csv
+    == header.bytes + entries(listed, listed.size, selection.kept.rows, settings, normal)
 
   // Every row is in exactly one stretch, which is one of those sweeps or is listed as unused.
-  claim every at in 0..log.rows.size {
+  claim every at in 0..selection.kept.rows.size {
     listed.count(stretch => stretch.start <= at < stretch.end) == 1
   }
 
-  claim result.unused == unused_entries(listed, log)
+  claim result.unused == unused_entries(listed, selection)
 
-  stretches = outline.stretches_of(log.rows, settings)
+  stretches = outline.stretches_of(selection.kept.rows, settings)
   var csv = "{header}", sweep_count = 0
   for done, stretch in stretches {
     invariant sweep_count == outline.only_sweeps(listed[..done]).size
-    invariant csv == header.bytes + entries(listed, done, log.rows, settings, normal)
+    invariant csv == header.bytes + entries(listed, done, selection.kept.rows, settings, normal)
 
     if stretch.role is :sweep(_) { sweep_count += 1 }
-    csv.add(describe(stretch, sweep_count, log.rows, settings, normal))
+    csv.add(describe(stretch, sweep_count, selection.kept.rows, settings, normal))
   }
 
-  Table { csv, unused: unused_entries(stretches, log) }
+  Table { csv, unused: unused_entries(stretches, selection) }
 }
