@@ -1,25 +1,22 @@
 // The report of a log's sweeps. Every line but a curve's points begins with "#", so that a plotting
 // program can read the report as it is.
-part sweep_report_rules
-
 import ./curves { Curve, Measurement, Threshold }
-import ./logs { Row }
 import ./number_formats { counted, plain, scientific }
-import ./outline { only_sweeps }
+import ./outline { Entry, Sweep }
 import ./settings { Settings, Tolerances }
 import ./skips { Selection }
-import ./sweeps { Direction, Stretch }
-import ./wording { line_range, skipped_entry, title, unused_entry, with_unit }
+import ./wording { line_range, title, unused_entry, with_unit }
 
 // What the report says of each curve.
 pub data Contents { threshold: Threshold, shows_points: Bool }
 
-fn heading(number: Int, rows: [Row], direction: Direction) -> Text {
-  (swept, held) = (direction.swept, direction.held)
+fn heading(sweep: Sweep) -> Text {
+  (rows, swept, held) = (sweep.rows, sweep.direction.swept, sweep.direction.held)
   from = with_unit(swept.level(rows[0]), swept)
   to = with_unit(swept.level(rows[rows.size - 1]), swept)
   median = with_unit(rows.map(row => held.level(row)).sorted()[rows.size / 2], held)
-  "Sweep {number}, {line_range(rows)}: {title(direction)} from {from} to {to} at {median}"
+  kind = title(sweep.direction)
+  "Sweep {sweep.number}, {line_range(rows)}: {kind} from {from} to {to} at {median}"
 }
 
 fn transition(curve: Curve, threshold: Threshold, tolerances: Tolerances) -> Text {
@@ -81,19 +78,17 @@ fn add_points(edit text: Text, curve: Curve) {
 }
 
 fn describe_sweep(
-  number: Int,
-  rows: [Row],
-  direction: Direction,
+  sweep: Sweep,
   found: Measurement,
   settings: Settings,
   contents: Contents,
 ) -> Text {
   // Both readings of each printed point are among the rows that the heading names, and each of
   // those rows is accounted for.
-  proved require found.stays_within(rows, settings.max_wait)
-  proved require found.row_count() == rows.size
+  proved require found.stays_within(sweep.rows, settings.max_wait)
+  proved require found.row_count() == sweep.rows.size
 
-  var text = "# {heading(number, rows, direction)}\n"
+  var text = "# {heading(sweep)}\n"
   for verdict in verdicts(found.curves, contents.threshold, settings.tolerances) {
     text.add("#   {verdict}\n")
   }
@@ -109,34 +104,17 @@ fn describe_sweep(
   text
 }
 
-// `number` is that of the latest sweep.
-fn describe(
-  stretch: Stretch,
-  number: Int,
-  selection: Selection,
-  settings: Settings,
-  contents: Contents,
-) -> Text {
-  require stretch.start < stretch.end <= selection.kept.rows.size
-
-  // A sweep's entry is made from its own rows, and no others.
-  claim if stretch.role is :sweep(direction) {
-    own = selection.kept.rows[stretch.start..stretch.end]
-    measured = curves.measure(own, direction, settings)
-    result == describe_sweep(number, own, direction, measured, settings, contents)
+fn describe(entry: Entry, settings: Settings, contents: Contents) -> Text {
+  // A sweep's text is made from its own rows, and no others.
+  claim if entry is :sweep(sweep) {
+    result == describe_sweep(sweep, sweep.measure(settings), settings, contents)
   }
 
-  rows = selection.kept.rows[stretch.start..stretch.end]
-  match stretch.role {
-    :sweep(direction) => {
-      found = curves.measure(rows, direction, settings)
-      describe_sweep(number, rows, direction, found, settings, contents)
-    }
-    :unused(reason) => "# Unused, {unused_entry(rows, reason)}\n"
+  match entry {
+    :sweep(sweep) => describe_sweep(sweep, sweep.measure(settings), settings, contents)
+    :unused(unused) => "# Unused, {unused_entry(unused)}\n"
   }
 }
-
-fn describe_skipped(run: [Row]) -> Text { "# Unused, {skipped_entry(run)}\n" }
 
 // Lists a last line that's unfinished, and gives the totals.
 fn ending(selection: Selection, sweep_count: Int, used: Int) -> Text {
@@ -150,36 +128,29 @@ fn ending(selection: Selection, sweep_count: Int, used: Int) -> Text {
   text + "# {total}: {used} in {counted(sweep_count, "sweep")}, {unused} unused\n"
 }
 
-pub fn write(selection: Selection, settings: Settings, contents: Contents) -> Text {
-  spec listed = outline.stretches_of(selection.kept.rows, settings)
+spec fn rows_in_sweeps(entries: [Entry]) -> Int {
+  entries.sum(entry => if entry is :sweep(sweep) { sweep.rows.size } else { 0 })
+}
 
-  // The report is each stretch's entry, once and in order, then each skipped run's, and then the
-  // totals.
+pub fn write(selection: Selection, settings: Settings, contents: Contents) -> Text {
+  spec listed = outline.entries(selection, settings)
+
+  // The report is each entry's text, once and in order, and then the totals.
   claim result
-    == entries(listed, listed.size, selection, settings, contents)
-      + selection.skipped.flat_map(run => describe_skipped(run).bytes)
-      + ending(selection, only_sweeps(listed).size, rows_in_sweeps(listed)).bytes
+    == listed.flat_map(entry => describe(entry, settings, contents).bytes)
+      + ending(selection, listed.count(entry => entry is :sweep(_)), rows_in_sweeps(listed)).bytes
 
   var text = "", sweep_count = 0, used = 0
-  for done, stretch in outline.stretches_of(selection.kept.rows, settings) {
-    invariant sweep_count == only_sweeps(listed[..done]).size
+  for done, entry in outline.entries(selection, settings) {
+    invariant sweep_count == listed[..done].count(it => it is :sweep(_))
     invariant used == rows_in_sweeps(listed[..done])
-    invariant text == entries(listed, done, selection, settings, contents)
+    invariant text == listed[..done].flat_map(it => describe(it, settings, contents).bytes)
 
-    if stretch.role is :sweep(_) {
+    text.add(describe(entry, settings, contents))
+    if entry is :sweep(sweep) {
       sweep_count += 1
-      used += stretch.end - stretch.start
+      used += sweep.rows.size
     }
-
-    text.add(describe(stretch, sweep_count, selection, settings, contents))
-  }
-
-  for done, run in selection.skipped {
-    invariant text
-      == entries(listed, listed.size, selection, settings, contents)
-        + selection.skipped[..done].flat_map(it => describe_skipped(it).bytes)
-
-    text.add(describe_skipped(run))
   }
 
   text + ending(selection, sweep_count, used)

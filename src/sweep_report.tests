@@ -1,4 +1,5 @@
-import ./logs { CryoLog, Level, Micro, Milli, Pico, Seconds }
+import ./logs { CryoLog, Level, Micro, Milli, Pico, Row, Seconds }
+import ./sweeps { Direction }
 
 const unit_tolerances = Tolerances { temperature: 1, field: 1 }
 const summary = Contents { threshold: 1.0, shows_points: false }

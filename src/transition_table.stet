@@ -1,14 +1,13 @@
 // The table of a log's transitions, as CSV.
 import ./curves { Amplitude, Curve }
-import ./logs { Axis, Level, Row }
+import ./logs { Axis, Level }
 import ./normal_state { Normal }
 import ./number_formats { plain, scientific }
-import ./outline
+import ./outline { Entry, Sweep }
 import ./settings { Settings, Tolerances }
 import ./skips { Selection }
-import ./sweeps { Direction, Stretch }
 import ./transitions { Fall, Transition }
-import ./wording
+import ./wording { title, unit, unused_entry }
 
 // A CSV has no place to list the rows that are in no sweep, so they come beside it.
 pub data Table { csv: Text, unused: List<Text> }
@@ -58,16 +57,15 @@ fn Line.position_cells(self, swept: Axis) -> Text {
   "{plain(midpoint.temperature)},{plain(midpoint.field)},{cell(onset)},{cell(foot)},{width}"
 }
 
-fn Line.csv(self, number: Int, direction: Direction) -> Text {
+fn Line.csv(self, sweep: Sweep) -> Text {
   current = @current.map(amperes => plain(amperes)) else ""
   normal = @transition.map(found => scientific(found.normal.ohms)) else ""
-  "{number},{wording.title(direction)},{current},{normal},{@position_cells(direction.swept)},"
-    + "{wording.unit(direction.swept)},{@note()?.words else ""}\n"
+  swept = sweep.direction.swept
+  "{sweep.number},{title(sweep.direction)},{current},{normal},{@position_cells(swept)},"
+    + "{unit(swept)},{@note()?.words else ""}\n"
 }
 
-fn as_csv(lines: [Line], number: Int, direction: Direction) -> Text {
-  lines.map(line => line.csv(number, direction)).join("")
-}
+fn as_csv(lines: [Line], sweep: Sweep) -> Text { lines.map(line => line.csv(sweep)).join("") }
 
 fn curve_lines(curve: Curve, normal: Normal?, tolerances: Tolerances) -> List<Line> {
   spec found = transitions.find(curve, normal, tolerances)
@@ -107,92 +105,50 @@ fn sweep_lines(all: [Curve], normal: Normal?, tolerances: Tolerances) -> List<Li
   all.flat_map(curve => curve_lines(curve, normal, tolerances))
 }
 
-// `number` is that of the latest sweep.
-fn describe(
-  stretch: Stretch,
-  number: Int,
-  rows: [Row],
-  settings: Settings,
-  normal: Normal?,
-) -> Text {
-  require stretch.start < stretch.end <= rows.size
-
+fn describe(entry: Entry, settings: Settings, normal: Normal?) -> Text {
   // A sweep's lines are made from its own rows, and unused rows get none.
-  claim if stretch.role is :sweep(direction) {
-    measured = curves.measure(rows[stretch.start..stretch.end], direction, settings)
-    result == as_csv(sweep_lines(measured.curves, normal, settings.tolerances), number, direction)
+  claim if entry is :sweep(sweep) {
+    result
+      == as_csv(sweep_lines(sweep.measure(settings).curves, normal, settings.tolerances), sweep)
   } else {
     result.is_empty()
   }
 
-  :sweep(direction) = stretch.role else return ""
-  own = rows[stretch.start..stretch.end]
-  found = curves.measure(own, direction, settings)
-  as_csv(sweep_lines(found.curves, normal, settings.tolerances), number, direction)
-}
-
-// The text for the first `count` stretches.
-spec fn entries(
-  stretches: [Stretch],
-  count: Int,
-  rows: [Row],
-  settings: Settings,
-  normal: Normal?,
-) -> [u8] {
-  range_list(0, count).flat_map(i => {
-    describe(
-      stretches[i],
-      outline.only_sweeps(stretches[..i + 1]).size,
-      rows,
-      settings,
-      normal,
-    ).bytes
-  })
+  :sweep(sweep) = entry else return ""
+  found = sweep.measure(settings)
+  as_csv(sweep_lines(found.curves, normal, settings.tolerances), sweep)
 }
 
 // The entries that `curves` lists as unused, but for an unfinished line.
-fn unused_entries(listed: [Stretch], selection: Selection) -> List<Text> {
-  proved require sweeps.tile(listed, selection.kept.rows.size)
-  claim every stretch in listed {
-    if stretch.role is :unused(reason) {
-      result.has(wording.unused_entry(selection.kept.rows[stretch.start..stretch.end], reason))
-    }
+fn unused_entries(entries: [Entry]) -> List<Text> {
+  claim every entry in entries {
+    if entry is :unused(unused) { result.has(unused_entry(unused)) }
   }
 
-  claim every run in selection.skipped { result.has(wording.skipped_entry(run)) }
-  claim result.size == listed.count(stretch => stretch.role is :unused(_)) + selection.skipped.size
+  claim result.size == entries.count(entry => entry is :unused(_))
 
-  unswept = listed.filter_map(stretch => {
-    :unused(reason) = stretch.role else return none
-    wording.unused_entry(selection.kept.rows[stretch.start..stretch.end], reason)
+  entries.filter_map(entry => {
+    :unused(unused) = entry else return none
+    unused_entry(unused)
   })
-
-  unswept + selection.skipped.map(run => wording.skipped_entry(run))
 }
 
 pub fn write(selection: Selection, settings: Settings, normal: Normal?) -> Table {
-  spec listed = outline.stretches_of(selection.kept.rows, settings)
+  spec listed = outline.entries(selection, settings)
 
   // The table has each sweep's lines, once and in order, under the number that `curves` gives it.
   claim result.csv
-    == header.bytes + entries(listed, listed.size, selection.kept.rows, settings, normal)
+    == header.bytes + listed.flat_map(entry => describe(entry, settings, normal).bytes)
+  claim result.unused == unused_entries(listed)
 
-  // Every row is in exactly one stretch, which is one of those sweeps or is listed as unused.
-  claim every at in 0..selection.kept.rows.size {
-    listed.count(stretch => stretch.start <= at < stretch.end) == 1
+  entries = outline.entries(selection, settings)
+  var csv = "{header}"
+  for done, entry in entries {
+    invariant csv
+      == header.bytes + listed[..done].flat_map(it => describe(it, settings, normal).bytes)
+
+    csv.add(describe(entry, settings, normal))
   }
 
-  claim result.unused == unused_entries(listed, selection)
-
-  stretches = outline.stretches_of(selection.kept.rows, settings)
-  var csv = "{header}", sweep_count = 0
-  for done, stretch in stretches {
-    invariant sweep_count == outline.only_sweeps(listed[..done]).size
-    invariant csv == header.bytes + entries(listed, done, selection.kept.rows, settings, normal)
-
-    if stretch.role is :sweep(_) { sweep_count += 1 }
-    csv.add(describe(stretch, sweep_count, selection.kept.rows, settings, normal))
-  }
-
-  Table { csv, unused: unused_entries(stretches, selection) }
+  Table { csv, unused: unused_entries(entries) }
 }

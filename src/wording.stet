@@ -1,19 +1,14 @@
 // The words that `curves` and `transitions` share.
 import ./logs { Axis, Level, Row }
 import ./number_formats { counted, plain }
-import ./sweeps { Direction, Reason }
+import ./outline { Cause, Unused }
+import ./sweeps { Direction }
 
 pub table title(direction: Direction) -> Str {
   :cooling    => "cooling"
   :warming    => "warming"
   :field_down => "field down"
   :field_up   => "field up"
-}
-
-table explanation(reason: Reason) -> Str {
-  :steady    => "neither temperature nor field moves by its tolerance"
-  :both_move => "temperature and field move together"
-  :too_short => "too few rows for a sweep"
 }
 
 pub table unit(axis: Axis) -> Str {
@@ -28,8 +23,13 @@ pub fn line_range(rows: [Row]) -> Text {
   if first == last { "line {first}" } else { "lines {first}-{last} ({counted(rows.size, "row")})" }
 }
 
-pub fn unused_entry(rows: [Row], reason: Reason) -> Text {
-  "{line_range(rows)}: {explanation(reason)}"
+table explanation(cause: Cause) -> Str {
+  :no_sweep(:steady)    => "neither temperature nor field moves by its tolerance"
+  :no_sweep(:both_move) => "temperature and field move together"
+  :no_sweep(:too_short) => "too few rows for a sweep"
+  :skipped              => "skipped with --skip"
 }
 
-pub fn skipped_entry(run: [Row]) -> Text { "{line_range(run)}: skipped with --skip" }
+pub fn unused_entry(unused: Unused) -> Text {
+  "{line_range(unused.rows)}: {explanation(unused.cause)}"
+}
