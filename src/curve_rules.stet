@@ -92,35 +92,6 @@ spec fn changes_side(points: [Point], at: Int, threshold: Threshold) -> Bool {
   1 <= at < points.size and (points[at - 1].ohms < threshold) != (points[at].ohms < threshold)
 }
 
-// The levels of a point and the one before it, lower first, in millionths.
-pub spec fn span_before(points: [Point], at: Int, axis: Axis) -> (Int, Int) {
-  (some(from), some(to)) = (points.get(at - 1), points.get(at)) else return (0, 0)
-  (a, b) = match axis {
-    :temperature => (from.temperature.units, to.temperature.units)
-    :field => (from.field.units, to.field.units)
-  }
-
-  (min(a, b), max(a, b))
-}
-
-pub spec fn distances(points: [Point], axis: Axis) -> [Int] {
-  range_list(1, points.size)
-    .map(at => span_before(points, at, axis).1 - span_before(points, at, axis).0)
-}
-
-// At least half of the values are this small, and fewer than half are smaller.
-pub spec fn is_median(median: Int, values: [Int]) -> Bool {
-  2 * values.count(value => value < median)
-    < values.size
-    <= 2 * values.count(value => value <= median)
-}
-
-// To be more than five times the median is to be more than five times each of at least half of
-// them.
-spec fn is_hole(width: Int, all: [Int], tolerance: Tolerance) -> Bool {
-  width >= tolerance.units and 2 * all.count(other => width > 5 * other) >= all.size
-}
-
 spec fn lies_before(
   crossing: Crossing,
   points: [Point],
@@ -129,7 +100,7 @@ spec fn lies_before(
   threshold: Threshold,
 ) -> Bool {
   opaque
-  (low, high) = span_before(points, at, axis)
+  (low, high) = holes.span_before(points, at, axis)
   changes_side(points, at, threshold)
     and low <= crossing.level.units <= high
     and crossing.falls == (points[at].ohms < threshold)
@@ -144,8 +115,8 @@ spec fn is_rightly_marked(
   tolerance: Tolerance,
 ) -> Bool {
   opaque
-  (low, high) = span_before(points, at, axis)
-  (crossing.hole is not none) == is_hole(high - low, distances(points, axis), tolerance)
+  (low, high) = holes.span_before(points, at, axis)
+  (crossing.hole is not none) == holes.is_hole(high - low, holes.distances(points, axis), tolerance)
     and if crossing.hole is some(hole) { hole.low.units == low and hole.high.units == high }
 }
 

@@ -1,6 +1,7 @@
 // A sweep's resistance curves, and where they cross the threshold.
 part curve_rules
 
+import ./holes { Hole, Spacing }
 import ./logs { Axis, Level, Micro, Row, Signal }
 import ./pairs { Ohms, Pairing, Swing }
 import ./settings { MaxWait, Settings, Tolerance, Tolerances }
@@ -26,8 +27,6 @@ pub type Curve {
 // What one sweep's readings give.
 pub data Measurement { curves: List<Curve>, unpaired_lines: List<Int> }
 
-// The levels of two neighboring points that are unusually far apart.
-pub data Hole { low: Level, high: Level }
 pub data Crossing { level: Level, falls: Bool, hole: Hole? }
 
 pub fn Point.level(self, axis: Axis) -> Level {
@@ -196,54 +195,15 @@ pub proof fn interpolation_keeps_order(
   }
 }
 
-fn distance(a: Point, b: Point, axis: Axis) -> Micro { (b.level(axis) - a.level(axis)).abs() }
-
-// Of two middle distances, this is the smaller.
-pub fn median_distance(points: [Point], axis: Axis) -> Micro {
-  require points.size >= 2
-  claim is_median(result.units, distances(points, axis))
-
-  var all = List.filled_by(points.size - 1, at => distance(points[at], points[at + 1], axis))
-  prove all.map(it => it.units) == distances(points, axis)
-  all.sort()
-  proof middle_is_median(all.map(it => it.units))
-  all[(all.size - 1) / 2]
-}
-
-// The lower middle of a sorted list is its median.
-pub proof fn middle_is_median(values: [Int]) {
-  require values.size > 0,
-    every j in 0..values.size {
-      every i in 0..j { values[i] <= values[j] }
-    }
-
-  claim is_median(values[(values.size - 1) / 2], values)
-}
-
-// Comparing a width with the median is as good as counting the distances that it dwarfs.
-proof fn median_decides_holes(width: Int, median: Int, all: [Int], tolerance: Tolerance) {
-  require is_median(median, all)
-  claim is_hole(width, all, tolerance) == (width >= tolerance.units and width > 5 * median)
-}
-
-pub fn hole_between(a: Point, b: Point, axis: Axis, tolerance: Tolerance, median: Micro) -> Hole? {
-  (low, high) = (min(a.level(axis), b.level(axis)), max(a.level(axis), b.level(axis)))
-  if high - low >= tolerance and high - low > median * 5 { Hole { low, high } } else { none }
-}
-
-fn find_crossings(
-  points: [Point],
-  axis: Axis,
-  threshold: Threshold,
-  tolerance: Tolerance,
-) -> List<Crossing> {
-  claim are_crossings_of(result, points, axis, threshold, tolerance)
+fn find_crossings(points: [Point], threshold: Threshold, spacing: Spacing) -> List<Crossing> {
+  proved require spacing.is_of(points)
+  claim are_crossings_of(result, points, spacing.axis, threshold, spacing.tolerance)
   claim fall_and_rise_in_turn(result)
   claim result.is_empty() == stay_on_one_side(points, threshold)
 
   if points.size < 2 { return [] }
 
-  median = median_distance(points, axis)
+  axis = spacing.axis
   var crossings = List<Crossing>()
   for at in 1..points.size {
     invariant crossings.size
@@ -251,7 +211,7 @@ fn find_crossings(
     invariant every k, crossing in crossings {
       change = range_list(1, at).filter(i => changes_side(points, i, threshold))[k]
       lies_before(crossing, points, change, axis, threshold)
-        and is_rightly_marked(crossing, points, change, axis, tolerance)
+        and is_rightly_marked(crossing, points, change, axis, spacing.tolerance)
     }
 
     invariant if crossings.last() is some(last) { last.falls == (points[at - 1].ohms < threshold) }
@@ -264,15 +224,15 @@ fn find_crossings(
     crossing = Crossing {
       level: interpolate(a, b, axis, threshold),
       falls: b.is_below(threshold),
-      hole: hole_between(a, b, axis, tolerance, median),
+      hole: spacing.hole_between(a, b),
     }
 
-    prove is_rightly_marked(crossing, points, at, axis, tolerance) by {
-      median_decides_holes(
-        distance(a, b, axis).units,
-        median.units,
-        distances(points, axis),
-        tolerance,
+    prove is_rightly_marked(crossing, points, at, axis, spacing.tolerance) by {
+      holes.median_decides_holes(
+        (b.level(axis) - a.level(axis)).abs().units,
+        spacing.median.units,
+        holes.distances(points, axis),
+        spacing.tolerance,
       )
     }
 
@@ -304,5 +264,5 @@ pub fn Curve.crossings(self, threshold: Threshold, tolerances: Tolerances) -> Li
   }
 
   points = if @ends_normal() { @points.reversed() } else { @points }
-  find_crossings(points, @direction.swept, threshold, tolerances.along(@direction.swept))
+  find_crossings(points, threshold, Spacing.of(points, @direction.swept, tolerances))
 }

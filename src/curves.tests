@@ -78,16 +78,16 @@ test "a magnet sweep is read from its stronger field, of either sign" {
     == [falls_at(-0.5), rises_at(0.5)]
 }
 
-fn holes(values: [(Level, F64)]) -> List<Hole> {
+fn holes_of(values: [(Level, F64)]) -> List<Hole> {
   curve(:cooling, values).crossings(1.0, tolerances).filter_map(crossing => crossing.hole)
 }
 
 test "a hole is at least the tolerance, and more than five times the smaller middle distance" {
-  expect holes([(8.1, 2.0), (8, 2.0), (7, 0.0)]) == [Hole { low: 7, high: 8 }]
-  expect holes([(8.1, 2.0), (8, 2.0), (7.000001, 0.0)]).is_empty()
-  expect holes([(8.2, 2.0), (8, 2.0), (7, 0.0)]).is_empty()
-  expect holes([(8.2, 2.0), (8, 2.0), (6.999999, 0.0)]) == [Hole { low: 6.999999, high: 8 }]
-  expect holes([(100, 2.0), (1, 0.0)]).is_empty()
+  expect holes_of([(8.1, 2.0), (8, 2.0), (7, 0.0)]) == [Hole { low: 7, high: 8 }]
+  expect holes_of([(8.1, 2.0), (8, 2.0), (7.000001, 0.0)]).is_empty()
+  expect holes_of([(8.2, 2.0), (8, 2.0), (7, 0.0)]).is_empty()
+  expect holes_of([(8.2, 2.0), (8, 2.0), (6.999999, 0.0)]) == [Hole { low: 6.999999, high: 8 }]
+  expect holes_of([(100, 2.0), (1, 0.0)]).is_empty()
 }
 
 test "a crossing on the edge of a hole is marked only if its own points are the hole's" {

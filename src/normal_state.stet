@@ -5,6 +5,7 @@
 // since 0.1 * 3.0 is more than 0.3.
 import ./curves { Amplitude, Point, Threshold }
 import ./logs { Pico }
+import ./medians { is_median }
 import ./pairs { Swing }
 
 const fewest_points = 5
@@ -58,10 +59,7 @@ spec fn end_swings(points: [Point]) -> [Int] {
 // There are enough of them, their median is more than 0, and three quarters are within 10% of it.
 spec fn are_flat_at(median: Int, swings: [Int]) -> Bool {
   close = swings.count(swing => 9 * median <= 10 * swing <= 11 * median)
-  swings.size >= 5
-    and curves.is_median(median, swings)
-    and median > 0
-    and 4 * close >= 3 * swings.size
+  swings.size >= 5 and is_median(median, swings) and median > 0 and 4 * close >= 3 * swings.size
 }
 
 // The median swing of the first points, if they're flat.
@@ -77,23 +75,19 @@ fn flat_swing(points: [Point]) -> Swing? {
   var end = points[..max(points.size.ceil_div(10), fewest_points)].map(point => point.swing.units)
   prove end == swings
   end.sort()
-  proof curves.middle_is_median(end)
+  proof medians.middle_is_median(end)
   median = end[(end.size - 1) / 2]
-  prove curves.is_median(median, swings)
+  prove is_median(median, swings)
   prove every other in swings {
-    if curves.is_median(other, swings) { other == median }
+    if is_median(other, swings) { other == median }
   } by {
-    median_is_unique(other, median, swings)
+    medians.median_is_unique(other, median, swings)
   }
 
   close = end.count(swing => (swing - median).abs() * 10 <= median)
   prove close == swings.count(swing => (swing - median).abs() * 10 <= median)
   prove close == swings.count(swing => 9 * median <= 10 * swing <= 11 * median)
   if median > 0 and 4 * close >= 3 * end.size { Pico.units(median) } else { none }
-}
-
-proof fn median_is_unique(a: Int, b: Int, values: [Int]) {
-  claim if curves.is_median(a, values) and curves.is_median(b, values) { a == b }
 }
 
 // The points have one size of current, and begin at the normal end.

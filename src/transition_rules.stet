@@ -106,17 +106,9 @@ spec fn Transition.is_in_order(self, points: [Point]) -> Bool {
   @onset.is_no_later_than(@midpoint, points) and @midpoint.is_no_later_than(@foot, points)
 }
 
-// It tells which distances `curves` would take for holes.
-spec fn Spacing.is_of(self, curve: Curve, tolerances: Tolerances) -> Bool {
-  @axis == curve.direction.swept
-    and @tolerance == tolerances.along(@axis)
-    and (curve.points.size < 2
-      or curves.is_median(@median.units, curves.distances(curve.points, @axis)))
-}
-
 spec fn Fall.is_marked_by(self, spacing: Spacing, points: [Point]) -> Bool {
   :between(place) = self else return true
-  (low, high) = curves.span_before(points, place.cut, spacing.axis)
+  (low, high) = holes.span_before(points, place.cut, spacing.axis)
   place.is_in_hole
     == (high - low >= spacing.tolerance.units and high - low > 5 * spacing.median.units)
 }

@@ -2,7 +2,8 @@
 part transition_rules
 
 import ./curves { Curve, Point, Threshold }
-import ./logs { Axis, Level, Micro }
+import ./holes { Spacing }
+import ./logs { Axis, Level }
 import ./normal_state { Normal }
 import ./settings { Tolerance, Tolerances }
 
@@ -20,24 +21,11 @@ pub data Transition {
   is_negative: Bool,  // Some point is at or below minus half of the normal resistance.
 }
 
-// What decides where a whole curve has holes.
-data Spacing { axis: Axis, tolerance: Tolerance, median: Micro }
-
 pub fn Place.level(self, axis: Axis) -> Level {
   match axis {
     :temperature => @temperature
     :field => @field
   }
-}
-
-fn Spacing.of(curve: Curve, tolerances: Tolerances) -> Spacing {
-  claim result.is_of(curve, tolerances)
-
-  axis = curve.direction.swept
-
-  // One point has no distances, and no two points for a place to lie between.
-  median: Micro = if curve.points.size < 2 { 0 } else { curves.median_distance(curve.points, axis) }
-  Spacing { axis, tolerance: tolerances.along(axis), median }
 }
 
 // The earliest cut that leaves the fewest points on the wrong side of the level.
@@ -73,12 +61,11 @@ fn fall(points: [Point], level: Threshold, spacing: Spacing) -> Fall {
 
   proof best_cut_is_a_fall(cut, points, level)
   (a, b) = (points[cut - 1], points[cut])
-  hole = curves.hole_between(a, b, spacing.axis, spacing.tolerance, spacing.median)
   :between(Place {
     cut,
     temperature: curves.interpolate(a, b, :temperature, level),
     field: curves.interpolate(a, b, :field, level),
-    is_in_hole: hole is not none,
+    is_in_hole: spacing.hole_between(a, b) is not none,
   })
 }
 
@@ -146,10 +133,13 @@ pub fn find(curve: Curve, given: Normal?, tolerances: Tolerances) -> List<Transi
         found.lies_on(points)
           and found.is_in_order(points)
           and found.is_negative == curves.reach_minus(points, found.normal.midpoint)
-          and found.is_marked_by(Spacing.of(curve, tolerances), points)
+          and found.is_marked_by(
+            Spacing.of(curve.points, curve.direction.swept, tolerances),
+            points,
+          )
       }
   }
 
-  spacing = Spacing.of(curve, tolerances)
+  spacing = Spacing.of(curve.points, curve.direction.swept, tolerances)
   parts(curve, tolerances.field).map(points => judge(points, given, spacing))
 }

@@ -1,4 +1,4 @@
-import ./logs { Pico, Row }
+import ./logs { Micro, Pico, Row }
 import ./settings { Settings }
 import ./sweeps { Direction }
 
