@@ -1,5 +1,6 @@
 // The report of a log's sweeps. Every line but a curve's points begins with "#", so that a plotting
 // program can read the report as it is.
+import ./crossings
 import ./curves { Curve, Measurement, Threshold }
 import ./number_formats { counted, plain, scientific }
 import ./outline { Entry, Sweep }
@@ -29,8 +30,8 @@ fn transition(curve: Curve, threshold: Threshold, tolerances: Tolerances) -> Tex
 
   (first, last) = (curve.points[0], curve.points[curve.points.size - 1])
   swept = curve.direction.swept
-  crossings = curve.crossings(threshold, tolerances)
-  if crossings.is_empty() {
+  found = crossings.find(curve, threshold, tolerances)
+  if found.is_empty() {
     // The sweep may go on past its points, as when the normal state overloads the meter.
     side = if first.is_below(threshold) { "always" } else { "never" }
     (from, to) = (with_unit(first.level(swept), swept), with_unit(last.level(swept), swept))
@@ -39,7 +40,7 @@ fn transition(curve: Curve, threshold: Threshold, tolerances: Tolerances) -> Tex
     return "{verdict} (but reaches -{threshold} ohm, so check the leads)"
   }
 
-  phrases = crossings.map(crossing => {
+  phrases = found.map(crossing => {
     verb = if crossing.falls { "falls below" } else { "rises to" }
     phrase = "{verb} {threshold} ohm at {with_unit(crossing.level, swept)}"
     hole = crossing.hole else return phrase

@@ -86,8 +86,8 @@ spec fn Fall.is_interpolated(self, points: [Point], level: Threshold) -> Bool {
   :between(place) = self else return true
   (some(a), some(b)) = (points.get(place.cut - 1), points.get(place.cut)) else return false
   a.is_below(level) != b.is_below(level)
-    and place.temperature == curves.interpolate(a, b, :temperature, level)
-    and place.field == curves.interpolate(a, b, :field, level)
+    and place.temperature == crossings.interpolate(a, b, :temperature, level)
+    and place.field == crossings.interpolate(a, b, :field, level)
 }
 
 // It's at an earlier cut, or at the same one and no farther from the point before it.
@@ -173,7 +173,13 @@ proof fn higher_level_comes_first(
   }
 
   if first is :between(one) and second is :between(other) and one.cut == other.cut {
-    curves.interpolation_keeps_order(points[one.cut - 1], points[one.cut], :temperature, high, low)
-    curves.interpolation_keeps_order(points[one.cut - 1], points[one.cut], :field, high, low)
+    crossings.interpolation_keeps_order(
+      points[one.cut - 1],
+      points[one.cut],
+      :temperature,
+      high,
+      low,
+    )
+    crossings.interpolation_keeps_order(points[one.cut - 1], points[one.cut], :field, high, low)
   }
 }

@@ -1,6 +1,7 @@
 // One onset, midpoint and foot for a curve, however often noise takes it across their levels.
 part transition_rules
 
+import ./crossings
 import ./curves { Curve, Point, Threshold }
 import ./holes { Spacing }
 import ./logs { Axis, Level }
@@ -63,8 +64,8 @@ fn fall(points: [Point], level: Threshold, spacing: Spacing) -> Fall {
   (a, b) = (points[cut - 1], points[cut])
   :between(Place {
     cut,
-    temperature: curves.interpolate(a, b, :temperature, level),
-    field: curves.interpolate(a, b, :field, level),
+    temperature: crossings.interpolate(a, b, :temperature, level),
+    field: crossings.interpolate(a, b, :field, level),
     is_in_hole: spacing.hole_between(a, b) is not none,
   })
 }
@@ -114,12 +115,11 @@ pub fn parts(curve: Curve, tolerance: Tolerance) -> List<List<Point>> {
     }
   }
 
-  points = curve.points
   if halving_point(curve, tolerance) is some(at) {
-    return [points[..at + 1], points[at..].reversed()]
+    return [curve.points[..at + 1], curve.points[at..].reversed()]
   }
 
-  [if curve.ends_normal() { points.reversed() } else { points }]
+  [curve.points_normal_end_first()]
 }
 
 // Gives an answer for the curve, or one for each half.
