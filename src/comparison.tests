@@ -1,4 +1,4 @@
-import ./logs { Damage, Level, Seconds, Signal }
+import ./logs { Damage, Coordinate, Seconds, Signal }
 import ./old_reader { Refused }
 
 const one_row = "CRYOLOG 1\nt=0 T=4.2 B=0 I=0.001 V=OVER\n"
@@ -12,7 +12,7 @@ fn readers_agree(contents: [u8]) -> Bool {
 
 // These tests run the real Python.
 test "the readers agree on every number that the format holds" (
-  changes: List<(Seconds?, Level?, Level?, Signal?, Signal?)>,
+  changes: List<(Seconds?, Coordinate?, Coordinate?, Signal?, Signal?)>,
 ) {
   var log = copy one_row
   for (time, temperature, field, current, voltage) in changes {

@@ -8,7 +8,7 @@ spec fn warmer_end(curve: Curve) -> Point? {
   if first.temperature > last.temperature { first } else { last }
 }
 
-spec fn changes_side(points: [Point], at: Int, threshold: Threshold) -> Bool {
+spec fn changes_side(points: [Point], at: Int, threshold: PositiveOhms) -> Bool {
   1 <= at < points.size and (points[at - 1].ohms < threshold) != (points[at].ohms < threshold)
 }
 
@@ -17,12 +17,12 @@ spec fn lies_before(
   points: [Point],
   at: Int,
   axis: Axis,
-  threshold: Threshold,
+  threshold: PositiveOhms,
 ) -> Bool {
   opaque
   (low, high) = holes.span_before(points, at, axis)
   changes_side(points, at, threshold)
-    and low <= crossing.level.units <= high
+    and low <= crossing.coordinate.units <= high
     and crossing.falls == (points[at].ohms < threshold)
 }
 
@@ -45,7 +45,7 @@ spec fn are_crossings_of(
   crossings: [Crossing],
   points: [Point],
   axis: Axis,
-  threshold: Threshold,
+  threshold: PositiveOhms,
   tolerance: Tolerance,
 ) -> Bool {
   changes = range_list(1, points.size).filter(at => changes_side(points, at, threshold))
@@ -59,7 +59,7 @@ spec fn fall_and_rise_in_turn(crossings: [Crossing]) -> Bool {
   every i in 1..crossings.size { crossings[i].falls != crossings[i - 1].falls }
 }
 
-spec fn stay_on_one_side(points: [Point], threshold: Threshold) -> Bool {
+spec fn stay_on_one_side(points: [Point], threshold: PositiveOhms) -> Bool {
   (every point in points { point.ohms < threshold })
     or (every point in points { not (point.ohms < threshold) })
 }

@@ -1,26 +1,26 @@
 // Where a curve crosses a threshold.
 part crossing_rules
 
-import ./curves { Curve, Point, Threshold }
+import ./curves { Curve, Point, PositiveOhms }
 import ./holes { Hole, Spacing }
-import ./logs { Axis, Level, Micro }
+import ./logs { Axis, Coordinate, Micro }
 import ./settings { Tolerance, Tolerances }
 
-pub data Crossing { level: Level, falls: Bool, hole: Hole? }
+pub data Crossing { coordinate: Coordinate, falls: Bool, hole: Hole? }
 
 // Where a straight line between two points on opposite sides of the threshold meets it.
-pub fn interpolate(a: Point, b: Point, axis: Axis, threshold: Threshold) -> Level {
+pub fn interpolate(a: Point, b: Point, axis: Axis, threshold: PositiveOhms) -> Coordinate {
   proved require a.is_below(threshold) != b.is_below(threshold)
   claim never panics
-  claim min(a.level(axis), b.level(axis)) <= result <= max(a.level(axis), b.level(axis))
+  claim min(a.along(axis), b.along(axis)) <= result <= max(a.along(axis), b.along(axis))
 
-  span = (b.level(axis) - a.level(axis)).units
+  span = (b.along(axis) - a.along(axis)).units
   share = (threshold - a.ohms) / (b.ohms - a.ohms)
   prove 0.0 <= share <= 1.0 by { cases a.ohms < threshold }
   proof share_of_span_fits(span, share)
   offset = (F64(span) * share).round().to_int(min(span, 0), max(span, 0))
     else panic("the threshold is between the two resistances")
-  a.level(axis) + Micro.units(offset)
+  a.along(axis) + Micro.units(offset)
 }
 
 // Rounding can't carry a share of a span past either of its ends.
@@ -42,17 +42,17 @@ pub proof fn interpolation_keeps_order(
   a: Point,
   b: Point,
   axis: Axis,
-  high: Threshold,
-  low: Threshold,
+  high: PositiveOhms,
+  low: PositiveOhms,
 ) {
   require a.ohms >= high >= low > b.ohms
-  claim if a.level(axis) <= b.level(axis) {
+  claim if a.along(axis) <= b.along(axis) {
     interpolate(a, b, axis, high) <= interpolate(a, b, axis, low)
   } else {
     interpolate(a, b, axis, high) >= interpolate(a, b, axis, low)
   }
 
-  span = (b.level(axis) - a.level(axis)).units
+  span = (b.along(axis) - a.along(axis)).units
   prove high - a.ohms >= low - a.ohms
   prove b.ohms - a.ohms < 0.0
   (near, far) = ((high - a.ohms) / (b.ohms - a.ohms), (low - a.ohms) / (b.ohms - a.ohms))
@@ -67,7 +67,7 @@ pub proof fn interpolation_keeps_order(
   }
 }
 
-fn scan(points: [Point], threshold: Threshold, spacing: Spacing) -> List<Crossing> {
+fn scan(points: [Point], threshold: PositiveOhms, spacing: Spacing) -> List<Crossing> {
   proved require spacing.is_of(points)
   claim are_crossings_of(result, points, spacing.axis, threshold, spacing.tolerance)
   claim fall_and_rise_in_turn(result)
@@ -94,14 +94,14 @@ fn scan(points: [Point], threshold: Threshold, spacing: Spacing) -> List<Crossin
     (a, b) = (points[at - 1], points[at])
     if a.is_below(threshold) == b.is_below(threshold) { continue }
     crossing = Crossing {
-      level: interpolate(a, b, axis, threshold),
+      coordinate: interpolate(a, b, axis, threshold),
       falls: b.is_below(threshold),
       hole: spacing.hole_between(a, b),
     }
 
     prove is_rightly_marked(crossing, points, at, axis, spacing.tolerance) by {
       holes.median_decides_holes(
-        (b.level(axis) - a.level(axis)).abs().units,
+        (b.along(axis) - a.along(axis)).abs().units,
         spacing.median.units,
         holes.distances(points, axis),
         spacing.tolerance,
@@ -115,7 +115,7 @@ fn scan(points: [Point], threshold: Threshold, spacing: Spacing) -> List<Crossin
 }
 
 // Lists every crossing, starting from the curve's normal end.
-pub fn find(curve: Curve, threshold: Threshold, tolerances: Tolerances) -> List<Crossing> {
+pub fn find(curve: Curve, threshold: PositiveOhms, tolerances: Tolerances) -> List<Crossing> {
   claim never panics
   claim terminates
   claim are_crossings_of(

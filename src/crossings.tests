@@ -5,8 +5,11 @@ import ./sweeps { Direction }
 
 const tolerances = Tolerances { temperature: 1, field: 1 }
 
-fn falls_at(level: Level) -> Crossing { Crossing { level, falls: true, hole: none } }
-fn rises_at(level: Level) -> Crossing { Crossing { level, falls: false, hole: none } }
+fn falls_at(coordinate: Coordinate) -> Crossing { Crossing { coordinate, falls: true, hole: none } }
+
+fn rises_at(coordinate: Coordinate) -> Crossing {
+  Crossing { coordinate, falls: false, hole: none }
+}
 
 test "cooling and warming through a transition give the same temperature" {
   expect find(curve(:cooling, [(9, 4.0), (8, 4.0), (7, 0.0)]), 1.0, tolerances) == [falls_at(7.25)]
@@ -40,7 +43,7 @@ test "a magnet sweep is read from its stronger field, of either sign" {
     == [falls_at(-0.5), rises_at(0.5)]
 }
 
-fn holes_of(values: [(Level, F64)]) -> List<Hole> {
+fn holes_of(values: [(Coordinate, F64)]) -> List<Hole> {
   find(curve(:cooling, values), 1.0, tolerances).filter_map(crossing => crossing.hole)
 }
 
@@ -59,8 +62,8 @@ test "a crossing on the edge of a hole is marked only if its own points are the 
 }
 
 test "any readings and any threshold give crossings that fall and rise in turn" (
-  readings: List<(Level, Signal, Signal, Signal)>,
-  threshold: Threshold,
+  readings: List<(Coordinate, Signal, Signal, Signal)>,
+  threshold: PositiveOhms,
 ) {
   var sweep = List<Row>()
   for (temperature, current, forward, reversed) in readings {

@@ -1,18 +1,25 @@
 // A sweep's resistance curves: a point for each pair, and a curve for each size of current.
 part curve_rules
 
-import ./logs { Axis, Level, Micro, Row, Signal }
+import ./logs { Axis, Coordinate, Micro, Row, Signal }
 import ./pairs { Ohms, Pairing, Swing }
 import ./settings { MaxWait, Settings }
 import ./sweeps { Direction }
 
-pub type Threshold = F64 where it > 0.0 and it.is_finite(), "must be more than 0"
+// A threshold, a normal resistance or a share of one.
+pub type PositiveOhms = F64 where it > 0.0 and it.is_finite(), "must be more than 0"
 
 pub type Amplitude = Signal where it > 0  // The size of a current.
 
 // One pair of readings, at the mean of their temperatures and fields. Its resistance is its swing
 // over twice its current, so the swings of one curve are in exact proportion to its resistances.
-pub data Point { temperature: Level, field: Level, current: Amplitude, swing: Swing, ohms: Ohms }
+pub data Point {
+  temperature: Coordinate,
+  field: Coordinate,
+  current: Amplitude,
+  swing: Swing,
+  ohms: Ohms,
+}
 
 pub type Curve {
   pub readonly direction: Direction,
@@ -26,14 +33,14 @@ pub type Curve {
 // What one sweep's readings give.
 pub data Measurement { curves: List<Curve>, unpaired_lines: List<Int> }
 
-pub fn Point.level(self, axis: Axis) -> Level {
+pub fn Point.along(self, axis: Axis) -> Coordinate {
   match axis {
     :temperature => @temperature
     :field => @field
   }
 }
 
-fn mean(a: Micro, b: Micro) -> Level { (a + b).div(2, :half_even) }
+fn mean(a: Micro, b: Micro) -> Coordinate { (a + b).div(2, :half_even) }
 
 fn Point.of(a: Row, b: Row) -> Point {
   proved require pairs.are_partners(a, b)
@@ -115,10 +122,10 @@ pub fn measure(sweep: [Row], direction: Direction, settings: Settings) -> Measur
   Measurement { curves, unpaired_lines }
 }
 
-pub fn Point.is_below(self, threshold: Threshold) -> Bool { @ohms < threshold }
+pub fn Point.is_below(self, threshold: PositiveOhms) -> Bool { @ohms < threshold }
 
 // With the voltage leads swapped, a normal sample is far below zero, and so below any threshold.
-pub fn reach_minus(points: [Point], threshold: Threshold) -> Bool {
+pub fn reach_minus(points: [Point], threshold: PositiveOhms) -> Bool {
   points.any(point => point.ohms <= -threshold)
 }
 

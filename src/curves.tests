@@ -1,12 +1,12 @@
 import ./settings { Tolerances }
 
-// Makes a curve from each point's swept level and its resistance.
-pub fn curve(direction: Direction, values: [(Level, F64)]) -> Curve {
-  points = values.map(((level, ohms)) => {
+// Makes a curve from each point's swept coordinate and its resistance.
+pub fn curve(direction: Direction, values: [(Coordinate, F64)]) -> Curve {
+  points = values.map(((coordinate, ohms)) => {
     swing = logs.Pico.from_float(2.0 * ohms, :half_even) else panic("the resistances are small")
     match direction.swept {
-      :temperature => Point { temperature: level, field: 0, current: 1, swing, ohms }
-      :field => Point { temperature: 2, field: level, current: 1, swing, ohms }
+      :temperature => Point { temperature: coordinate, field: 0, current: 1, swing, ohms }
+      :field => Point { temperature: 2, field: coordinate, current: 1, swing, ohms }
     }
   })
 

@@ -1,7 +1,7 @@
 // The terms that the claims about holes use, and their lemma.
 part of holes
 
-// The levels of a point and the one before it, lower first, in millionths.
+// The coordinates of a point and the one before it, lower first, in millionths.
 pub spec fn span_before(points: [Point], at: Int, axis: Axis) -> (Int, Int) {
   (some(from), some(to)) = (points.get(at - 1), points.get(at)) else return (0, 0)
   (a, b) = match axis {

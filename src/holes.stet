@@ -2,17 +2,17 @@
 part hole_rules
 
 import ./curves { Point }
-import ./logs { Axis, Level, Micro }
+import ./logs { Axis, Coordinate, Micro }
 import ./medians { is_median }
 import ./settings { Tolerance, Tolerances }
 
-// The levels of two neighboring points that are unusually far apart.
-pub data Hole { low: Level, high: Level }
+// The coordinates of two neighboring points that are unusually far apart.
+pub data Hole { low: Coordinate, high: Coordinate }
 
 // What decides where a whole curve has holes.
 pub data Spacing { axis: Axis, tolerance: Tolerance, median: Micro }
 
-fn distance(a: Point, b: Point, axis: Axis) -> Micro { (b.level(axis) - a.level(axis)).abs() }
+fn distance(a: Point, b: Point, axis: Axis) -> Micro { (b.along(axis) - a.along(axis)).abs() }
 
 // Of two middle distances, this is the smaller.
 fn median_distance(points: [Point], axis: Axis) -> Micro {
@@ -35,6 +35,6 @@ pub fn Spacing.of(points: [Point], axis: Axis, tolerances: Tolerances) -> Spacin
 }
 
 pub fn Spacing.hole_between(self, a: Point, b: Point) -> Hole? {
-  (low, high) = (min(a.level(@axis), b.level(@axis)), max(a.level(@axis), b.level(@axis)))
+  (low, high) = (min(a.along(@axis), b.along(@axis)), max(a.along(@axis), b.along(@axis)))
   if high - low >= @tolerance and high - low > @median * 5 { Hole { low, high } } else { none }
 }

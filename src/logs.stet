@@ -8,8 +8,8 @@ pub type Micro = Decimal(6)
 pub type Pico = Decimal(12)
 
 pub type Seconds = Milli where -1_000_000_000_000 < it < 1_000_000_000_000
-pub type Level = Micro where -1_000_000_000 < it < 1_000_000_000  // Kelvins or teslas.
-pub type Signal = Pico where -1000 < it < 1000                    // Amperes or volts.
+pub type Coordinate = Micro where -1_000_000_000 < it < 1_000_000_000  // A temperature or a field.
+pub type Signal = Pico where -1000 < it < 1000                         // Amperes or volts.
 
 const max_digits = 15
 
@@ -17,8 +17,8 @@ const max_digits = 15
 pub data Row {
   line: Int,
   time: Seconds,
-  temperature: Level,
-  field: Level,
+  temperature: Coordinate,
+  field: Coordinate,
   current: Signal,
   voltage: Signal?,  // This is none if the meter was overloaded.
 }
@@ -26,10 +26,10 @@ pub data Row {
 // The two quantities that can be swept.
 pub type Axis = temperature | field
 
-pub fn Axis.level(self, row: Row) -> Level {
-  match self {
-    :temperature => row.temperature
-    :field => row.field
+pub fn Row.along(self, axis: Axis) -> Coordinate {
+  match axis {
+    :temperature => @temperature
+    :field => @field
   }
 }
 

@@ -5,7 +5,7 @@ import cli
 import io
 import system
 import ./comparison { Disagreement }
-import ./curves { Threshold }
+import ./curves { PositiveOhms }
 import ./line_lists { LineList }
 import ./logs { CryoLog, Damage, Row }
 import ./normal_state { Normal }
@@ -28,13 +28,13 @@ type Command =
   | rows(log: cli.File)  // print every row as CSV, with the omitted columns filled in
 
 data CurveOptions {
-  threshold: Threshold,  // say where each curve falls below this resistance
+  threshold: PositiveOhms,  // say where each curve falls below this resistance
   sweeps: SweepOptions,
   summary: Bool,  // leave out the curves' points
 }
 
 data TransitionOptions {
-  normal: Threshold?,  // take this as every curve's normal resistance
+  normal: PositiveOhms?,  // take this as every curve's normal resistance
   sweeps: SweepOptions,
 }
 

@@ -3,7 +3,7 @@
 // Each level is worked out exactly and then rounded once, as a point's resistance is. So a point
 // that's right on a level gets the same float, and isn't below it. Multiplying floats wouldn't do,
 // since 0.1 * 3.0 is more than 0.3.
-import ./curves { Amplitude, Point, Threshold }
+import ./curves { Amplitude, Point, PositiveOhms }
 import ./logs { Pico }
 import ./medians { is_median }
 import ./pairs { Swing }
@@ -11,11 +11,15 @@ import ./pairs { Swing }
 const fewest_points = 5
 
 // These are 100%, 90%, 50% and 10% of the normal resistance.
-pub data Normal { ohms: Threshold, onset: Threshold, midpoint: Threshold, foot: Threshold }
-  where onset >= midpoint >= foot
+pub data Normal {
+  ohms: PositiveOhms,
+  onset: PositiveOhms,
+  midpoint: PositiveOhms,
+  foot: PositiveOhms,
+} where onset >= midpoint >= foot
 
 // Works from the decimal digits that the user typed.
-fn tenths_of(ohms: Threshold, tenths: Int) -> Threshold {
+fn tenths_of(ohms: PositiveOhms, tenths: Int) -> PositiveOhms {
   (digits, exponent) = ohms.decimal_digits() else panic("a threshold is finite")
 
   // A level that's too small for a float is rounded up, so that 0 ohms is still below it.
@@ -23,7 +27,7 @@ fn tenths_of(ohms: Threshold, tenths: Int) -> Threshold {
   max(F64.from_decimal(tenths * digits, exponent - 1), smallest)
 }
 
-pub fn Normal.given(ohms: Threshold) -> Normal {
+pub fn Normal.given(ohms: PositiveOhms) -> Normal {
   claim result.ohms == ohms
 
   Normal { ohms, onset: tenths_of(ohms, 9), midpoint: tenths_of(ohms, 5), foot: tenths_of(ohms, 1) }

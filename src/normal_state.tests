@@ -55,4 +55,4 @@ test "the smallest and largest thresholds can be given" {
   expect Normal.given(F64.max_value()).onset > 1.6e308
 }
 
-test "any threshold can be given" (ohms: Threshold) { expect Normal.given(ohms).onset <= ohms }
+test "any threshold can be given" (ohms: PositiveOhms) { expect Normal.given(ohms).onset <= ohms }

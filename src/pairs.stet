@@ -23,7 +23,7 @@ pub fn are_partners(a: Row, b: Row) -> Bool {
 }
 
 fn gap_after(sweep: [Row], row: Size, swept: Axis) -> Micro {
-  (swept.level(sweep[row + 1]) - swept.level(sweep[row])).abs()
+  (sweep[row + 1].along(swept) - sweep[row].along(swept)).abs()
 }
 
 // In a sweep that moves in steps, one missed reading would otherwise have every later pair take its

@@ -1,7 +1,7 @@
 // The report of a log's sweeps. Every line but a curve's points begins with "#", so that a plotting
 // program can read the report as it is.
 import ./crossings
-import ./curves { Curve, Measurement, Threshold }
+import ./curves { Curve, Measurement, PositiveOhms }
 import ./number_formats { counted, plain, scientific }
 import ./outline { Entry, Sweep }
 import ./settings { Settings, Tolerances }
@@ -9,18 +9,18 @@ import ./skips { Selection }
 import ./wording { line_range, title, unused_entry, with_unit }
 
 // What the report says of each curve.
-pub data Contents { threshold: Threshold, shows_points: Bool }
+pub data Contents { threshold: PositiveOhms, shows_points: Bool }
 
 fn heading(sweep: Sweep) -> Text {
   (rows, swept, held) = (sweep.rows, sweep.direction.swept, sweep.direction.held)
-  from = with_unit(swept.level(rows[0]), swept)
-  to = with_unit(swept.level(rows[rows.size - 1]), swept)
-  median = with_unit(rows.map(row => held.level(row)).sorted()[rows.size / 2], held)
+  from = with_unit(rows[0].along(swept), swept)
+  to = with_unit(rows[rows.size - 1].along(swept), swept)
+  median = with_unit(rows.map(row => row.along(held)).sorted()[rows.size / 2], held)
   kind = title(sweep.direction)
   "Sweep {sweep.number}, {line_range(rows)}: {kind} from {from} to {to} at {median}"
 }
 
-fn transition(curve: Curve, threshold: Threshold, tolerances: Tolerances) -> Text {
+fn transition(curve: Curve, threshold: PositiveOhms, tolerances: Tolerances) -> Text {
   require not curve.points.is_empty()
 
   // A curve is marked just if it's always below the threshold and reaches minus it.
@@ -34,7 +34,7 @@ fn transition(curve: Curve, threshold: Threshold, tolerances: Tolerances) -> Tex
   if found.is_empty() {
     // The sweep may go on past its points, as when the normal state overloads the meter.
     side = if first.is_below(threshold) { "always" } else { "never" }
-    (from, to) = (with_unit(first.level(swept), swept), with_unit(last.level(swept), swept))
+    (from, to) = (with_unit(first.along(swept), swept), with_unit(last.along(swept), swept))
     verdict = "is {side} below {threshold} ohm where it has pairs, from {from} to {to}"
     if not curves.reach_minus(curve.points, threshold) { return verdict }
     return "{verdict} (but reaches -{threshold} ohm, so check the leads)"
@@ -42,7 +42,7 @@ fn transition(curve: Curve, threshold: Threshold, tolerances: Tolerances) -> Tex
 
   phrases = found.map(crossing => {
     verb = if crossing.falls { "falls below" } else { "rises to" }
-    phrase = "{verb} {threshold} ohm at {with_unit(crossing.level, swept)}"
+    phrase = "{verb} {threshold} ohm at {with_unit(crossing.coordinate, swept)}"
     hole = crossing.hole else return phrase
     "{phrase} (no points from {with_unit(hole.low, swept)} to {with_unit(hole.high, swept)})"
   })
@@ -58,7 +58,7 @@ fn transition(curve: Curve, threshold: Threshold, tolerances: Tolerances) -> Tex
 }
 
 // A curve only names its current if the sweep has others.
-fn verdicts(all: [Curve], threshold: Threshold, tolerances: Tolerances) -> List<Text> {
+fn verdicts(all: [Curve], threshold: PositiveOhms, tolerances: Tolerances) -> List<Text> {
   match all {
     [] => ["has no paired readings"]
     [only] => [transition(only, threshold, tolerances)]

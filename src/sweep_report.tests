@@ -1,4 +1,4 @@
-import ./logs { CryoLog, Level, Micro, Milli, Pico, Row, Seconds }
+import ./logs { CryoLog, Coordinate, Micro, Milli, Pico, Row, Seconds }
 import ./sweeps { Direction }
 
 const unit_tolerances = Tolerances { temperature: 1, field: 1 }
@@ -42,7 +42,7 @@ test "the printed report names every row exactly once" (
   min_rows: Few,
   is_cut_short: Bool,
 ) {
-  var rows = List<Row>(), temperature: Level = 0, field: Level = 0
+  var rows = List<Row>(), temperature: Coordinate = 0, field: Coordinate = 0
   for line, (warming, ramping, amperes) in steps {
     temperature += Micro(warming)
     field += Micro(ramping / 2)
@@ -58,7 +58,7 @@ test "the printed report names every row exactly once" (
   expect headings.flat_map(line => named_lines(line)) == List.filled_by(row_count, line => line)
 }
 
-// The two levels in a line such as "cooling from 9 K to 7 K at 0 T".
+// The two coordinates in a line such as "cooling from 9 K to 7 K at 0 T".
 fn named_span(line: Str) -> (F64, F64)? {
   (_, rest) = line.cut_text(" from ")
   [from, _, "to", to, ..] = (try rest).words().list() else return none
@@ -72,16 +72,16 @@ test "whichever readings are lost, always and never are true of the sample" (
   direction: Direction,
   transition_step: u8,
 ) {
-  // The sample has 2 ohms from this level up, and none below it.
+  // The sample has 2 ohms from this coordinate up, and none below it.
   normal_from = Int(transition_step) % (steps.size + 1)
   var rows = List<Row>()
   for at, reading in steps {
-    level = if direction.is_rising { at } else { steps.size - 1 - at }
-    volts = Pico(if level >= normal_from { 2 } else { 0 })
+    coordinate = if direction.is_rising { at } else { steps.size - 1 - at }
+    volts = Pico(if coordinate >= normal_from { 2 } else { 0 })
     var row = Row { line: 0, time: 0, temperature: 0, field: 0, current: 1, voltage: volts }
     match direction.swept {
-      :temperature => row.temperature = Micro(level)
-      :field => row.field = Micro(level)
+      :temperature => row.temperature = Micro(coordinate)
+      :field => row.field = Micro(coordinate)
     }
 
     rows.push(row)
@@ -122,21 +122,21 @@ test "a crossing is marked just when its two points have a hole between them" (
   direction: Direction,
   tolerance: Whole,
 ) {
-  var levels: List<Int> = [0], is_normal: List<Bool> = [true]
+  var coordinates: List<Int> = [0], is_normal: List<Bool> = [true]
   for (stride, normal) in strides {
-    levels.push(levels[levels.size - 1] + stride.size)
+    coordinates.push(coordinates[coordinates.size - 1] + stride.size)
     is_normal.push(normal)
   }
 
-  if levels[levels.size - 1] < tolerance { return }  // That's no sweep.
+  if coordinates[coordinates.size - 1] < tolerance { return }  // That's no sweep.
 
   var rows = List<Row>()
-  for at, level in levels {
+  for at, coordinate in coordinates {
     volts = Pico(if is_normal[at] { 2 } else { 0 })
     var row = Row { line: 0, time: 0, temperature: 0, field: 0, current: 1, voltage: volts }
     match direction.swept {
-      :temperature => row.temperature = Micro(level)
-      :field => row.field = Micro(level)
+      :temperature => row.temperature = Micro(coordinate)
+      :field => row.field = Micro(coordinate)
     }
 
     rows.extend([row, Row { ..row, current: -1, voltage: -volts }])
@@ -149,7 +149,7 @@ test "a crossing is marked just when its two points have a hole between them" (
   for at, distance in reverse distances {
     if is_normal[at] == is_normal[at + 1] { continue }
     is_wide = 2 * distances.count(other => distance > 5 * other) >= distances.size
-    mark = "no points from {levels[at]} {unit} to {levels[at + 1]} {unit})"
+    mark = "no points from {coordinates[at]} {unit} to {coordinates[at + 1]} {unit})"
     marks.push(if is_wide and distance >= tolerance { mark } else { none })
   }
 

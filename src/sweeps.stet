@@ -5,7 +5,7 @@
 // one jump, the next sweep is under way by then, so the cut is made earlier.
 part sweep_rules
 
-import ./logs { Axis, Level, Micro, Row }
+import ./logs { Axis, Coordinate, Micro, Row }
 import ./settings { Settings, Tolerance, Tolerances }
 
 pub table Direction | swept: Axis  | held: Axis   | is_rising: Bool {
@@ -22,18 +22,18 @@ pub type Role = sweep(Direction) | unused(Reason)
 pub data Stretch { start: Size, end: Size, role: Role }
 
 // Grows as the sweep goes on, whichever way it runs.
-fn Direction.progress(self, row: Row) -> Level {
-  if @is_rising { @swept.level(row) } else { -@swept.level(row) }
+fn Direction.progress(self, row: Row) -> Coordinate {
+  if @is_rising { row.along(@swept) } else { -row.along(@swept) }
 }
 
 // The lowest and highest values that a quantity has had.
-data Band { low: Level, high: Level }
+data Band { low: Coordinate, high: Coordinate }
 
-fn Band.at(level: Level) -> Band { Band { low: level, high: level } }
+fn Band.at(value: Coordinate) -> Band { Band { low: value, high: value } }
 
-fn Band.include(edit self, level: Level) {
-  @low = min(@low, level)
-  @high = max(@high, level)
+fn Band.include(edit self, value: Coordinate) {
+  @low = min(@low, value)
+  @high = max(@high, value)
 }
 
 fn Band.width(self) -> Micro { @high - @low }
@@ -41,15 +41,15 @@ fn Band.width(self) -> Micro { @high - @low }
 spec fn Band.spans(self, rows: [Row], start: Int, end: Int, axis: Axis) -> Bool {
   0 <= start
     and end <= rows.size
-    and (every at in start..end { @low <= axis.level(rows[at]) <= @high })
-    and (any at in start..end { axis.level(rows[at]) == @low })
-    and (any at in start..end { axis.level(rows[at]) == @high })
+    and (every at in start..end { @low <= rows[at].along(axis) <= @high })
+    and (any at in start..end { rows[at].along(axis) == @low })
+    and (any at in start..end { rows[at].along(axis) == @high })
 }
 
 // Whether one step is enough to end a sweep.
 fn is_jump(from: Row, to: Row, direction: Direction, tolerances: Tolerances) -> Bool {
   retreat = direction.progress(from) - direction.progress(to)
-  drift = (direction.held.level(to) - direction.held.level(from)).abs()
+  drift = (to.along(direction.held) - from.along(direction.held)).abs()
   retreat >= tolerances.along(direction.swept) or drift >= tolerances.along(direction.held)
 }
 
@@ -63,8 +63,8 @@ fn departure(rows: [Row], start: Size, noticed: Size, direction: Direction) -> S
 
   (swept, held) = (direction.swept, direction.held)
   var end = noticed
-  while end - 1 > start and swept.level(rows[end - 1]) == swept.level(rows[end - 2]) {
-    (a, b, c) = (held.level(rows[end - 2]), held.level(rows[end - 1]), held.level(rows[end]))
+  while end - 1 > start and rows[end - 1].along(swept) == rows[end - 2].along(swept) {
+    (a, b, c) = (rows[end - 2].along(held), rows[end - 1].along(held), rows[end].along(held))
     if not (a < b < c or a > b > c) { break }
     end -= 1
   }
@@ -78,7 +78,7 @@ fn sweep_end(rows: [Row], start: Size, direction: Direction, tolerances: Toleran
   claim on_course(rows, start, result, direction, tolerances)
   claim outlasts_wobbles(rows, start, result, direction, tolerances)
 
-  var held = Band.at(direction.held.level(rows[start])), farthest = start
+  var held = Band.at(rows[start].along(direction.held)), farthest = start
   for at in start + 1..rows.size {
     invariant start <= farthest < at
     invariant every i in start..at { advance(rows[i], rows[farthest], direction) >= 0 }
@@ -93,7 +93,7 @@ fn sweep_end(rows: [Row], start: Size, direction: Direction, tolerances: Toleran
     // A tie goes to the later row, so that all the readings at the last step stay together.
     if retreat <= 0 { farthest = at }
 
-    held.include(direction.held.level(rows[at]))
+    held.include(rows[at].along(direction.held))
     if held.width() >= tolerances.along(direction.held) {
       return departure(rows, start, at, direction)
     }

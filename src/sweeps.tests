@@ -2,8 +2,8 @@ import ./settings { RowCount }
 
 const tolerances = Tolerances { temperature: 3, field: 2 }
 
-fn rows_at(levels: [(Int, Int)]) -> List<Row> {
-  levels.map(((kelvins, teslas)) => Row {
+fn rows_at(coordinates: [(Int, Int)]) -> List<Row> {
+  coordinates.map(((kelvins, teslas)) => Row {
     line: 0,
     time: 0,
     temperature: Micro(kelvins),
@@ -14,8 +14,8 @@ fn rows_at(levels: [(Int, Int)]) -> List<Row> {
 }
 
 // Each stretch's role, and how many rows it has.
-fn outline(levels: [(Int, Int)], min_rows: RowCount = 1) -> List<(Role, Int)> {
-  split(rows_at(levels), Settings { tolerances, min_rows })
+fn outline(coordinates: [(Int, Int)], min_rows: RowCount = 1) -> List<(Role, Int)> {
+  split(rows_at(coordinates), Settings { tolerances, min_rows })
     .map(found => (found.role, found.end - found.start))
 }
 
@@ -79,16 +79,16 @@ test "a slow ramp of the held quantity gets its first rows, but not the pause be
 type Step = Int where -3 <= it <= 3
 
 test "turning either quantity upside down doesn't move a cut" (steps: List<(Step, Step)>) {
-  var levels = List<(Int, Int)>(), kelvins = 0, teslas = 0
+  var coordinates = List<(Int, Int)>(), kelvins = 0, teslas = 0
   for (warming, ramping) in steps {
     kelvins += warming
     teslas += ramping / 2
-    levels.push((kelvins, teslas))
+    coordinates.push((kelvins, teslas))
   }
 
-  sizes = outline(levels).map(((_, size)) => size)
-  expect outline(levels.map(((t, b)) => (t, -b))).map(((_, size)) => size) == sizes
-  expect outline(levels.map(((t, b)) => (-t, b))).map(((_, size)) => size) == sizes
+  sizes = outline(coordinates).map(((_, size)) => size)
+  expect outline(coordinates.map(((t, b)) => (t, -b))).map(((_, size)) => size) == sizes
+  expect outline(coordinates.map(((t, b)) => (-t, b))).map(((_, size)) => size) == sizes
 }
 
 test "rows are unused while both quantities move" {
@@ -116,7 +116,7 @@ test "a wobbling thermometer doesn't change which sweeps are found" (
   pause: u8,
 ) {
   planned = plan.chunks_by(direction => direction).map(run => run[0])
-  var levels = List<(Int, Int)>(), kelvins = 0, teslas = 0
+  var coordinates = List<(Int, Int)>(), kelvins = 0, teslas = 0
   for direction in planned {
     for step in 0..20 + Int(pause) {
       match direction {
@@ -127,10 +127,10 @@ test "a wobbling thermometer doesn't change which sweeps are found" (
         :field_up => teslas += 2
       }
 
-      wobble = if wobbles.is_empty() { 0 } else { wobbles[levels.size % wobbles.size] }
-      levels.push((kelvins + wobble, teslas))
+      wobble = if wobbles.is_empty() { 0 } else { wobbles[coordinates.size % wobbles.size] }
+      coordinates.push((kelvins + wobble, teslas))
     }
   }
 
-  expect outline(levels).map(((role, _)) => role) == planned.map(each => Role.sweep(each))
+  expect outline(coordinates).map(((role, _)) => role) == planned.map(each => Role.sweep(each))
 }

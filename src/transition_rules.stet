@@ -34,7 +34,7 @@ spec fn are_parts_of(all: [List<Point>], curve: Curve, tolerance: Tolerance) -> 
 }
 
 // The points on the wrong side: below the level before the cut, or at or above it after.
-spec fn misplaced(points: [Point], cut: Int, level: Threshold) -> Int {
+spec fn misplaced(points: [Point], cut: Int, level: PositiveOhms) -> Int {
   opaque
   if not (0 <= cut <= points.size) { return 0 }
   points[..cut].count(point => point.ohms < level)
@@ -42,12 +42,12 @@ spec fn misplaced(points: [Point], cut: Int, level: Threshold) -> Int {
 }
 
 // Of equally good cuts, the earlier one wins.
-spec fn beats(cut: Int, other: Int, points: [Point], level: Threshold) -> Bool {
+spec fn beats(cut: Int, other: Int, points: [Point], level: PositiveOhms) -> Bool {
   (own, rival) = (misplaced(points, cut, level), misplaced(points, other, level))
   own < rival or (own == rival and cut <= other)
 }
 
-spec fn is_best_cut(cut: Int, points: [Point], level: Threshold) -> Bool {
+spec fn is_best_cut(cut: Int, points: [Point], level: PositiveOhms) -> Bool {
   0 <= cut <= points.size and every other in 0..=points.size { beats(cut, other, points, level) }
 }
 
@@ -59,10 +59,12 @@ spec fn Fall.cut(self, points: [Point]) -> Int {
   }
 }
 
-spec fn is_between(value: Level, a: Level, b: Level) -> Bool { a <= value <= b or b <= value <= a }
+spec fn is_between(value: Coordinate, a: Coordinate, b: Coordinate) -> Bool {
+  a <= value <= b or b <= value <= a
+}
 
 // A place is between two neighboring points, the first at or above the level and the second below.
-spec fn Fall.lies_on(self, points: [Point], level: Threshold) -> Bool {
+spec fn Fall.lies_on(self, points: [Point], level: PositiveOhms) -> Bool {
   :between(place) = self else return true
   (some(a), some(b)) = (points.get(place.cut - 1), points.get(place.cut)) else return false
   a.ohms >= level
@@ -82,7 +84,7 @@ spec fn Transition.lies_on(self, points: [Point]) -> Bool {
 }
 
 // A place is where a crossing of the same level would be.
-spec fn Fall.is_interpolated(self, points: [Point], level: Threshold) -> Bool {
+spec fn Fall.is_interpolated(self, points: [Point], level: PositiveOhms) -> Bool {
   :between(place) = self else return true
   (some(a), some(b)) = (points.get(place.cut - 1), points.get(place.cut)) else return false
   a.is_below(level) != b.is_below(level)
@@ -121,14 +123,14 @@ spec fn Transition.is_marked_by(self, spacing: Spacing, points: [Point]) -> Bool
 }
 
 // Moving a cut past a point changes only that point's side.
-proof fn moving_cut(points: [Point], at: Int, level: Threshold) {
+proof fn moving_cut(points: [Point], at: Int, level: PositiveOhms) {
   require 0 <= at < points.size
   claim misplaced(points, at + 1, level) - misplaced(points, at, level)
     == if points[at].ohms < level { 1 } else { -1 }
 }
 
 // If either point beside a cut were on its wrong side, moving past that point would be better.
-proof fn best_cut_is_a_fall(cut: Int, points: [Point], level: Threshold) {
+proof fn best_cut_is_a_fall(cut: Int, points: [Point], level: PositiveOhms) {
   require is_best_cut(cut, points, level), 0 < cut < points.size
   claim points[cut - 1].ohms >= level and points[cut].ohms < level
 
@@ -142,8 +144,8 @@ proof fn later_cut_favors_lower_level(
   points: [Point],
   from: Int,
   to: Int,
-  high: Threshold,
-  low: Threshold,
+  high: PositiveOhms,
+  low: PositiveOhms,
 ) {
   require 0 <= from <= to <= points.size, high >= low
   claim misplaced(points, to, high) - misplaced(points, from, high)
@@ -159,8 +161,8 @@ proof fn higher_level_comes_first(
   first: Fall,
   second: Fall,
   points: [Point],
-  high: Threshold,
-  low: Threshold,
+  high: PositiveOhms,
+  low: PositiveOhms,
 ) {
   require high >= low
   require is_best_cut(first.cut(points), points, high), is_best_cut(second.cut(points), points, low)

@@ -1,6 +1,6 @@
 // The table of a log's transitions, as CSV.
 import ./curves { Amplitude, Curve }
-import ./logs { Axis, Level }
+import ./logs { Axis, Coordinate }
 import ./normal_state { Normal }
 import ./number_formats { plain, scientific }
 import ./outline { Entry, Sweep }
@@ -42,17 +42,17 @@ fn Line.note(self) -> Note? {
   }
 }
 
-fn level_of(fall: Fall, axis: Axis) -> Level? {
+fn coordinate_of(fall: Fall, axis: Axis) -> Coordinate? {
   :between(place) = fall else return none
-  place.level(axis)
+  place.along(axis)
 }
 
-fn cell(level: Level?) -> Text { level.map(value => plain(value)) else "" }
+fn cell(coordinate: Coordinate?) -> Text { coordinate.map(value => plain(value)) else "" }
 
 // The cells from temperature_K to width, which are all empty without a midpoint.
 fn Line.position_cells(self, swept: Axis) -> Text {
   (some(found), some(:between(midpoint))) = (@transition, @transition?.midpoint) else return ",,,,"
-  (onset, foot) = (level_of(found.onset, swept), level_of(found.foot, swept))
+  (onset, foot) = (coordinate_of(found.onset, swept), coordinate_of(found.foot, swept))
   width = if (onset, foot) is (some(from), some(to)) { plain((to - from).abs()) } else { "" }
   "{plain(midpoint.temperature)},{plain(midpoint.field)},{cell(onset)},{cell(foot)},{width}"
 }

@@ -1,15 +1,16 @@
 // One onset, midpoint and foot for a curve, however often noise takes it across their levels.
+// A level is a resistance: 90%, 50% or 10% of the normal one.
 part transition_rules
 
 import ./crossings
-import ./curves { Curve, Point, Threshold }
+import ./curves { Curve, Point, PositiveOhms }
 import ./holes { Spacing }
-import ./logs { Axis, Level }
+import ./logs { Axis, Coordinate }
 import ./normal_state { Normal }
 import ./settings { Tolerance, Tolerances }
 
 // A place between two neighboring points. `cut` is the number of points before it.
-pub data Place { cut: Size, temperature: Level, field: Level, is_in_hole: Bool }
+pub data Place { cut: Size, temperature: Coordinate, field: Coordinate, is_in_hole: Bool }
 
 // Where a curve falls below a level.
 pub type Fall = before_first | between(Place) | after_last
@@ -22,7 +23,7 @@ pub data Transition {
   is_negative: Bool,  // Some point is at or below minus half of the normal resistance.
 }
 
-pub fn Place.level(self, axis: Axis) -> Level {
+pub fn Place.along(self, axis: Axis) -> Coordinate {
   match axis {
     :temperature => @temperature
     :field => @field
@@ -30,7 +31,7 @@ pub fn Place.level(self, axis: Axis) -> Level {
 }
 
 // The earliest cut that leaves the fewest points on the wrong side of the level.
-fn best_cut(points: [Point], level: Threshold) -> Size {
+fn best_cut(points: [Point], level: PositiveOhms) -> Size {
   claim is_best_cut(result, points, level)
 
   // `excess` is how many more are on the wrong side of the latest cut than of the best.
@@ -50,7 +51,7 @@ fn best_cut(points: [Point], level: Threshold) -> Size {
   best
 }
 
-fn fall(points: [Point], level: Threshold, spacing: Spacing) -> Fall {
+fn fall(points: [Point], level: PositiveOhms, spacing: Spacing) -> Fall {
   claim is_best_cut(result.cut(points), points, level)
   claim result.lies_on(points, level)
   claim result.is_interpolated(points, level)

@@ -4,13 +4,13 @@ import ./sweeps { Direction }
 
 const tolerances = Tolerances { temperature: 1, field: 1 }
 
-// Measures a curve from each point's swept level and its resistance. The held quantity is 0.
-fn curve(direction: Direction, values: [(Level, Pico)]) -> Curve {
-  rows = values.flat_map(((level, volts)) => {
+// Measures a curve from each point's swept coordinate and its resistance. The held quantity is 0.
+fn curve(direction: Direction, values: [(Coordinate, Pico)]) -> Curve {
+  rows = values.flat_map(((coordinate, volts)) => {
     var row = Row { line: 0, time: 0, temperature: 0, field: 0, current: 1, voltage: volts }
     match direction.swept {
-      :temperature => row.temperature = level
-      :field => row.field = level
+      :temperature => row.temperature = coordinate
+      :field => row.field = coordinate
     }
 
     [row, Row { ..row, current: -1, voltage: -volts }]
@@ -44,8 +44,8 @@ fn fall_text(found: Fall, axis: Axis) -> Text {
   match found {
     :before_first => "before"
     :between(place) => {
-      level = place.level(axis).text().without_trailing_zeros()
-      if place.is_in_hole { "{level} (hole)" } else { level }
+      coordinate = place.along(axis).text().without_trailing_zeros()
+      if place.is_in_hole { "{coordinate} (hole)" } else { coordinate }
     }
     :after_last => "after"
   }
@@ -85,7 +85,7 @@ test "a curve with no flat end has no transition, unless its resistance is given
 }
 
 // The fields of each part of a magnet curve.
-fn parts_at(fields: [Level]) -> List<List<Level>> {
+fn parts_at(fields: [Coordinate]) -> List<List<Coordinate>> {
   whole = curve(each(:field_up, :field_down), fields.map(field => (field, Pico(0))))
   parts(whole, 1).map(points => points.map(point => point.field))
 }

@@ -1,5 +1,5 @@
 // The words that `curves` and `transitions` share.
-import ./logs { Axis, Level, Row }
+import ./logs { Axis, Coordinate, Row }
 import ./number_formats { counted, plain }
 import ./outline { Cause, Unused }
 import ./sweeps { Direction }
@@ -16,7 +16,7 @@ pub table unit(axis: Axis) -> Str {
   :field       => "T"
 }
 
-pub fn with_unit(level: Level, axis: Axis) -> Text { "{plain(level)} {unit(axis)}" }
+pub fn with_unit(coordinate: Coordinate, axis: Axis) -> Text { "{plain(coordinate)} {unit(axis)}" }
 
 pub fn line_range(rows: [Row]) -> Text {
   (first, last) = (rows[0].line, rows[rows.size - 1].line)
