@@ -1,7 +1,8 @@
 // The report of a log's sweeps. Every line but a curve's points begins with "#", so that a plotting
 // program can read the report as it is.
-import ./crossings
+import ./crossings { Crossing }
 import ./curves { Curve, Measurement, PositiveOhms }
+import ./logs { Axis }
 import ./number_formats { counted, plain, scientific }
 import ./outline { Entry, Sweep }
 import ./settings { Settings, Tolerances }
@@ -20,7 +21,31 @@ fn heading(sweep: Sweep) -> Text {
   "Sweep {sweep.number}, {line_range(rows)}: {kind} from {from} to {to} at {median}"
 }
 
-fn transition(curve: Curve, threshold: PositiveOhms, tolerances: Tolerances) -> Text {
+// For a curve with no crossing, whose points are all on the side that its first is. The sweep may
+// go on past its points, as when the normal state overloads the meter.
+fn describe_side(curve: Curve, threshold: PositiveOhms) -> Text {
+  (first, last) = (curve.points[0], curve.points[curve.points.size - 1])
+  swept = curve.direction.swept
+  (from, to) = (with_unit(first.along(swept), swept), with_unit(last.along(swept), swept))
+  span = "where it has pairs, from {from} to {to}"
+  if not first.is_below(threshold) {
+    "is never below {threshold} ohm {span}"
+  } else if curves.reach_minus(curve.points, threshold) {
+    "is always below {threshold} ohm {span} (but reaches -{threshold} ohm, so check the leads)"
+  } else {
+    "is always below {threshold} ohm {span}"
+  }
+}
+
+fn describe_crossing(crossing: Crossing, threshold: PositiveOhms, swept: Axis) -> Text {
+  verb = if crossing.falls { "falls below" } else { "rises to" }
+  phrase = "{verb} {threshold} ohm at {with_unit(crossing.coordinate, swept)}"
+  hole = crossing.hole else return phrase
+  "{phrase} (no points from {with_unit(hole.low, swept)} to {with_unit(hole.high, swept)})"
+}
+
+// Says where the curve crosses the threshold, or else which side of it the curve stays on.
+fn verdict(curve: Curve, threshold: PositiveOhms, tolerances: Tolerances) -> Text {
   require not curve.points.is_empty()
 
   // A curve is marked just if it's always below the threshold and reaches minus it.
@@ -28,24 +53,10 @@ fn transition(curve: Curve, threshold: PositiveOhms, tolerances: Tolerances) -> 
   claim result.ends_with("so check the leads)")
     == (is_always_below and any point in curve.points { point.ohms <= -threshold })
 
-  (first, last) = (curve.points[0], curve.points[curve.points.size - 1])
-  swept = curve.direction.swept
   found = crossings.find(curve, threshold, tolerances)
-  if found.is_empty() {
-    // The sweep may go on past its points, as when the normal state overloads the meter.
-    side = if first.is_below(threshold) { "always" } else { "never" }
-    (from, to) = (with_unit(first.along(swept), swept), with_unit(last.along(swept), swept))
-    verdict = "is {side} below {threshold} ohm where it has pairs, from {from} to {to}"
-    if not curves.reach_minus(curve.points, threshold) { return verdict }
-    return "{verdict} (but reaches -{threshold} ohm, so check the leads)"
-  }
+  if found.is_empty() { return describe_side(curve, threshold) }
 
-  phrases = found.map(crossing => {
-    verb = if crossing.falls { "falls below" } else { "rises to" }
-    phrase = "{verb} {threshold} ohm at {with_unit(crossing.coordinate, swept)}"
-    hole = crossing.hole else return phrase
-    "{phrase} (no points from {with_unit(hole.low, swept)} to {with_unit(hole.high, swept)})"
-  })
+  phrases = found.map(crossing => describe_crossing(crossing, threshold, curve.direction.swept))
 
   // The last phrase ends with a unit, so a curve with a crossing has no mark.
   spec final = phrases[phrases.size - 1]
@@ -61,9 +72,8 @@ fn transition(curve: Curve, threshold: PositiveOhms, tolerances: Tolerances) -> 
 fn verdicts(all: [Curve], threshold: PositiveOhms, tolerances: Tolerances) -> List<Text> {
   match all {
     [] => ["has no paired readings"]
-    [only] => [transition(only, threshold, tolerances)]
-    else =>
-      all.map(curve => "at {plain(curve.current)} A: {transition(curve, threshold, tolerances)}")
+    [only] => [verdict(only, threshold, tolerances)]
+    else => all.map(curve => "at {plain(curve.current)} A: {verdict(curve, threshold, tolerances)}")
   }
 }
 
@@ -90,8 +100,8 @@ fn describe_sweep(
   proved require found.row_count() == sweep.rows.size
 
   var text = "# {heading(sweep)}\n"
-  for verdict in verdicts(found.curves, contents.threshold, settings.tolerances) {
-    text.add("#   {verdict}\n")
+  for line in verdicts(found.curves, contents.threshold, settings.tolerances) {
+    text.add("#   {line}\n")
   }
 
   if not found.unpaired_lines.is_empty() {
