@@ -43,7 +43,7 @@ test "a magnet sweep is read from its stronger field, of either sign" {
     == [falls_at(-0.5), rises_at(0.5)]
 }
 
-fn holes_of(values: [(Coordinate, F64)]) -> List<Hole> {
+fn holes_of(values: [(Coordinate, Micro)]) -> List<Hole> {
   find(curve(:cooling, values), 1.0, tolerances).filter_map(crossing => crossing.hole)
 }
 

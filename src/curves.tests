@@ -1,16 +1,11 @@
+import ./sample_rows { pairs_along }
 import ./settings { Tolerances }
 
-// Makes a curve from each point's swept coordinate and its resistance.
-pub fn curve(direction: Direction, values: [(Coordinate, F64)]) -> Curve {
-  points = values.map(((coordinate, ohms)) => {
-    swing = logs.Pico.from_float(2.0 * ohms, :half_even) else panic("the resistances are small")
-    match direction.swept {
-      :temperature => Point { temperature: coordinate, field: 0, current: 1, swing, ohms }
-      :field => Point { temperature: 2, field: coordinate, current: 1, swing, ohms }
-    }
-  })
-
-  Curve { direction, current: 1, points }
+// Measures a curve from each point's swept coordinate and its resistance. The held quantity is 0.
+pub fn curve(direction: Direction, points: [(Coordinate, Micro)]) -> Curve {
+  if points.is_empty() { return Curve { direction, current: 1, points: [] } }
+  settings = Settings { tolerances: Tolerances { temperature: 1, field: 1 } }
+  measure(pairs_along(direction.swept, points), direction, settings).curves[0]
 }
 
 test "a point is midway between its readings" {

@@ -1,4 +1,5 @@
 import ./logs { CryoLog, Coordinate, Micro, Milli, Pico, Row, Seconds }
+import ./sample_rows { pairs_along, ramp }
 import ./sweeps { Direction }
 
 const unit_tolerances = Tolerances { temperature: 1, field: 1 }
@@ -7,14 +8,8 @@ const with_points = Contents { ..summary, shows_points: true }
 
 fn whole(rows: [Row]) -> Selection { Selection { kept: CryoLog { rows, unfinished_line: none } } }
 
-fn cooling_through(resistances: [Int]) -> List<Curve> {
-  var rows = List<Row>()
-  for at, ohms in resistances {
-    volts = Pico(ohms)
-    row = Row { line: 0, time: 0, temperature: Micro(9 - at), field: 0, current: 1, voltage: volts }
-    rows.extend([row, Row { ..row, current: -1, voltage: -volts }])
-  }
-
+fn cooling_through(resistances: [Micro]) -> List<Curve> {
+  rows = pairs_along(:temperature, ramp(9, -1, resistances))
   curves.measure(rows, :cooling, Settings { tolerances: unit_tolerances }).curves
 }
 
@@ -74,23 +69,19 @@ test "whichever readings are lost, always and never are true of the sample" (
 ) {
   // The sample has 2 ohms from this coordinate up, and none below it.
   normal_from = Int(transition_step) % (steps.size + 1)
-  var rows = List<Row>()
-  for at, reading in steps {
-    coordinate = if direction.is_rising { at } else { steps.size - 1 - at }
-    volts = Pico(if coordinate >= normal_from { 2 } else { 0 })
-    var row = Row { line: 0, time: 0, temperature: 0, field: 0, current: 1, voltage: volts }
-    match direction.swept {
-      :temperature => row.temperature = Micro(coordinate)
-      :field => row.field = Micro(coordinate)
-    }
+  var points =
+    ramp(0, 1, List.filled_by(steps.size, at => Micro(if at >= normal_from { 2 } else { 0 })))
+  if not direction.is_rising { points.reverse() }
 
-    rows.push(row)
-    rows.push(match reading {
-      :taken => Row { ..row, current: -1, voltage: -volts }
-      :overloaded => Row { ..row, current: -1, voltage: none }
-      :source_off => Row { ..row, current: 0, voltage: 0 }
-      :not_reversed => row
-    })
+  var rows = pairs_along(direction.swept, points)
+  for at, reading in steps {
+    (forward, reversed) = (rows[2 * at], rows[2 * at + 1])
+    rows[2 * at + 1] = match reading {
+      :taken => reversed
+      :overloaded => Row { ..reversed, voltage: none }
+      :source_off => Row { ..reversed, current: 0, voltage: 0 }
+      :not_reversed => forward
+    }
   }
 
   settings = Settings { tolerances: unit_tolerances, min_rows: 1 }
@@ -130,17 +121,9 @@ test "a crossing is marked just when its two points have a hole between them" (
 
   if coordinates[coordinates.size - 1] < tolerance { return }  // That's no sweep.
 
-  var rows = List<Row>()
-  for at, coordinate in coordinates {
-    volts = Pico(if is_normal[at] { 2 } else { 0 })
-    var row = Row { line: 0, time: 0, temperature: 0, field: 0, current: 1, voltage: volts }
-    match direction.swept {
-      :temperature => row.temperature = Micro(coordinate)
-      :field => row.field = Micro(coordinate)
-    }
-
-    rows.extend([row, Row { ..row, current: -1, voltage: -volts }])
-  }
+  var rows = pairs_along(direction.swept, List.filled_by(coordinates.size, at => {
+    (Coordinate(Micro(coordinates[at])), Micro(if is_normal[at] { 2 } else { 0 }))
+  }))
 
   // What each crossing should have in parentheses, from the highest down.
   distances = strides.map(((stride, _)) => stride.size)
@@ -205,18 +188,8 @@ test "a curve is marked just when it's always below the threshold and reaches mi
   direction: Direction,
 ) {
   // At 3 mA, few of these resistances are exact as floats.
-  var rows = List<Row>()
-  for at, tenths in resistances {
-    volts = Pico(tenths * 3).div(10_000, :half_even)
-    var row = Row { line: 0, time: 0, temperature: 0, field: 0, current: 0.003, voltage: volts }
-    match direction.swept {
-      :temperature => row.temperature = Micro(at)
-      :field => row.field = Micro(at)
-    }
-
-    rows.extend([row, Row { ..row, current: -0.003, voltage: -volts }])
-  }
-
+  points = ramp(0, 1, resistances.map(tenths => Micro(tenths).div(10, :half_even)))
+  var rows = pairs_along(direction.swept, points, amperes: 0.003)
   if not direction.is_rising { rows.reverse() }
   found = curves.measure(rows, direction, Settings { tolerances: unit_tolerances }).curves
   verdict = verdicts(found, F64(limit) / 10.0, unit_tolerances)[0]

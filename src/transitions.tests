@@ -1,29 +1,13 @@
-import ./logs { Micro, Pico, Row }
+import ./curves { curve }
+import ./logs { Micro }
+import ./sample_rows { pair, ramp }
 import ./settings { Settings }
-import ./sweeps { Direction }
 
 const tolerances = Tolerances { temperature: 1, field: 1 }
 
-// Measures a curve from each point's swept coordinate and its resistance. The held quantity is 0.
-fn curve(direction: Direction, values: [(Coordinate, Pico)]) -> Curve {
-  rows = values.flat_map(((coordinate, volts)) => {
-    var row = Row { line: 0, time: 0, temperature: 0, field: 0, current: 1, voltage: volts }
-    match direction.swept {
-      :temperature => row.temperature = coordinate
-      :field => row.field = coordinate
-    }
+fn cooling(resistances: [Micro]) -> Curve { curve(:cooling, ramp(20, -1, resistances)) }
 
-    [row, Row { ..row, current: -1, voltage: -volts }]
-  })
-
-  curves.measure(rows, direction, Settings { tolerances }).curves[0]
-}
-
-fn cooling(resistances: [Pico]) -> Curve {
-  curve(:cooling, List.filled_by(resistances.size, at => (Micro(20 - at), resistances[at])))
-}
-
-fn cut_of(resistances: [Pico]) -> Int { best_cut(cooling(resistances).points, 1.0) }
+fn cut_of(resistances: [Micro]) -> Int { best_cut(cooling(resistances).points, 1.0) }
 
 test "the cut leaves the fewest points on the wrong side" {
   expect cut_of([2, 2, 0, 0]) == 2
@@ -86,7 +70,7 @@ test "a curve with no flat end has no transition, unless its resistance is given
 
 // The fields of each part of a magnet curve.
 fn parts_at(fields: [Coordinate]) -> List<List<Coordinate>> {
-  whole = curve(each(:field_up, :field_down), fields.map(field => (field, Pico(0))))
+  whole = curve(each(:field_up, :field_down), fields.map(field => (field, Micro(0))))
   parts(whole, 1).map(points => points.map(point => point.field))
 }
 
@@ -106,9 +90,7 @@ test "it's halved at its first point of weakest field, even at an end" {
 }
 
 test "a temperature curve is never halved" {
-  row = Row { line: 0, time: 0, temperature: 9, field: -5, current: 1, voltage: 0 }
-  later = Row { ..row, temperature: 8, field: 5 }
-  rows = [row, Row { ..row, current: -1 }, later, Row { ..later, current: -1 }]
+  rows = pair(9, 0, teslas: -5) + pair(8, 0, teslas: 5)
   expect parts(curves.measure(rows, :cooling, Settings { tolerances }).curves[0], 1).size == 1
 }
 
