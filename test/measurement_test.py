@@ -3,15 +3,11 @@
 
 import csv
 import math
-import os
 import re
-import subprocess
-import sys
 import unittest
-from pathlib import Path
 
-sys.path.insert(0, str(Path(__file__).resolve().parent.parent / "demo"))
-from simulate import LEGS, resistance, simulate, write_log
+from harness import log_of, report_on, run
+from simulate import LEGS, resistance, simulate
 
 KINDS = ["cooling", "field up", "field down", "warming"]
 TRANSITIONS = [7.2, 3.2, 3.2, 5.2]
@@ -21,22 +17,15 @@ SWEEP = re.compile(
 )
 
 
-def report_on(rows):
-    with open("run.cryo", "w") as file:
-        write_log(file, rows)
-    command = [os.environ["PROGRAM"], "curves", "run.cryo", "--threshold", "1"]
-    return subprocess.run(command, check=True, capture_output=True, text=True).stdout
-
-
-def table_of_last_log():
-    command = [os.environ["PROGRAM"], "transitions", "run.cryo", "--no-compare"]
-    return list(csv.DictReader(subprocess.check_output(command, text=True).splitlines()))
+def table_of(log):
+    return list(csv.DictReader(run("transitions", log, "--no-compare").stdout.splitlines()))
 
 
 class MeasurementTest(unittest.TestCase):
     def check(self, rows_per_leg, repeats, max_rows_off):
         legs = [*LEGS, (10, 0)] * repeats
-        report = report_on(simulate(rows_per_leg, legs))
+        log = log_of(simulate(rows_per_leg, legs))
+        report = report_on(log)
         total = rows_per_leg * len(legs)
         self.assertTrue(report.endswith(f"# {total} rows: {total} in {len(legs)} sweeps, 0 unused\n"))
 
@@ -57,7 +46,7 @@ class MeasurementTest(unittest.TestCase):
             true_ohms = resistance(float(temperature), float(field))
             self.assertAlmostEqual(float(ohms), true_ohms, delta=0.07)
 
-        table = table_of_last_log()
+        table = table_of(log)
         self.assertEqual([int(line["sweep"]) for line in table], list(range(1, len(legs) + 1)))
         for index, line in enumerate(table):
             leg = index % 5
@@ -87,15 +76,16 @@ class MeasurementTest(unittest.TestCase):
 
                 # Each change of temperature is logged in just 20 rows.
                 rows = simulate(200, legs)
-                report = report_on(row for row in rows if row.time % 400 >= 200 or row.time % 20 < 2)
+                log = log_of(row for row in rows if row.time % 400 >= 200 or row.time % 20 < 2)
+                report = report_on(log)
                 self.assertEqual(report.count(": field "), len(temperatures))
-                found = [level for _, _, kind, level in SWEEP.findall(report) if "field" in kind]
-                for level, temperature in zip(found, temperatures, strict=True):
-                    self.assertAlmostEqual(float(level), 7.2 - temperature, delta=0.02)
+                found = [at for _, _, kind, at in SWEEP.findall(report) if "field" in kind]
+                for teslas, temperature in zip(found, temperatures, strict=True):
+                    self.assertAlmostEqual(float(teslas), 7.2 - temperature, delta=0.02)
 
     def test_only_a_transition_that_was_jumped_over_is_marked(self):
         rows = simulate(200, [(4, 0), (6, 0), (12, 0), (4, 0)])
-        report = report_on(row for row in rows if not 400 <= row.time < 598)
+        report = report_on(log_of(row for row in rows if not 400 <= row.time < 598))
         verdicts = [line for line in report.splitlines() if "falls below" in line]
         self.assertEqual(["no points" in verdict for verdict in verdicts], [False, True, False])
         low, high = re.search(r"\(no points from (\S+) K to (\S+) K\)$", verdicts[1]).groups()
@@ -105,11 +95,12 @@ class MeasurementTest(unittest.TestCase):
     def test_a_sweep_with_a_new_current_for_every_pair(self):
         currents = [sign * size * 1e-9 for size in range(100_000, 0, -1) for sign in (1, -1)]
         rows = simulate(len(currents), [(4, 0)], currents)
-        report = report_on(row._replace(temperature=10 - row.time // 2 * 1e-5) for row in rows)
+        log = log_of(row._replace(temperature=10 - row.time // 2 * 1e-5) for row in rows)
+        report = report_on(log)
         listed = re.findall(r"^#   at (\S+) A: ", report, re.MULTILINE)
         self.assertEqual([round(float(text) * 1e9) for text in listed], list(range(1, 100_001)))
         self.assertEqual(report.count("# temperature_K"), len(listed))
-        self.assertEqual([line["current_A"] for line in table_of_last_log()], listed)
+        self.assertEqual([line["current_A"] for line in table_of(log)], listed)
 
 
 if __name__ == "__main__":

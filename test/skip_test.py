@@ -2,32 +2,17 @@
 """Runs the built program, $PROGRAM, with --skip. Its answers are compared with those for a log that
 the old module wrote without the skipped rows."""
 
-import os
 import random
 import re
-import subprocess
-import sys
 import unittest
-from pathlib import Path
 
-sys.path.insert(0, str(Path(__file__).resolve().parent.parent / "demo"))
-from simulate import simulate, write_log
+from harness import FIRST_LINE, log_of, report_on, run
+from simulate import simulate
 
-FIRST_LINE = 2
 SKIPPED = re.compile(r"^# Unused, lines? (\d+)(?:-(\d+) \(\d+ rows\))?: skipped with --skip\n", re.M)
 UNUSED = re.compile(r"^# Unused, (.*\n)", re.M)
 TOTALS = re.compile(r"^# (\d+) rows?: (\d+ in \d+ sweeps?), (\d+) unused\n", re.M)
 NAMED_LINES = re.compile(r"(?<=line )\d+|(?<=lines )\d+-\d+|(?<=unpaired lines: ).*")
-
-
-def save(name, rows):
-    with open(name, "w") as file:
-        write_log(file, rows)
-
-
-def run(*args):
-    command = [os.environ["PROGRAM"], *args, "--no-compare"]
-    return subprocess.run(command, check=True, capture_output=True, text=True)
 
 
 def as_options(ranges, per_option):
@@ -50,15 +35,14 @@ class SkipTest(unittest.TestCase):
         by_line = dict(enumerate(rows, start=FIRST_LINE))
         named = {line for first, last in ranges for line in range(first, last + 1)}
         kept = [line for line in by_line if line not in named]
-        save("whole.cryo", rows)
-        save("shorter.cryo", (by_line[line] for line in kept))
+        whole, shorter = log_of(rows), log_of(by_line[line] for line in kept)
         skip = as_options(ranges, per_option)
 
-        table = run("transitions", "whole.cryo", *skip)
-        self.assertEqual(table.stdout, run("transitions", "shorter.cryo").stdout)
+        table = run("transitions", whole, "--no-compare", *skip)
+        self.assertEqual(table.stdout, run("transitions", shorter, "--no-compare").stdout)
 
-        report = run("curves", "whole.cryo", "--threshold", "1", *skip).stdout
-        expected = renumber(run("curves", "shorter.cryo", "--threshold", "1").stdout, kept)
+        report = report_on(whole, "--no-compare", *skip)
+        expected = renumber(report_on(shorter, "--no-compare"), kept)
         self.assertEqual(TOTALS.sub("", SKIPPED.sub("", report)), TOTALS.sub("", expected))
 
         warnings = [f"untangle: unused, {entry}" for entry in UNUSED.findall(report)]

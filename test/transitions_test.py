@@ -3,24 +3,18 @@
 model takes its sweeps and points from what `curves` prints for the same log."""
 
 import math
-import os
 import random
-import re
-import subprocess
 import unittest
-from collections import namedtuple
 from decimal import Decimal
 from fractions import Fraction
 from itertools import pairwise
 from statistics import median_low
 
+from harness import read_sweeps, report_on, run
+
 HEADER = "sweep,direction,current_A,normal_ohm,temperature_K,field_T,onset,foot,width,unit,note"
-HEADING = re.compile(r"# Sweep (\d+), .*: (.*) from .* ([KT]) at .*")
 TOLERANCES = {"K": Fraction("0.05"), "T": Fraction("0.2")}
 OPTIONS = ["--no-compare", "--field-tolerance", "0.2"]
-
-Point = namedtuple("Point", "temperature field current ohms")
-Sweep = namedtuple("Sweep", "number direction unit curves")
 
 
 def random_log(chance, leads):
@@ -55,23 +49,6 @@ def random_log(chance, leads):
                     volts = "OVER" if is_overloaded else f"{current * normal * tenths / 10:f}"
                     lines.append(f"t=0 T={temperature} B={field} I={current} V={volts}")
     return "\n".join(lines) + "\n"
-
-
-def run(command, *options):
-    arguments = [os.environ["PROGRAM"], command, "run.cryo", *OPTIONS, *options]
-    return subprocess.run(arguments, check=True, capture_output=True, text=True).stdout.splitlines()
-
-
-def read_sweeps():
-    sweeps = []
-    for line in run("curves", "--threshold", "1"):
-        if found := HEADING.fullmatch(line):
-            sweeps.append(Sweep(*found.groups(), curves=[]))
-        elif line.startswith("# temperature_K"):
-            sweeps[-1].curves.append([])
-        elif line.startswith(" "):
-            sweeps[-1].curves[-1].append(Point(*map(Fraction, line.split())))
-    return sweeps
 
 
 def plain(number):
@@ -145,7 +122,7 @@ def expected_table(sweeps, given):
         start = f"{sweep.number},{sweep.direction}"
         if not sweep.curves:
             yield f"{start},,,,,,,,{sweep.unit},no pairs"
-        for whole in sweep.curves:
+        for _, whole in sweep.curves:
             for points in parts(sweep, whole):
                 normal = Fraction(given) if given else normal_resistance(points)
                 cells, note = judge(sweep, whole, points, normal)
@@ -157,17 +134,17 @@ def expected_table(sweeps, given):
 class TransitionsTest(unittest.TestCase):
     def check(self, leads):
         """Compares the tables of a random log with the model's, and returns their notes."""
-        with open("run.cryo", "w") as file:
-            file.write(random_log(random.Random(1), leads))
-        sweeps = read_sweeps()
+        log = random_log(random.Random(1), leads)
+        sweeps = read_sweeps(report_on(log, *OPTIONS))
         notes = set()
         for given in [None, "1.1", "3"]:
-            printed = run("transitions", *(["--normal", given] if given else []))
+            normal = ["--normal", given] if given else []
+            printed = run("transitions", log, *OPTIONS, *normal).stdout.splitlines()
             for line, expected in zip(printed, expected_table(sweeps, given), strict=True):
                 self.assertEqual(line, expected)
             notes |= {line.split(",")[-1] for line in printed[1:]}
 
-        self.assertTrue(any(len(parts(s, curve)) == 2 for s in sweeps for curve in s.curves))
+        self.assertTrue(any(len(parts(s, whole)) == 2 for s in sweeps for _, whole in s.curves))
         return notes
 
     def test_the_table_matches_the_model(self):

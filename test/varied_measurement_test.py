@@ -2,23 +2,14 @@
 """Runs the built program, $PROGRAM, on simulated measurements with negative fields, various orders
 of currents and lost readings. Each report is checked against the log and the simulated sample."""
 
-import os
-import re
-import subprocess
-import sys
 import unittest
-from collections import namedtuple
-from dataclasses import dataclass, field
 from itertools import pairwise
-from pathlib import Path
 
-sys.path.insert(0, str(Path(__file__).resolve().parent.parent / "demo"))
-from simulate import resistance, simulate, write_log
+from harness import FIRST_LINE, log_of, read_sweeps, report_on
+from simulate import resistance, simulate
 
 AMPERES = 1e-5
 ROWS_PER_LEG = 480
-FIRST_LINE = 2
-HEADING = re.compile(r"# Sweep \d+, lines (\d+)-(\d+) .*: (.*) from .* at (\S+) [KT]")
 
 # Where each leg ends, what it's called, and its true crossings from the warm or strong-field end.
 LEGS = [
@@ -30,58 +21,20 @@ LEGS = [
     ((10, -2), "warming", [("falls below", 5.2, "K")]),
 ]
 
-Crossing = namedtuple("Crossing", "verb level unit")
-
-
-@dataclass
-class Curve:
-    crossings: list
-    points: list = field(default_factory=list)
-
-
-@dataclass
-class Sweep:
-    kind: str
-    lines: range
-    held: float
-    curves: list = field(default_factory=list)
-    unpaired: list = field(default_factory=list)
-
 
 def measure(multiples, rows_per_step=1):
     currents = [AMPERES * multiple for multiple in multiples]
     return list(simulate(ROWS_PER_LEG, [end for end, _, _ in LEGS], currents, rows_per_step))
 
 
-def read_sweeps(report):
-    sweeps = []
-    for line in report.splitlines():
-        if found := HEADING.fullmatch(line):
-            first, last, kind, held = found.groups()
-            sweeps.append(Sweep(kind, range(int(first), int(last) + 1), float(held)))
-        elif found := re.findall(r"(falls below|rises to) 1 ohm at (\S+) ([KT])", line):
-            crossings = [Crossing(verb, float(level), unit) for verb, level, unit in found]
-            sweeps[-1].curves.append(Curve(crossings))
-        elif line.startswith("#   unpaired lines: "):
-            sweeps[-1].unpaired = [int(number) for number in re.findall(r"\d+", line)]
-        elif line.startswith("# temperature_K"):
-            curve = next(curve for curve in sweeps[-1].curves if not curve.points)
-        elif line.startswith(" "):
-            curve.points.append([float(cell) for cell in line.split()])
-    return sweeps
-
-
 class VariedMeasurementTest(unittest.TestCase):
     def check(self, rows):
         """Checks the report on these rows, and returns the positions of the unpaired ones."""
-        with open("run.cryo", "w") as file:
-            write_log(file, rows)
-        command = [os.environ["PROGRAM"], "curves", "run.cryo", "--threshold", "1"]
-        sweeps = read_sweeps(subprocess.check_output(command, text=True))
+        sweeps = read_sweeps(report_on(log_of(rows)))
 
         by_line = dict(enumerate(rows, start=FIRST_LINE))
         self.assertEqual([line for sweep in sweeps for line in sweep.lines], list(by_line))
-        self.assertEqual([sweep.kind for sweep in sweeps], [kind for _, kind, _ in LEGS])
+        self.assertEqual([sweep.direction for sweep in sweeps], [kind for _, kind, _ in LEGS])
         for sweep, leg in zip(sweeps, LEGS):
             self.check_against_log(sweep, by_line)
             for curve in sweep.curves:
@@ -122,8 +75,8 @@ class VariedMeasurementTest(unittest.TestCase):
         below = [ohms < 1 for _, _, _, ohms in curve.points]
         self.assertEqual(len(curve.crossings), sum(a != b for a, b in pairwise(below)))
         explained = []
-        for verb, level, unit in crossings:
-            near = [found for found in curve.crossings if abs(found.level - level) <= 0.02]
+        for verb, at, unit in crossings:
+            near = [found for found in curve.crossings if abs(found.coordinate - at) <= 0.02]
             self.assertEqual(len(near) % 2, 1)
             self.assertEqual((near[0].verb, near[0].unit), (verb, unit))
             explained += near
