@@ -7,6 +7,14 @@ fn with_log(log: Str, scene: fn()) {
   scenarios.run(main, autostart: false, files: [("log", log)], scene)
 }
 
+// The command prints no answer, and its message has `subject` in it.
+fn expect_refusal(command: Str, exit_code: u8, subject: Str) {
+  refused = run_command(command)
+  expect refused.exit_code == exit_code
+    and refused.stdout == ""
+    and refused.stderr.contains(subject)
+}
+
 const short_log = "CRYOLOG 1\nt=0 T=10 B=0 I=0.001 V=0.002003\nt=1.5 I=-0.001 V=OVER\n"
 
 const short_csv = """
@@ -554,10 +562,10 @@ test "transitions finds sweeps and pairs by the options of curves" with scenario
 test "--normal accepts what --threshold does, and isn't for curves" with scenarios {
   with_log(two_sweeps, () => {
     for ohms in ["0", "-1", "nan", "inf", "1e999", ""] {
-      refused = run_command("transitions log --normal={ohms}")
-      expect refused.exit_code == 2 and refused.stdout == "" and refused.stderr.contains("--normal")
+      expect_refusal("transitions log --normal={ohms}", 2, "--normal")
     }
 
+    expect_refusal("transitions log --normal 0", 2, "--normal")
     expect run_command("transitions log --normal 5e-324").stdout
       .contains("1,cooling,0.001,4.940656e-324,7,0,7,7,0,K,\n")
     expect run_command("transitions log --normal 1.7e308").stdout
@@ -799,9 +807,6 @@ test "a transition whose onset is in a hole is noted" with scenarios {
   with_log(log, () => {
     expect run_command("transitions log --no-compare")
       == table_of(["1,cooling,0.001,2.000000e+00,7.566667,0,10,7.513333,2.486667,K,hole"])
-
-    refused = run_command("transitions log --normal 0")
-    expect refused.exit_code == 2 and refused.stdout == "" and refused.stderr.contains("--normal")
   })
 }
 
@@ -870,16 +875,13 @@ test "a wrong list of lines is refused, and so is --skip for rows" with scenario
   with_log(two_sweeps, () => {
     var commands: List<Text> = ["rows log --skip 2"]
     for lines in [
-      "", "''", "0", "-3", "-x", "2,", "'2, 3'", "2, 3", "1234567890123", "2 --skip 5-4",
+      "", "''", "0", "-3", "-x", "2,", "'2, 3'", "2, 3", "1234567890123", "2,5-4", "2 --skip 5-4",
     ] {
       commands.push("curves log --threshold 1 --skip {lines}")
       commands.push("transitions log --skip {lines}")
     }
 
-    for command in commands {
-      refused = run_command(command)
-      expect refused.exit_code == 2 and refused.stdout == "" and refused.stderr.contains("--skip")
-    }
+    for command in commands { expect_refusal(command, 2, "--skip") }
   })
 }
 
@@ -887,10 +889,7 @@ test "a skipped row is still compared with the old reader's" with scenarios {
   command = each("curves log --threshold 1", "transitions log")
   row = OldRow { time: 0.0, temperature: 10.5, field: 0.0, current: 0.001, voltage: none }
   OldReader.read.answer_next([row, row])
-  with_log(short_log, () => {
-    refused = run_command("{command} --skip 2-3")
-    expect refused.exit_code == 3 and refused.stdout == "" and refused.stderr.contains("line 2")
-  })
+  with_log(short_log, () => { expect_refusal("{command} --skip 2-3", 3, "line 2") })
 }
 
 test "skipping a bad temperature keeps the sweep whole, with its transition" with scenarios {
@@ -1091,24 +1090,6 @@ test "skipping the header, a comment, an empty line or lines past the end does n
   })
 }
 
-test "a range that runs backward is a wrong option" with scenarios {
-  log = """
-    CRYOLOG 1
-    t=0 T=9 B=0 I=0.001 V=0.002003
-    t=1 I=-0.001 V=-0.001997
-    t=2 T=8 I=0.001 V=0.002003
-    t=3 I=-0.001 V=-0.001997
-    t=4 T=7 I=0.001 V=0.000003
-    t=5 I=-0.001
-
-    """
-
-  with_log(log, () => {
-    refused = run_command("curves log --threshold 1 --skip 2,5-4")
-    expect refused.exit_code == 2 and refused.stdout == "" and refused.stderr.contains("--skip")
-  })
-}
-
 test "a damaged line stops the run, even if it's skipped" with scenarios {
   log = """
     CRYOLOG 1
@@ -1121,10 +1102,7 @@ test "a damaged line stops the run, even if it's skipped" with scenarios {
 
     """
 
-  with_log(log, () => {
-    refused = run_command("transitions log --skip 4")
-    expect refused.exit_code == 1 and refused.stdout == "" and refused.stderr.contains("line 4")
-  })
+  with_log(log, () => { expect_refusal("transitions log --skip 4", 1, "line 4") })
 }
 
 test "transitions warns of a cooling that a flickering field left unused" with scenarios {
@@ -1142,8 +1120,8 @@ test "transitions warns of a cooling that a flickering field left unused" with s
     """
 
   with_log(log, () => {
-    stderr = "untangle: unused, lines 2-9 (8 rows): too few rows for a sweep\n"
-    expect run_command("transitions log") == CommandResult { ..table_of([]), stderr }
+    expect run_command("transitions log")
+      == table_of([], unused: ["lines 2-9 (8 rows): too few rows for a sweep"])
   })
 }
 
@@ -1162,10 +1140,10 @@ test "transitions warns of skipped rows" with scenarios {
     """
 
   with_log(log, () => {
-    expect run_command("transitions log --normal 2 --skip 6-7") == CommandResult {
-      ..table_of(["1,cooling,0.001,2.000000e+00,6.5,0,6.9,6.1,0.8,K,"]),
-      stderr: "untangle: unused, lines 6-7 (2 rows): skipped with --skip\n",
-    }
+    expect run_command("transitions log --normal 2 --skip 6-7")
+      == table_of(["1,cooling,0.001,2.000000e+00,6.5,0,6.9,6.1,0.8,K,"], unused: [
+        "lines 6-7 (2 rows): skipped with --skip",
+      ])
   })
 }
 
