@@ -1,6 +1,7 @@
 // These tests run the real main on a simulated machine.
 import server/scenarios { CommandResult, run_command }
 import ./old_reader { OldReader, OldRow }
+import ./sample_rows { in_turn, log_of, overloaded, pair, pairs_along, ramp }
 
 // Runs a test's commands on a machine that has this text in a file named "log".
 fn with_log(log: Str, scene: fn()) {
@@ -181,23 +182,9 @@ test "overloaded readings aren't said to be below the threshold" with scenarios 
 }
 
 test "each size of current has its own curve, smallest first" with scenarios {
-  log = """
-    CRYOLOG 1
-    t=0 T=8 B=0 I=0.002 V=0.00405
-    t=1 I=-0.002 V=-0.00395
-    t=2 I=0.001 V=0.00205
-    t=3 I=-0.001 V=-0.00195
-    t=4 T=7 I=0.002 V=0.00005
-    t=5 I=-0.002
-    t=6 I=0.001 V=0.00205
-    t=7 I=-0.001 V=-0.00195
-    t=8 T=6 I=0.002 V=0.00005
-    t=9 I=-0.002
-    t=10 I=0.001
-    t=11 I=-0.001
-    t=12 I=0.002
-
-    """
+  strong = pairs_along(:temperature, ramp(8, -1, [2, 0, 0]), amperes: 0.002)
+  weak = pairs_along(:temperature, ramp(8, -1, [2, 2, 0]))
+  log = log_of(in_turn([strong, weak]), stray: 0.00005) + "t=12 I=0.002\n"
 
   stdout = """
     # Sweep 1, lines 2-14 (13 rows): cooling from 8 K to 6 K at 0 T
@@ -224,30 +211,10 @@ test "each size of current has its own curve, smallest first" with scenarios {
 }
 
 test "each curve is judged from its own points, and one alone names no current" with scenarios {
-  log = """
-    CRYOLOG 1
-    t=0 T=4 B=0 I=0.0005 V=0.00005
-    t=1 I=-0.0005
-    t=2 I=0.01 V=0.02005
-    t=3 I=-0.01 V=-0.01995
-    t=4 B=1 I=0.0005 V=0.00005
-    t=5 I=-0.0005
-    t=6 I=0.01 V=0.02005
-    t=7 I=-0.01 V=-0.01995
-    t=8 B=2 I=0.0005 V=0.00205
-    t=9 I=-0.0005 V=-0.00195
-    t=10 I=0.01 V=0.04005
-    t=11 I=-0.01 V=-0.03995
-    t=12 B=1 I=0.0005 V=0.00105
-    t=13 I=-0.0005 V=-0.00095
-    t=14 I=0.01 V=OVER
-    t=15 I=-0.01
-    t=16 B=0 I=0.0005 V=0.00005
-    t=17 I=-0.0005
-    t=18 I=0.01 V=OVER
-    t=19 I=-0.01
-
-    """
+  weak = pairs_along(:field, [(0, 0), (1, 0), (2, 4), (1, 2), (0, 0)], held: 4, amperes: 0.0005)
+  strong = pairs_along(:field, ramp(0, 1, [2, 2, 4]), held: 4, amperes: 0.01)
+    + overloaded(pairs_along(:field, ramp(1, -1, [2, 2]), held: 4, amperes: 0.01))
+  log = log_of(in_turn([weak, strong]), stray: 0.00005)
 
   stdout = """
     # Sweep 1, lines 2-13 (12 rows): field up from 0 T to 2 T at 4 K
@@ -266,24 +233,8 @@ test "each curve is judged from its own points, and one alone names no current" 
 }
 
 test "a crossing in a hole is marked" with scenarios {
-  log = """
-    CRYOLOG 1
-    t=0 T=4 B=0 I=0.001 V=0.00005
-    t=1 I=-0.001
-    t=2 T=5 I=0.001
-    t=3 I=-0.001
-    t=4 T=6 I=0.001
-    t=5 I=-0.001
-    t=6 T=12 I=0.001 V=0.00205
-    t=7 I=-0.001 V=-0.00195
-    t=8 T=10 I=0.001 V=0.00205
-    t=9 I=-0.001 V=-0.00195
-    t=10 T=8 I=0.001 V=0.00205
-    t=11 I=-0.001 V=-0.00195
-    t=12 T=6 I=0.001 V=0.00005
-    t=13 I=-0.001
-
-    """
+  points = ramp(4, 1, [0, 0, 0]) + ramp(12, -2, [2, 2, 2, 0])
+  log = log_of(pairs_along(:temperature, points), stray: 0.00005)
 
   stdout = """
     # Sweep 1, lines 2-9 (8 rows): warming from 4 K to 12 K at 0 T
@@ -300,24 +251,8 @@ test "a crossing in a hole is marked" with scenarios {
 }
 
 test "each crossing is marked separately, and five times the median is no hole" with scenarios {
-  log = """
-    CRYOLOG 1
-    t=0 T=4 B=1.6 I=0.001 V=0.00205
-    t=1 I=-0.001 V=-0.00195
-    t=2 B=1.5 I=0.001 V=0.00205
-    t=3 I=-0.001 V=-0.00195
-    t=4 B=1.4 I=0.001 V=0.00205
-    t=5 I=-0.001 V=-0.00195
-    t=6 B=1.3 I=0.001 V=0.00205
-    t=7 I=-0.001 V=-0.00195
-    t=8 B=0.8 I=0.001 V=0.00005
-    t=9 I=-0.001
-    t=10 B=0.2 I=0.001 V=0.00205
-    t=11 I=-0.001 V=-0.00195
-    t=12 B=0 I=0.001 V=0.00205
-    t=13 I=-0.001 V=-0.00195
-
-    """
+  points = ramp(1.6, -0.1, [2, 2, 2, 2]) + [(0.8, 0), (0.2, 2), (0, 2)]
+  log = log_of(pairs_along(:field, points, held: 4), stray: 0.00005)
 
   stdout = """
     # Sweep 1, lines 2-15 (14 rows): field down from 1.6 T to 0 T at 4 K
@@ -1207,18 +1142,9 @@ test "transitions has every row in one sweep, or lists it as unused just as curv
 }
 
 test "a curve that goes back up within a cooling is read from its own warm end" with scenarios {
-  log = """
-    CRYOLOG 1
-    t=0 T=8 B=0 I=0.001 V=0.002
-    t=1 I=-0.001 V=-0.002
-    t=2 T=7.18 I=0.001 V=0
-    t=3 I=-0.001
-    t=4 I=0.002
-    t=5 I=-0.002
-    t=6 T=7.22 I=0.002 V=0.004
-    t=7 I=-0.002 V=-0.004
-
-    """
+  down = pairs_along(:temperature, [(8, 2), (7.18, 0)])
+  back_up = pairs_along(:temperature, [(7.18, 0), (7.22, 2)], amperes: 0.002)
+  log = log_of(down + back_up)
 
   stdout = """
     # Sweep 1, lines 2-9 (8 rows): cooling from 8 K to 7.22 K at 0 T
@@ -1239,22 +1165,10 @@ test "a curve that goes back up within a cooling is read from its own warm end" 
 
 test "a warming's curve is read from its start if it dips, and from its end if they're as warm"
     with scenarios {
-  log = """
-    CRYOLOG 1
-    t=0 T=6 B=0 I=0.001 V=0
-    t=1 I=-0.001
-    t=2 T=7.22 I=0.001 V=0.002
-    t=3 I=-0.001 V=-0.002
-    t=4 I=0.002 V=0.004
-    t=5 I=-0.002 V=-0.004
-    t=6 T=7.18 I=0.002 V=0
-    t=7 I=-0.002
-    t=8 T=7.2 I=0.003
-    t=9 I=-0.003
-    t=10 I=0.003 V=0.006
-    t=11 I=-0.003 V=-0.006
-
-    """
+  up = pairs_along(:temperature, [(6, 0), (7.22, 2)])
+  dip = pairs_along(:temperature, [(7.22, 2), (7.18, 0)], amperes: 0.002)
+  pause = pairs_along(:temperature, [(7.2, 0), (7.2, 2)], amperes: 0.003)
+  log = log_of(up + dip + pause)
 
   stdout = """
     # Sweep 1, lines 2-13 (12 rows): warming from 6 K to 7.2 K at 0 T
@@ -1271,14 +1185,7 @@ test "a warming's curve is read from its start if it dips, and from its end if t
 }
 
 test "swapped leads aren't taken for a superconductor" with scenarios {
-  log = """
-    CRYOLOG 1
-    t=0 T=8 B=0 I=0.001 V=-0.002
-    t=1 I=-0.001 V=0.002
-    t=2 T=6 I=0.001 V=0
-    t=3 I=-0.001
-
-    """
+  log = log_of(pair(8, -2) + pair(6, 0))
 
   stdout = """
     # Sweep 1, lines 2-5 (4 rows): cooling from 8 K to 6 K at 0 T
@@ -1295,22 +1202,11 @@ test "swapped leads aren't taken for a superconductor" with scenarios {
 }
 
 test "a curve is marked if it reaches minus the threshold and has no crossing" with scenarios {
-  log = """
-    CRYOLOG 1
-    t=0 T=8 B=0 I=0.001 V=-0.001
-    t=1 I=-0.001 V=0.001
-    t=2 I=0.002 V=-0.0018
-    t=3 I=-0.002 V=0.0018
-    t=4 I=0.003 V=0.006
-    t=5 I=-0.003 V=-0.006
-    t=6 T=6 I=0.001 V=0
-    t=7 I=-0.001
-    t=8 I=0.002
-    t=9 I=-0.002
-    t=10 I=0.003 V=-0.006
-    t=11 I=-0.003 V=0.006
-
-    """
+  log = log_of(in_turn([
+    pairs_along(:temperature, [(8, -1), (6, 0)]),
+    pairs_along(:temperature, [(8, -0.9), (6, 0)], amperes: 0.002),
+    pairs_along(:temperature, [(8, 2), (6, -2)], amperes: 0.003),
+  ]))
 
   stdout = """
     # Sweep 1, lines 2-13 (12 rows): cooling from 8 K to 6 K at 0 T
