@@ -1,5 +1,6 @@
 // These tests run the real main on a simulated machine.
 import server/scenarios { CommandResult, run_command }
+import ./logs { Coordinate, Micro }
 import ./old_reader { OldReader, OldRow }
 import ./sample_rows { in_turn, log_of, overloaded, pair, pairs_along, ramp }
 
@@ -512,40 +513,9 @@ test "--normal accepts what --threshold does, and isn't for curves" with scenari
 }
 
 test "a cooling and a warming each get a line" with scenarios {
-  log = """
-    CRYOLOG 1
-    t=0 T=12 B=0 I=0.001 V=0.0021
-    t=1 I=-0.001 V=-0.0019
-    t=2 T=11 I=0.001 V=0.0021
-    t=3 I=-0.001 V=-0.0019
-    t=4 T=10 I=0.001 V=0.0021
-    t=5 I=-0.001 V=-0.0019
-    t=6 T=9 I=0.001 V=0.0021
-    t=7 I=-0.001 V=-0.0019
-    t=8 T=8 I=0.001 V=0.0021
-    t=9 I=-0.001 V=-0.0019
-    t=10 T=7 I=0.001 V=0.0001
-    t=11 I=-0.001
-    t=12 T=6 I=0.001
-    t=13 I=-0.001
-    t=14 T=3 B=2 I=0.001
-    t=15 I=-0.001
-    t=16 T=4 I=0.001 V=0.0006
-    t=17 I=-0.001 V=-0.0004
-    t=18 T=5 I=0.001 V=0.0031
-    t=19 I=-0.001 V=-0.0029
-    t=20 T=6 I=0.001 V=0.0041
-    t=21 I=-0.001 V=-0.0039
-    t=22 T=7 I=0.001 V=0.0042
-    t=23 I=-0.001 V=-0.004
-    t=24 T=8 I=0.001 V=0.004
-    t=25 I=-0.001 V=-0.0038
-    t=26 T=9 I=0.001 V=0.0041
-    t=27 I=-0.001 V=-0.0039
-    t=28 T=10 I=0.001 V=0.0043
-    t=29 I=-0.001 V=-0.0041
-
-    """
+  cooling = pairs_along(:temperature, ramp(12, -1, [2, 2, 2, 2, 2, 0, 0]))
+  warming = pairs_along(:temperature, ramp(3, 1, [0, 0.5, 3, 4, 4.1, 3.9, 4, 4.2]), held: 2)
+  log = log_of(cooling + warming, stray: 0.0001)
 
   with_log(log, () => {
     expect run_command("transitions log") == table_of([
@@ -561,13 +531,9 @@ test "a noisy cooling with seven crossings has one transition" with scenarios {
     2000, 2000, 2000, 2000, 2000, 2000, 2000, 2000, 2000, 1900, 1400, 900, 1100, 600, 100, 0, 0, 0,
     0, 0, 0, 0, 0, 0, 2000, 0, 0, 0, 0, 0, 0, 0, 0, 0, 0,
   ]
-  var log = "CRYOLOG 1\n"
-  for at, value in milliohms {
-    (forward, reversed) = (logs.Micro.units(100 + value), logs.Micro.units(100 - value))
-    kelvins = logs.Milli.units(10_000 - 100 * at)
-    log.add("t={2 * at} T={kelvins} B=0 I=0.001 V={forward}\n")
-    log.add("t={2 * at + 1} I=-0.001 V={reversed}\n")
-  }
+
+  points = ramp(10, -0.1, milliohms.map(value => Micro.units(1000 * value)))
+  log = log_of(pairs_along(:temperature, points), stray: 0.0001)
 
   with_log(log, () => {
     expect run_command("transitions log")
@@ -576,38 +542,13 @@ test "a noisy cooling with seven crossings has one transition" with scenarios {
 }
 
 test "a magnet sweep through zero gets a line for each half" with scenarios {
-  log = """
-    CRYOLOG 1
-    t=0 T=4 B=-7 I=0.001 V=0.0021
-    t=1 I=-0.001 V=-0.0019
-    t=2 T=4.002 B=-6 I=0.001 V=0.0021
-    t=3 I=-0.001 V=-0.0019
-    t=4 T=4.004 B=-5 I=0.001 V=0.0021
-    t=5 I=-0.001 V=-0.0019
-    t=6 T=4.006 B=-4 I=0.001 V=0.0021
-    t=7 I=-0.001 V=-0.0019
-    t=8 T=4.008 B=-3 I=0.001 V=0.0021
-    t=9 I=-0.001 V=-0.0019
-    t=10 T=4.01 B=-2 I=0.001 V=0.0001
-    t=11 I=-0.001
-    t=12 T=4.012 B=-1 I=0.001
-    t=13 I=-0.001
-    t=14 T=4.014 B=0 I=0.001
-    t=15 I=-0.001
-    t=16 T=4.016 B=1 I=0.001
-    t=17 I=-0.001
-    t=18 T=4.018 B=2 I=0.001 V=0.0041
-    t=19 I=-0.001 V=-0.0039
-    t=20 T=4.02 B=3 I=0.001 V=0.0041
-    t=21 I=-0.001 V=-0.0039
-    t=22 T=4.022 B=4 I=0.001 V=0.0041
-    t=23 I=-0.001 V=-0.0039
-    t=24 T=4.024 B=5 I=0.001 V=0.0041
-    t=25 I=-0.001 V=-0.0039
-    t=26 T=4.026 B=6 I=0.001 V=0.0041
-    t=27 I=-0.001 V=-0.0039
+  var rows = List<Row>(), kelvins: Coordinate = 4
+  for (teslas, ohms) in ramp(-7, 1, [2, 2, 2, 2, 2, 0, 0, 0, 0, 4, 4, 4, 4, 4]) {
+    rows += pair(kelvins, ohms, teslas)
+    kelvins += 0.002
+  }
 
-    """
+  log = log_of(rows, stray: 0.0001)
 
   with_log(log, () => {
     expect run_command("transitions log") == table_of([
@@ -618,42 +559,9 @@ test "a magnet sweep through zero gets a line for each half" with scenarios {
 }
 
 test "each current gets a line, with empty cells for what it doesn't reach" with scenarios {
-  log = """
-    CRYOLOG 1
-    t=0 T=12 B=0 I=0.002 V=0.0041
-    t=1 I=-0.002 V=-0.0039
-    t=2 I=0.001 V=0.0021
-    t=3 I=-0.001 V=-0.0019
-    t=4 T=11 I=0.002 V=0.0041
-    t=5 I=-0.002 V=-0.0039
-    t=6 I=0.001 V=0.0021
-    t=7 I=-0.001 V=-0.0019
-    t=8 T=10 I=0.002 V=0.0041
-    t=9 I=-0.002 V=-0.0039
-    t=10 I=0.001 V=0.0021
-    t=11 I=-0.001 V=-0.0019
-    t=12 T=9 I=0.002 V=0.0041
-    t=13 I=-0.002 V=-0.0039
-    t=14 I=0.001 V=0.0021
-    t=15 I=-0.001 V=-0.0019
-    t=16 T=8 I=0.002 V=0.0041
-    t=17 I=-0.002 V=-0.0039
-    t=18 I=0.001 V=0.0021
-    t=19 I=-0.001 V=-0.0019
-    t=20 T=7 I=0.002 V=0.0041
-    t=21 I=-0.002 V=-0.0039
-    t=22 I=0.001 V=0.0017
-    t=23 I=-0.001 V=-0.0015
-    t=24 T=6 I=0.002 V=0.0039
-    t=25 I=-0.002 V=-0.0037
-    t=26 I=0.001 V=0.0007
-    t=27 I=-0.001 V=-0.0005
-    t=28 T=5 I=0.002 V=0.0031
-    t=29 I=-0.002 V=-0.0029
-    t=30 I=0.001 V=0.0005
-    t=31 I=-0.001 V=-0.0003
-
-    """
+  strong = pairs_along(:temperature, ramp(12, -1, [2, 2, 2, 2, 2, 2, 1.9, 1.5]), amperes: 0.002)
+  weak = pairs_along(:temperature, ramp(12, -1, [2, 2, 2, 2, 2, 1.6, 0.6, 0.4]))
+  log = log_of(in_turn([strong, weak]), stray: 0.0001)
 
   with_log(log, () => {
     expect run_command("transitions log") == table_of([
@@ -664,36 +572,10 @@ test "each current gets a line, with empty cells for what it doesn't reach" with
 }
 
 test "a curve with no flat end needs --normal, and a sweep with no pairs is listed" with scenarios {
-  log = """
-    CRYOLOG 1
-    t=0 T=9 B=0 I=0.001 V=0.0017
-    t=1 I=-0.001 V=-0.0015
-    t=2 T=8 I=0.001 V=0.0013
-    t=3 I=-0.001 V=-0.0011
-    t=4 T=7 I=0.001 V=0.0005
-    t=5 I=-0.001 V=-0.0003
-    t=6 T=6 I=0.001 V=0.0001
-    t=7 I=-0.001
-    t=8 T=5 I=0.001
-    t=9 I=-0.001
-    t=10 T=4 I=0.001
-    t=11 I=-0.001
-    t=12 T=12 B=1 I=0.001 V=0.0021
-    t=13 I=-0.001 V=-0.0019
-    t=14 T=4 B=2 I=0.001 V=0.0001
-    t=15 I=-0.001
-    t=16 B=3 I=0.001
-    t=17 I=-0.001
-    t=18 B=4 I=0.001
-    t=19 I=-0.001
-    t=20 T=10 B=6 I=0.001 V=OVER
-    t=21 I=-0.001
-    t=22 T=11 I=0.001
-    t=23 I=-0.001
-    t=24 T=12 I=0.001
-    t=25 I=-0.001
-
-    """
+  cooling = pairs_along(:temperature, ramp(9, -1, [1.6, 1.2, 0.4, 0, 0, 0]))
+  magnet = pairs_along(:field, ramp(2, 1, [0, 0, 0]), held: 4)
+  warming = overloaded(pairs_along(:temperature, ramp(10, 1, [2, 2, 2]), held: 6))
+  log = log_of(cooling + pair(12, 2, teslas: 1) + magnet + warming, stray: 0.0001)
 
   with_log(log, () => {
     unused = ["lines 14-15 (2 rows): temperature and field move together"]
@@ -718,26 +600,8 @@ test "a curve with no flat end needs --normal, and a sweep with no pairs is list
 }
 
 test "a transition whose onset is in a hole is noted" with scenarios {
-  log = """
-    CRYOLOG 1
-    t=0 T=12 B=0 I=0.001 V=0.0021
-    t=1 I=-0.001 V=-0.0019
-    t=2 T=11.9 I=0.001 V=0.0021
-    t=3 I=-0.001 V=-0.0019
-    t=4 T=11.8 I=0.001 V=0.0021
-    t=5 I=-0.001 V=-0.0019
-    t=6 T=11.7 I=0.001 V=0.0021
-    t=7 I=-0.001 V=-0.0019
-    t=8 T=11.6 I=0.001 V=0.0021
-    t=9 I=-0.001 V=-0.0019
-    t=10 T=7.6 I=0.001 V=0.0016
-    t=11 I=-0.001 V=-0.0014
-    t=12 T=7.5 I=0.001 V=0.0001
-    t=13 I=-0.001
-    t=14 T=7.4 I=0.001
-    t=15 I=-0.001
-
-    """
+  points = ramp(12, -0.1, [2, 2, 2, 2, 2]) + ramp(7.6, -0.1, [1.5, 0, 0])
+  log = log_of(pairs_along(:temperature, points), stray: 0.0001)
 
   with_log(log, () => {
     expect run_command("transitions log --no-compare")
@@ -747,10 +611,7 @@ test "a transition whose onset is in a hole is noted" with scenarios {
 
 test "a flat end partway through a transition is taken for normal, unless it's given"
     with scenarios {
-  var log = "CRYOLOG 1\n"
-  for at, ohms in [1, 1, 1, 1, 1, 0] {
-    log.add("t=0 T={9 - at} B=0 I=1 V={ohms}\nI=-1 V={-ohms}\n")
-  }
+  log = log_of(pairs_along(:temperature, ramp(9, -1, [1, 1, 1, 1, 1, 0]), amperes: 1))
 
   with_log(log, () => {
     expect run_command("transitions log")
@@ -828,27 +689,9 @@ test "a skipped row is still compared with the old reader's" with scenarios {
 }
 
 test "skipping a bad temperature keeps the sweep whole, with its transition" with scenarios {
-  log = """
-    CRYOLOG 1
-    t=0 T=12 B=0 I=0.001 V=0.002003
-    t=1 I=-0.001 V=-0.001997
-    t=2 T=11 I=0.001 V=0.002003
-    t=3 I=-0.001 V=-0.001997
-    t=4 T=10 I=0.001 V=0.002003
-    t=5 I=-0.001 V=-0.001997
-    t=6 T=9 I=0.001 V=0.002003
-    t=7 I=-0.001 V=-0.001997
-    t=8 T=8 I=0.001 V=0.002003
-    t=9 I=-0.001 V=-0.001997
-    t=10 T=11 I=0.001 V=0.002003
-    t=11 T=7 V=0.000003
-    t=12 I=-0.001
-    t=13 T=6 I=0.001
-    t=14 I=-0.001
-    t=15 T=5 I=0.001
-    t=16 I=-0.001
-
-    """
+  var rows = pairs_along(:temperature, ramp(12, -1, [2, 2, 2, 2, 2, 0, 0, 0]))
+  rows.insert(10, pair(11, 2)[0])  // On line 12, between 8 K and 7 K.
+  log = log_of(rows, stray: 0.000003)
 
   with_log(log, () => {
     expect run_command("transitions log --skip 12")
@@ -884,32 +727,8 @@ test "two readings with only a skipped row between them pair" with scenarios {
 }
 
 test "items may be in any order, repeat, overlap or run past the end" with scenarios {
-  log = """
-    CRYOLOG 1
-    t=0 T=16 B=0 I=0.001 V=0.005003
-    t=1 I=-0.001 V=-0.004997
-    t=2 T=15 I=0.001 V=0.005003
-    t=3 I=-0.001 V=-0.004997
-    t=4 T=14 I=0.001 V=0.005003
-    t=5 I=-0.001 V=-0.004997
-    t=6 T=13 I=0.001 V=0.005003
-    t=7 I=-0.001 V=-0.004997
-    t=8 T=12 I=0.001 V=0.002003
-    t=9 I=-0.001 V=-0.001997
-    t=10 T=11 I=0.001 V=0.002003
-    t=11 I=-0.001 V=-0.001997
-    t=12 T=10 I=0.001 V=0.002003
-    t=13 I=-0.001 V=-0.001997
-    t=14 T=9 I=0.001 V=0.002003
-    t=15 I=-0.001 V=-0.001997
-    t=16 T=8 I=0.001 V=0.002003
-    t=17 I=-0.001 V=-0.001997
-    t=18 T=7 I=0.001 V=0.000003
-    t=19 I=-0.001
-    t=20 T=6 I=0.001
-    t=21 I=-0.001
-
-    """
+  points = ramp(16, -1, [5, 5, 5, 5, 2, 2, 2, 2, 2, 0, 0])
+  log = log_of(pairs_along(:temperature, points), stray: 0.000003)
 
   with_log(log, () => {
     expect run_command("transitions log --skip 6-9,2-7,3,3,22-999999999999")
@@ -921,34 +740,8 @@ test "items may be in any order, repeat, overlap or run past the end" with scena
 }
 
 test "skipped rows can leave a hole" with scenarios {
-  log = """
-    CRYOLOG 1
-    t=0 T=4 B=1 I=0.001 V=0.000003
-    t=1 I=-0.001
-    t=2 B=2 I=0.001
-    t=3 I=-0.001
-    t=4 B=3 I=0.001
-    t=5 I=-0.001
-    t=6 B=4 I=0.001
-    t=7 I=-0.001
-    t=8 B=5 I=0.001 V=0.002003
-    t=9 I=-0.001 V=-0.001997
-    t=10 B=6 I=0.001 V=0.002003
-    t=11 I=-0.001 V=-0.001997
-    t=12 B=7 I=0.001 V=0.002003
-    t=13 I=-0.001 V=-0.001997
-    t=14 B=8 I=0.001 V=0.002003
-    t=15 I=-0.001 V=-0.001997
-    t=16 B=9 I=0.001 V=0.002003
-    t=17 I=-0.001 V=-0.001997
-    t=18 B=10 I=0.001 V=0.002003
-    t=19 I=-0.001 V=-0.001997
-    t=20 B=11 I=0.001 V=0.002003
-    t=21 I=-0.001 V=-0.001997
-    t=22 B=12 I=0.001 V=0.002003
-    t=23 I=-0.001 V=-0.001997
-
-    """
+  points = ramp(1, 1, [0, 0, 0, 0, 2, 2, 2, 2, 2, 2, 2, 2])
+  log = log_of(pairs_along(:field, points, held: 4), stray: 0.000003)
 
   with_log(log, () => {
     expect run_command("transitions log --normal 2 --skip 8-19")
@@ -1061,18 +854,7 @@ test "transitions warns of a cooling that a flickering field left unused" with s
 }
 
 test "transitions warns of skipped rows" with scenarios {
-  log = """
-    CRYOLOG 1
-    t=0 T=8 B=0 I=0.001 V=0.002
-    t=1 I=-0.001 V=-0.002
-    t=2 T=7 I=0.001 V=0.002
-    t=3 I=-0.001 V=-0.002
-    t=4 T=9 I=0.001 V=0.002
-    t=5 I=-0.001 V=-0.002
-    t=6 T=6 I=0.001 V=0
-    t=7 I=-0.001
-
-    """
+  log = log_of(pairs_along(:temperature, [(8, 2), (7, 2), (9, 2), (6, 0)]))
 
   with_log(log, () => {
     expect run_command("transitions log --normal 2 --skip 6-7")
@@ -1223,20 +1005,7 @@ test "a curve is marked if it reaches minus the threshold and has no crossing" w
 }
 
 test "a half is noted as negative for its own points alone" with scenarios {
-  log = """
-    CRYOLOG 1
-    t=0 T=4 B=-2 I=0.001 V=-0.001
-    t=1 I=-0.001 V=0.001
-    t=2 B=-1 I=0.001 V=0
-    t=3 I=-0.001
-    t=4 B=0 I=0.001
-    t=5 I=-0.001
-    t=6 B=1 I=0.001
-    t=7 I=-0.001
-    t=8 B=2 I=0.001 V=-0.0009
-    t=9 I=-0.001 V=0.0009
-
-    """
+  log = log_of(pairs_along(:field, ramp(-2, 1, [-1, 0, 0, 0, -0.9]), held: 4))
 
   with_log(log, () => {
     expect run_command("transitions log --normal 2") == table_of([
