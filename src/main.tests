@@ -3,18 +3,8 @@ import server/scenarios { CommandResult, run_command }
 import ./logs { Coordinate, Micro }
 import ./old_reader { OldReader, OldRow }
 import ./sample_rows { in_turn, log_of, overloaded, pair, pairs_along, ramp }
-
-// Runs a test's commands on a machine that has this text in a file named "log".
-fn with_log(log: Str, scene: fn()) {
-  scenarios.run(main, autostart: false, files: [("log", log)], scene)
-}
-
-// The command prints no answer, and its message has `subject` in it.
-fn expect_refusal(command: Str, exit_code: u8, subject: Str) {
-  refused = run_command(command)
-  expect refused.exit_code == exit_code
-    and refused.stdout == ""
-    and refused.stderr.contains(subject)
+import ./end_to_end/harness {
+  both_move, expect_refusal, table_of, table_of_two_sweeps, two_sweeps, with_log,
 }
 
 const short_log = "CRYOLOG 1\nt=0 T=10 B=0 I=0.001 V=0.002003\nt=1.5 I=-0.001 V=OVER\n"
@@ -78,24 +68,6 @@ test "--no-compare leaves the old reader out" with scenarios {
   expect OldReader.read never called
 }
 
-// The sample has 2 ohms when it's normal, and there's a stray 3 microvolts.
-const two_sweeps = """
-  CRYOLOG 1
-  t=0 T=9 B=0 I=0.001 V=0.002003
-  t=1 I=-0.001 V=-0.001997
-  t=2 T=7 I=0.001 V=0.000003
-  t=3 I=-0.001
-  # The magnet is on.
-  t=4 T=6 B=0.5
-  t=5 T=5 B=1
-  t=6 T=4 B=2 I=0.001
-  t=7 I=-0.001
-  t=8 B=3 I=0.001 V=OVER
-  t=9 I=-0.001 V=-0.000997
-  t=10 I=0.001 V=0.001003
-  t=11 B=
-  """
-
 test "curves prints each sweep, and lists the unused rows" with scenarios {
   stdout = """
     # Sweep 1, lines 2-5 (4 rows): cooling from 9 K to 7 K at 0 T
@@ -119,26 +91,6 @@ test "curves prints each sweep, and lists the unused rows" with scenarios {
 
   with_log(two_sweeps, () => {
     expect run_command("curves log --threshold 0.5") == CommandResult { stdout }
-  })
-}
-
-test "each option has its effect" with scenarios {
-  with_log(two_sweeps, () => {
-    expect run_command("curves log --threshold 1e1 --summary --min-rows 5").stdout == """
-      # Unused, lines 2-5 (4 rows): too few rows for a sweep
-      # Unused, lines 7-8 (2 rows): temperature and field move together
-      # Sweep 1, lines 9-13 (5 rows): field up from 2 T to 3 T at 4 K
-      #   is always below 10 ohm where it has pairs, from 2 T to 3 T
-      #   unpaired lines: 11
-      # Unused, line 14: it has no line ending, so it may be cut short
-      # 12 rows: 5 in 1 sweep, 7 unused
-
-      """
-
-    expect run_command("curves log --threshold 1 --tolerance 6").stdout
-      .starts_with("# Sweep 1, lines 2-13 (11 rows): field up")
-    expect run_command("curves log --threshold 1 --field-tolerance 4").stdout
-      .starts_with("# Sweep 1, lines 2-13 (11 rows): cooling")
   })
 }
 
@@ -372,37 +324,6 @@ test "neighbors come first, and no pair spans two rests or a step" with scenario
   })
 }
 
-test "a wider tolerance keeps a drifting sweep whole, with its transition" with scenarios {
-  superconducting = "t=0 T=4 B=0 I=1 V=0\nI=-1\nT=4.03 B=1 I=1\nI=-1\n"
-  normal = "T=4.06 B=2 I=1 V=2\nI=-1 V=-2\nT=4.09 B=3 I=1 V=2\nI=-1 V=-2\n"
-  with_log("CRYOLOG 1\n{superconducting}{normal}", () => {
-    cut = run_command("curves log --threshold 1").stdout
-    expect cut.contains("in 2 sweeps") and not cut.contains("falls below")
-    whole = run_command("curves log --threshold 1 --tolerance 0.1").stdout
-    expect whole.contains("in 1 sweep") and whole.contains("falls below 1 ohm at 1.5 T\n")
-  })
-}
-
-test "a wider tolerance gets back the pairs of a fast ramp with slow reversals" with scenarios {
-  with_log("CRYOLOG 1\nt=0 T=9 B=0 I=1 V=0\nT=8.7 I=-1\nT=8.6\nT=8.3 I=1\n", () => {
-    expect run_command("curves log --threshold 1").stdout.contains("has no paired readings")
-    expect run_command("curves log --threshold 1 --tolerance 0.31").stdout
-      .contains("where it has pairs, from 8.85 K to 8.45 K\n")
-  })
-}
-
-test "a wider tolerance or more rows keep settling and a wobble from being a sweep" with scenarios {
-  pause = "t=0 T=4.04 B=0 I=1 V=0\nT=4.02\nT=4\nT=3.99\n"
-  with_log("CRYOLOG 1\n{pause}T=4 B=1\nB=2\nB=3\nB=4\nB=5\n", () => {
-    expect run_command("curves log --threshold 1").stdout
-      .starts_with("# Sweep 1, lines 2-5 (4 rows): cooling")
-    expect run_command("curves log --threshold 1 --tolerance 0.06").stdout
-      .starts_with("# Sweep 1, lines 2-10 (9 rows): field up")
-    expect run_command("curves log --threshold 1 --min-rows 5").stdout
-      .starts_with("# Unused, lines 2-5 (4 rows)")
-  })
-}
-
 test "a log of one row lists it as unused" with scenarios {
   stdout = """
     # Unused, line 2: neither temperature nor field moves by its tolerance
@@ -430,42 +351,6 @@ test "by default, a sweep needs 0.05 K or 0.001 T, and 4 rows" with scenarios {
   })
 }
 
-test "a threshold, a tolerance or a wait that makes no sense is refused" with scenarios {
-  with_log(two_sweeps, () => {
-    for threshold in ["0", "-1", "nan", "inf", "1e999"] {
-      expect run_command("curves log --threshold={threshold}").exit_code == 2
-    }
-
-    for option in ["--tolerance 0", "--field-tolerance=-1", "--tolerance 1e-7", "--min-rows 0"] {
-      expect run_command("curves log --threshold 1 {option}").exit_code == 2
-    }
-
-    for seconds in ["0", "0.000", "-1", "0.0001", "1.2345", "5m", "nan", "inf", ""] {
-      expect run_command("curves log --threshold 1 --max-wait={seconds}").exit_code == 2
-    }
-
-    expect run_command("curves log --threshold 1 --max-wait 0.001").exit_code == 0
-    expect run_command("rows log --max-wait 300").exit_code == 2
-  })
-}
-
-fn table_of(lines: [Str], unused: [Str] = []) -> CommandResult {
-  header = "sweep,direction,current_A,normal_ohm,temperature_K,field_T,onset,foot,width,unit,note"
-  CommandResult {
-    stdout: "{header}\n" + lines.map(line => "{line}\n").join(""),
-    stderr: unused.map(entry => "untangle: unused, {entry}\n").join(""),
-  }
-}
-
-// The last line of `two_sweeps` is unfinished.
-fn table_of_two_sweeps(lines: [Str], unused: [Str]) -> CommandResult {
-  var expected = table_of(lines, unused)
-  expected.stderr.add("untangle: line 14 is left out, since it has no line ending\n")
-  expected
-}
-
-const both_move = "lines 7-8 (2 rows): temperature and field move together"
-
 test "transitions warns of unused rows, and then of an unfinished line" with scenarios {
   lines = [
     "1,cooling,0.001,1.000000e+00,7.5,0,7.9,7.1,0.8,K,",
@@ -474,41 +359,6 @@ test "transitions warns of unused rows, and then of an unfinished line" with sce
 
   with_log(two_sweeps, () => {
     expect run_command("transitions log --normal 1") == table_of_two_sweeps(lines, [both_move])
-  })
-}
-
-test "transitions finds sweeps and pairs by the options of curves" with scenarios {
-  too_short = "lines 2-5 (4 rows): too few rows for a sweep"
-  (option, lines, unused) = each<(Str, Str, List<Str>)>(
-    ("--min-rows 5", "1,field up,0.001,,,,,,,T,no normal end", [too_short, both_move]),
-    ("--tolerance 6", "1,field up,0.001,,,,,,,T,no normal end", []),
-    ("--field-tolerance 4", "1,cooling,0.001,,,,,,,K,no normal end", []),
-    (
-      "--max-wait 0.5 --normal 1",
-      "1,cooling,,,,,,,,K,no pairs\n2,field up,,,,,,,,T,no pairs",
-      [both_move],
-    ),
-  )
-
-  with_log(two_sweeps, () => {
-    expect run_command("transitions log {option}") == table_of_two_sweeps([lines], unused)
-  })
-}
-
-test "--normal accepts what --threshold does, and isn't for curves" with scenarios {
-  with_log(two_sweeps, () => {
-    for ohms in ["0", "-1", "nan", "inf", "1e999", ""] {
-      expect_refusal("transitions log --normal={ohms}", 2, "--normal")
-    }
-
-    expect_refusal("transitions log --normal 0", 2, "--normal")
-    expect run_command("transitions log --normal 5e-324").stdout
-      .contains("1,cooling,0.001,4.940656e-324,7,0,7,7,0,K,\n")
-    expect run_command("transitions log --normal 1.7e308").stdout
-      .contains("1,cooling,0.001,1.700000e+308,,,,,,K,below half\n")
-    expect run_command("transitions log --threshold 1").exit_code == 2
-    expect run_command("transitions log --summary").exit_code == 2
-    expect run_command("curves log --threshold 1 --normal 2").exit_code == 2
   })
 }
 
@@ -609,18 +459,6 @@ test "a transition whose onset is in a hole is noted" with scenarios {
   })
 }
 
-test "a flat end partway through a transition is taken for normal, unless it's given"
-    with scenarios {
-  log = log_of(pairs_along(:temperature, ramp(9, -1, [1, 1, 1, 1, 1, 0]), amperes: 1))
-
-  with_log(log, () => {
-    expect run_command("transitions log")
-      == table_of(["1,cooling,1,1.000000e+00,4.5,0,4.9,4.1,0.8,K,"])
-    expect run_command("transitions log --normal 1.6")
-      == table_of(["1,cooling,1,1.600000e+00,4.8,0,,4.16,,K,"])
-  })
-}
-
 test "a half of one point keeps its line" with scenarios {
   weakest = "t=0 T=4 B=-0.1 I=1 V=0\nI=-1\n"
   with_log("CRYOLOG 1\n{weakest}B=0.4 I=1\nI=-1\nB=0.9 I=1 V=2\nI=-1 V=-2\n", () => {
@@ -664,20 +502,6 @@ test "every row may be skipped, and an unfinished line is still reported" with s
     expect run_command("curves log --threshold 1 --skip 1-999999999999") == CommandResult { stdout }
     expect run_command("transitions log --skip 1-999999999999")
       == table_of_two_sweeps([], ["lines 2-13 (11 rows): skipped with --skip"])
-  })
-}
-
-test "a wrong list of lines is refused, and so is --skip for rows" with scenarios {
-  with_log(two_sweeps, () => {
-    var commands: List<Text> = ["rows log --skip 2"]
-    for lines in [
-      "", "''", "0", "-3", "-x", "2,", "'2, 3'", "2, 3", "1234567890123", "2,5-4", "2 --skip 5-4",
-    ] {
-      commands.push("curves log --threshold 1 --skip {lines}")
-      commands.push("transitions log --skip {lines}")
-    }
-
-    for command in commands { expect_refusal(command, 2, "--skip") }
   })
 }
 
@@ -1012,51 +836,5 @@ test "a half is noted as negative for its own points alone" with scenarios {
       "1,field up,0.001,2.000000e+00,,,,,,T,negative",
       "1,field up,0.001,2.000000e+00,,,,,,T,below half",
     ])
-  })
-}
-
-test "a narrower tolerance gives a warming back its transition from a magnet sweep" with scenarios {
-  magnet = "t=0 T=6.18 B=0 I=1 V=0\nI=-1\nB=1 I=1\nI=-1\n"
-  superconducting = "T=6.19 I=1\nT=6.192 I=-1\nT=6.194 I=1\nT=6.196 I=-1\n"
-  var log = "CRYOLOG 1\n{magnet}{superconducting}"
-  for millikelvins in 6205..6300 by 10 {
-    log.add("T={logs.Milli.units(millikelvins)} I=1 V=2\nI=-1 V=-2\n")
-  }
-
-  with_log(log, () => {
-    expect run_command("transitions log --normal 2") == table_of([
-      "1,field up,1,2.000000e+00,6.2,1,1,1,0,T,",
-      "2,warming,1,2.000000e+00,,,,,,K,above half",
-    ])
-
-    expect run_command("transitions log --normal 2 --tolerance 0.005") == table_of([
-      "1,field up,1,2.000000e+00,,,,,,T,below half",
-      "2,warming,1,2.000000e+00,6.2,1,6.204,6.196,0.008,K,",
-    ])
-  })
-}
-
-test "a drifting stray voltage leaves less with more current, a slower ramp or steps"
-    with scenarios {
-  (microamperes, row_count, rows_per_step, ohms, side) = each(
-    (10, 200, 1, "3.000000e-03", "never"),
-    (100, 200, 1, "3.000000e-04", "always"),
-    (10, 2000, 1, "3.000000e-04", "always"),
-    (10, 200, 2, "0.000000e+00", "always"),
-  )
-
-  // A superconductor is cooled from 10 K to 4 K, with a stray 2 microvolts for each kelvin.
-  var log = "CRYOLOG 1\n"
-  for at in 0..row_count {
-    millikelvins = 10_000 - 6000 * (at - at % rows_per_step) / row_count
-    (kelvins, volts) = (logs.Milli.units(millikelvins), logs.Pico.units(2000 * millikelvins))
-    amperes = logs.Micro.units(if at % 2 == 0 { microamperes } else { -microamperes })
-    log.add("t=0 T={kelvins} B=0 I={amperes} V={volts}\n")
-  }
-
-  with_log(log, () => {
-    printed = run_command("curves log --threshold 0.002 --no-compare").stdout
-    expect printed.contains("is {side} below 0.002 ohm")
-    expect printed.lines().count(line => line.ends_with(" {ohms}")) == row_count / 2
   })
 }
