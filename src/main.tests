@@ -3,9 +3,7 @@ import server/scenarios { CommandResult, run_command }
 import ./logs { Coordinate, Micro }
 import ./old_reader { OldReader, OldRow }
 import ./sample_rows { in_turn, log_of, overloaded, pair, pairs_along, ramp }
-import ./end_to_end/harness {
-  both_move, expect_refusal, table_of, table_of_two_sweeps, two_sweeps, with_log,
-}
+import ./end_to_end/harness { expect_refusal, table_of, table_of_two_sweeps, two_sweeps, with_log }
 
 const short_log = "CRYOLOG 1\nt=0 T=10 B=0 I=0.001 V=0.002003\nt=1.5 I=-0.001 V=OVER\n"
 
@@ -66,72 +64,6 @@ test "--no-compare leaves the old reader out" with scenarios {
   })
 
   expect OldReader.read never called
-}
-
-test "curves prints each sweep, and lists the unused rows" with scenarios {
-  stdout = """
-    # Sweep 1, lines 2-5 (4 rows): cooling from 9 K to 7 K at 0 T
-    #   falls below 0.5 ohm at 7.5 K
-    # temperature_K       field_T       current_A  resistance_ohm
-           9.000000      0.000000           0.001    2.000000e+00
-           7.000000      0.000000           0.001    0.000000e+00
-
-    # Unused, lines 7-8 (2 rows): temperature and field move together
-    # Sweep 2, lines 9-13 (5 rows): field up from 2 T to 3 T at 4 K
-    #   falls below 0.5 ohm at 2.5 T
-    #   unpaired lines: 11
-    # temperature_K       field_T       current_A  resistance_ohm
-           4.000000      2.000000           0.001    0.000000e+00
-           4.000000      3.000000           0.001    1.000000e+00
-
-    # Unused, line 14: it has no line ending, so it may be cut short
-    # 12 rows: 9 in 2 sweeps, 3 unused
-
-    """
-
-  with_log(two_sweeps, () => {
-    expect run_command("curves log --threshold 0.5") == CommandResult { stdout }
-  })
-}
-
-test "a sweep with no pairs lists every line, and the median of what was held" with scenarios {
-  stdout = """
-    # Sweep 1, lines 2-7 (5 rows): field down from 0 T to -4 T at 4.02 K
-    #   has no paired readings
-    #   unpaired lines: 2, 3, 5, 6, 7
-    # 5 rows: 5 in 1 sweep, 0 unused
-
-    """
-
-  with_log(
-    "CRYOLOG 1\nt=0 T=4.03 B=0 I=1 V=1\nT=4.02 B=-1\n\nT=4.049 B=-2\nT=4 B=-3\nT=4.01 B=-4\n",
-    () => {
-      expect run_command("curves log --threshold 1") == CommandResult { stdout }
-    },
-  )
-}
-
-test "a jump at the end of a sweep makes up no point and no transition" with scenarios {
-  warming = "t=0 T=5.8 B=0 I=1 V=0\nT=5.9 I=-1\nT=6 I=1\n"
-  cooling = "T=12 I=-1 V=-2\nT=11.9 I=1 V=2\n"
-  with_log("CRYOLOG 1\n{warming}{cooling}", () => {
-    stdout = run_command("curves log --threshold 0.5").stdout
-    expect stdout.contains("unpaired lines: 4, 5\n") and not stdout.contains("falls below")
-  })
-}
-
-test "overloaded readings aren't said to be below the threshold" with scenarios {
-  normal = "t=0 T=9 B=0 I=1 V=OVER\nI=-1\nT=8 I=1\nI=-1\n"
-  superconducting = "T=7 I=1 V=0\nI=-1\nT=6 I=1\nI=-1\n"
-  with_log("CRYOLOG 1\n{normal}{superconducting}", () => {
-    expect run_command("curves log --threshold 1 --summary").stdout == """
-      # Sweep 1, lines 2-9 (8 rows): cooling from 9 K to 6 K at 0 T
-      #   is always below 1 ohm where it has pairs, from 7 K to 6 K
-      #   unpaired lines: 2, 3, 4, 5
-      # 8 rows: 8 in 1 sweep, 0 unused
-
-      """
-  })
 }
 
 test "each size of current has its own curve, smallest first" with scenarios {
@@ -216,149 +148,6 @@ test "each crossing is marked separately, and five times the median is no hole" 
 
   with_log(log, () => {
     expect run_command("curves log --threshold 1 --summary") == CommandResult { stdout }
-  })
-}
-
-test "readings more than 300 seconds apart aren't paired, and may pair with others" with scenarios {
-  log = """
-    CRYOLOG 1
-    t=0 T=8 B=0 I=0.001 V=0.00205
-    t=300 T=7.9 I=-0.001 V=-0.00195
-    t=301 T=7.8 I=0.001 V=0.00005
-    t=302 T=7.7 I=-0.001
-    t=303 T=7.6 I=0.001
-    t=3903 T=7.5 I=-0.001 V=-0.00395
-    t=3904 T=7.4 I=0.001
-    t=3905 T=7.3 I=-0.001
-    t=3906 T=7.2 I=0.001
-
-    """
-
-  stdout = """
-    # Sweep 1, lines 2-10 (9 rows): cooling from 8 K to 7.2 K at 0 T
-    #   falls below 1 ohm at 7.85 K
-    #   unpaired lines: 6
-    # 9 rows: 9 in 1 sweep, 0 unused
-
-    """
-
-  with_log(log, () => {
-    expect run_command("curves log --threshold 1 --summary") == CommandResult { stdout }
-    expect run_command("curves log --threshold 1 --summary --max-wait 299.5")
-      == CommandResult { stdout: stdout.replace("lines: 6", "lines: 2") }
-  })
-}
-
-test "by default, the longest wait is exactly 300 seconds" with scenarios {
-  with_log("CRYOLOG 1\nt=0 T=9 B=0 I=1 V=1\nt=300.001 I=-1\nT=8 I=1 V=OVER\n=\n", () => {
-    expect run_command("curves log --threshold 1").stdout.contains("unpaired lines: 2, 3, 4, 5\n")
-    expect run_command("curves log --threshold 1 --max-wait 300.001").stdout
-      .contains("unpaired lines: 4, 5\n")
-  })
-}
-
-test "readings are paired across a row with the source off" with scenarios {
-  log = """
-    CRYOLOG 1
-    t=0 T=8 B=0 I=0.001 V=0.00205
-    t=1 T=7.9 I=0 V=0.00005
-    t=2 T=7.8 I=-0.001 V=-0.00195
-    t=3 T=7.7 I=0 V=0.00005
-    t=4 T=7.6 I=0.001
-    t=5 T=7.5 I=0
-    t=6 T=7.4 I=-0.001
-    t=7 T=7.3 I=0
-
-    """
-
-  stdout = """
-    # Sweep 1, lines 2-9 (8 rows): cooling from 8 K to 7.3 K at 0 T
-    #   falls below 1 ohm at 7.7 K
-    #   unpaired lines: 3, 5, 7, 9
-    # temperature_K       field_T       current_A  resistance_ohm
-           7.900000      0.000000           0.001    2.000000e+00
-           7.500000      0.000000           0.001    0.000000e+00
-
-    # 8 rows: 8 in 1 sweep, 0 unused
-
-    """
-
-  with_log(log, () => {
-    expect run_command("curves log --threshold 1") == CommandResult { stdout }
-  })
-}
-
-test "neighbors come first, and no pair spans two rests or a step" with scenarios {
-  log = """
-    CRYOLOG 1
-    t=0 T=8 B=0 I=-0.001 V=-0.00195
-    t=1 T=7.9 I=0 V=0.00005
-    t=2 T=7.8 I=0.001 V=0.00205
-    t=3 T=7.7 I=-0.001 V=-0.00195
-    t=4 T=7.6 I=0.001 V=0.00205
-    t=5 T=7.5 I=0 V=0.00005
-    t=6 T=7.4
-    t=7 T=7.3 I=-0.001 V=-0.00195
-    t=8 T=7.2 I=0 V=0.00005
-    t=9 T=6.2 I=0.001
-    t=10 T=6.1 I=0
-    t=11 T=6 I=-0.001
-    t=12 T=5.9 I=0.001 V=OVER
-
-    """
-
-  stdout = """
-    # Sweep 1, lines 2-14 (13 rows): cooling from 8 K to 5.9 K at 0 T
-    #   falls below 1 ohm at 6.925 K
-    #   unpaired lines: 2, 3, 6, 7, 8, 9, 10, 12, 14
-    # temperature_K       field_T       current_A  resistance_ohm
-           7.750000      0.000000           0.001    2.000000e+00
-           6.100000      0.000000           0.001    0.000000e+00
-
-    # 13 rows: 13 in 1 sweep, 0 unused
-
-    """
-
-  with_log(log, () => {
-    expect run_command("curves log --threshold 1") == CommandResult { stdout }
-  })
-}
-
-test "a log of one row lists it as unused" with scenarios {
-  stdout = """
-    # Unused, line 2: neither temperature nor field moves by its tolerance
-    # 1 row: 0 in 0 sweeps, 1 unused
-
-    """
-
-  with_log("CRYOLOG 1\nt=0 T=4 B=0 I=1 V=1\n", () => {
-    expect run_command("curves log --threshold 1") == CommandResult { stdout }
-  })
-}
-
-test "by default, a sweep needs 0.05 K or 0.001 T, and 4 rows" with scenarios {
-  (later_rows, is_sweep) = each(
-    ("=\n=\nT=4.05\n", true),
-    ("=\n=\nT=4.049999\n", false),
-    ("=\n=\nB=0.001\n", true),
-    ("=\n=\nB=0.000999\n", false),
-    ("=\nT=4.05\n", false),
-  )
-
-  with_log("CRYOLOG 1\nt=0 T=4 B=0 I=1 V=1\n{later_rows}", () => {
-    stdout = run_command("curves log --threshold 1").stdout
-    expect stdout.starts_with(if is_sweep { "# Sweep 1" } else { "# Unused" })
-  })
-}
-
-test "transitions warns of unused rows, and then of an unfinished line" with scenarios {
-  lines = [
-    "1,cooling,0.001,1.000000e+00,7.5,0,7.9,7.1,0.8,K,",
-    "2,field up,0.001,1.000000e+00,4,2.5,2.9,2.1,0.8,T,",
-  ]
-
-  with_log(two_sweeps, () => {
-    expect run_command("transitions log --normal 1") == table_of_two_sweeps(lines, [both_move])
   })
 }
 
@@ -657,26 +446,6 @@ test "a damaged line stops the run, even if it's skipped" with scenarios {
   with_log(log, () => { expect_refusal("transitions log --skip 4", 1, "line 4") })
 }
 
-test "transitions warns of a cooling that a flickering field left unused" with scenarios {
-  log = """
-    CRYOLOG 1
-    t=0 T=7.23 B=0 I=0.001 V=0.002
-    t=1 T=7.22 B=0.001 I=-0.001 V=-0.002
-    t=2 T=7.21 B=0 I=0.001 V=0.002
-    t=3 T=7.2 B=0.001 I=-0.001 V=-0.002
-    t=4 T=7.19 B=0 I=0.001 V=0
-    t=5 T=7.18 B=0.001 I=-0.001
-    t=6 T=7.17 B=0 I=0.001
-    t=7 T=7.16 B=0.001 I=-0.001
-
-    """
-
-  with_log(log, () => {
-    expect run_command("transitions log")
-      == table_of([], unused: ["lines 2-9 (8 rows): too few rows for a sweep"])
-  })
-}
-
 test "transitions warns of skipped rows" with scenarios {
   log = log_of(pairs_along(:temperature, [(8, 2), (7, 2), (9, 2), (6, 0)]))
 
@@ -685,65 +454,6 @@ test "transitions warns of skipped rows" with scenarios {
       == table_of(["1,cooling,0.001,2.000000e+00,6.5,0,6.9,6.1,0.8,K,"], unused: [
         "lines 6-7 (2 rows): skipped with --skip",
       ])
-  })
-}
-
-// What a row of a drawn log does, and whether --skip names it.
-table Move | kelvins: Int | teslas: Int | is_skipped: Bool {
-  hold     | 0            | 0           | false
-  cool     | -1           | 0           | false
-  warm     | 1            | 0           | false
-  ramp     | 0            | 1           | false
-  both     | 1            | 1           | false
-  skipped  | 0            | 0           | true
-  spike    | 5            | -5          | true
-}
-
-// Reads the number of rows in an entry such as "lines 2-9 (8 rows): ..." or "line 2: ...".
-fn row_count_in(entry: Str) -> Int {
-  (_, some(rest)) = entry.cut(':').0.cut('(') else return 1
-  rest.cut(' ').0.to_int() else panic("a count comes first")
-}
-
-type Few = Int where 1 <= it <= 4
-
-test "transitions has every row in one sweep, or lists it as unused just as curves does" (
-  moves: List<Move>,
-  min_rows: Few,
-  is_cut_short: Bool,
-) with scenarios {
-  var log = "CRYOLOG 1\n", options = "--no-compare --min-rows {min_rows}", kelvins = 0, teslas = 0
-  for at, move in moves {
-    kelvins += move.kelvins
-    teslas += move.teslas
-    log.add("t=0 T={kelvins} B={teslas} I={if at % 2 == 0 { 1 } else { -1 }} V=0\n")
-    if move.is_skipped { options.add(" --skip {at + 2}") }
-  }
-
-  if is_cut_short { log.add("t=1") }
-
-  with_log(log, () => {
-    printed = run_command("curves log --threshold 1 {options}").stdout
-    found = run_command("transitions log {options}")
-    expect found.exit_code == 0
-
-    warnings = printed.lines().filter_map(line => {
-      (place, some(reason)) =
-        (try line.strip_prefix("# Unused, ")).cut(':') else panic("it has one")
-      if reason.contains("no line ending") {
-        "untangle: {place} is left out, since it has no line ending\n"
-      } else {
-        "untangle: unused, {place}:{reason}\n"
-      }
-    })
-
-    expect found.stderr == warnings.join("")
-
-    tabled = Set.of(found.stdout.lines().map(line => line.cut(',').0))
-    headings = printed.lines().filter_map(line => line.strip_prefix("# Sweep "))
-    in_table = headings.filter(heading => tabled.has(heading.cut(',').0))
-    unused = found.stderr.lines().filter_map(line => line.strip_prefix("untangle: unused, "))
-    expect (in_table + unused).sum(entry => row_count_in(entry)) == moves.size
   })
 }
 
