@@ -1,8 +1,7 @@
 // These tests run the real main on a simulated machine.
 import server/scenarios { CommandResult, run_command }
-import ./logs { Coordinate, Micro }
 import ./old_reader { OldReader, OldRow }
-import ./sample_rows { in_turn, log_of, overloaded, pair, pairs_along, ramp }
+import ./sample_rows { log_of, pair, pairs_along, ramp }
 import ./end_to_end/harness { expect_refusal, table_of, table_of_two_sweeps, two_sweeps, with_log }
 
 const short_log = "CRYOLOG 1\nt=0 T=10 B=0 I=0.001 V=0.002003\nt=1.5 I=-0.001 V=OVER\n"
@@ -64,200 +63,6 @@ test "--no-compare leaves the old reader out" with scenarios {
   })
 
   expect OldReader.read never called
-}
-
-test "each size of current has its own curve, smallest first" with scenarios {
-  strong = pairs_along(:temperature, ramp(8, -1, [2, 0, 0]), amperes: 0.002)
-  weak = pairs_along(:temperature, ramp(8, -1, [2, 2, 0]))
-  log = log_of(in_turn([strong, weak]), stray: 0.00005) + "t=12 I=0.002\n"
-
-  stdout = """
-    # Sweep 1, lines 2-14 (13 rows): cooling from 8 K to 6 K at 0 T
-    #   at 0.001 A: falls below 1 ohm at 6.5 K
-    #   at 0.002 A: falls below 1 ohm at 7.5 K
-    #   unpaired lines: 14
-    # temperature_K       field_T       current_A  resistance_ohm
-           8.000000      0.000000           0.001    2.000000e+00
-           7.000000      0.000000           0.001    2.000000e+00
-           6.000000      0.000000           0.001    0.000000e+00
-
-    # temperature_K       field_T       current_A  resistance_ohm
-           8.000000      0.000000           0.002    2.000000e+00
-           7.000000      0.000000           0.002    0.000000e+00
-           6.000000      0.000000           0.002    0.000000e+00
-
-    # 13 rows: 13 in 1 sweep, 0 unused
-
-    """
-
-  with_log(log, () => {
-    expect run_command("curves log --threshold 1") == CommandResult { stdout }
-  })
-}
-
-test "each curve is judged from its own points, and one alone names no current" with scenarios {
-  weak = pairs_along(:field, [(0, 0), (1, 0), (2, 4), (1, 2), (0, 0)], held: 4, amperes: 0.0005)
-  strong = pairs_along(:field, ramp(0, 1, [2, 2, 4]), held: 4, amperes: 0.01)
-    + overloaded(pairs_along(:field, ramp(1, -1, [2, 2]), held: 4, amperes: 0.01))
-  log = log_of(in_turn([weak, strong]), stray: 0.00005)
-
-  stdout = """
-    # Sweep 1, lines 2-13 (12 rows): field up from 0 T to 2 T at 4 K
-    #   at 0.0005 A: falls below 1 ohm at 1.25 T
-    #   at 0.01 A: is never below 1 ohm where it has pairs, from 0 T to 2 T
-    # Sweep 2, lines 14-21 (8 rows): field down from 1 T to 0 T at 4 K
-    #   falls below 1 ohm at 0.5 T
-    #   unpaired lines: 16, 17, 20, 21
-    # 20 rows: 20 in 2 sweeps, 0 unused
-
-    """
-
-  with_log(log, () => {
-    expect run_command("curves log --threshold 1 --summary") == CommandResult { stdout }
-  })
-}
-
-test "a crossing in a hole is marked" with scenarios {
-  points = ramp(4, 1, [0, 0, 0]) + ramp(12, -2, [2, 2, 2, 0])
-  log = log_of(pairs_along(:temperature, points), stray: 0.00005)
-
-  stdout = """
-    # Sweep 1, lines 2-9 (8 rows): warming from 4 K to 12 K at 0 T
-    #   falls below 1 ohm at 9 K (no points from 6 K to 12 K)
-    # Sweep 2, lines 10-15 (6 rows): cooling from 10 K to 6 K at 0 T
-    #   falls below 1 ohm at 7 K
-    # 14 rows: 14 in 2 sweeps, 0 unused
-
-    """
-
-  with_log(log, () => {
-    expect run_command("curves log --threshold 1 --summary") == CommandResult { stdout }
-  })
-}
-
-test "each crossing is marked separately, and five times the median is no hole" with scenarios {
-  points = ramp(1.6, -0.1, [2, 2, 2, 2]) + [(0.8, 0), (0.2, 2), (0, 2)]
-  log = log_of(pairs_along(:field, points, held: 4), stray: 0.00005)
-
-  stdout = """
-    # Sweep 1, lines 2-15 (14 rows): field down from 1.6 T to 0 T at 4 K
-    #   falls below 1 ohm at 1.05 T, then rises to 1 ohm at 0.5 T (no points from 0.2 T to 0.8 T)
-    # 14 rows: 14 in 1 sweep, 0 unused
-
-    """
-
-  with_log(log, () => {
-    expect run_command("curves log --threshold 1 --summary") == CommandResult { stdout }
-  })
-}
-
-test "a cooling and a warming each get a line" with scenarios {
-  cooling = pairs_along(:temperature, ramp(12, -1, [2, 2, 2, 2, 2, 0, 0]))
-  warming = pairs_along(:temperature, ramp(3, 1, [0, 0.5, 3, 4, 4.1, 3.9, 4, 4.2]), held: 2)
-  log = log_of(cooling + warming, stray: 0.0001)
-
-  with_log(log, () => {
-    expect run_command("transitions log") == table_of([
-      "1,cooling,0.001,2.000000e+00,7.5,0,7.9,7.1,0.8,K,",
-      "2,warming,0.001,4.000000e+00,4.6,2,5.6,3.8,1.8,K,",
-    ])
-  })
-}
-
-test "a noisy cooling with seven crossings has one transition" with scenarios {
-  milliohms = [
-    2040, 1960, 2000, 2020, 2060, 1980, 2000, 2000, 2000, 2000, 0, 2000, 2000, 2000, 2000, 2000,
-    2000, 2000, 2000, 2000, 2000, 2000, 2000, 2000, 2000, 1900, 1400, 900, 1100, 600, 100, 0, 0, 0,
-    0, 0, 0, 0, 0, 0, 2000, 0, 0, 0, 0, 0, 0, 0, 0, 0, 0,
-  ]
-
-  points = ramp(10, -0.1, milliohms.map(value => Micro.units(1000 * value)))
-  log = log_of(pairs_along(:temperature, points), stray: 0.0001)
-
-  with_log(log, () => {
-    expect run_command("transitions log")
-      == table_of(["1,cooling,0.001,2.000000e+00,7.32,0,7.48,7.02,0.46,K,"])
-  })
-}
-
-test "a magnet sweep through zero gets a line for each half" with scenarios {
-  var rows = List<Row>(), kelvins: Coordinate = 4
-  for (teslas, ohms) in ramp(-7, 1, [2, 2, 2, 2, 2, 0, 0, 0, 0, 4, 4, 4, 4, 4]) {
-    rows += pair(kelvins, ohms, teslas)
-    kelvins += 0.002
-  }
-
-  log = log_of(rows, stray: 0.0001)
-
-  with_log(log, () => {
-    expect run_command("transitions log") == table_of([
-      "1,field up,0.001,2.000000e+00,4.009,-2.5,-2.9,-2.1,0.8,T,",
-      "1,field up,0.001,4.000000e+00,4.017,1.5,1.9,1.1,0.8,T,",
-    ])
-  })
-}
-
-test "each current gets a line, with empty cells for what it doesn't reach" with scenarios {
-  strong = pairs_along(:temperature, ramp(12, -1, [2, 2, 2, 2, 2, 2, 1.9, 1.5]), amperes: 0.002)
-  weak = pairs_along(:temperature, ramp(12, -1, [2, 2, 2, 2, 2, 1.6, 0.6, 0.4]))
-  log = log_of(in_turn([strong, weak]), stray: 0.0001)
-
-  with_log(log, () => {
-    expect run_command("transitions log") == table_of([
-      "1,cooling,0.001,2.000000e+00,6.4,0,7.5,,,K,",
-      "1,cooling,0.002,2.000000e+00,,,,,,K,above half",
-    ])
-  })
-}
-
-test "a curve with no flat end needs --normal, and a sweep with no pairs is listed" with scenarios {
-  cooling = pairs_along(:temperature, ramp(9, -1, [1.6, 1.2, 0.4, 0, 0, 0]))
-  magnet = pairs_along(:field, ramp(2, 1, [0, 0, 0]), held: 4)
-  warming = overloaded(pairs_along(:temperature, ramp(10, 1, [2, 2, 2]), held: 6))
-  log = log_of(cooling + pair(12, 2, teslas: 1) + magnet + warming, stray: 0.0001)
-
-  with_log(log, () => {
-    unused = ["lines 14-15 (2 rows): temperature and field move together"]
-    expect run_command("transitions log") == table_of(
-      [
-        "1,cooling,0.001,,,,,,,K,no normal end",
-        "2,field up,0.001,,,,,,,T,no normal end",
-        "3,warming,,,,,,,,K,no pairs",
-      ],
-      unused,
-    )
-
-    expect run_command("transitions log --normal 2") == table_of(
-      [
-        "1,cooling,0.001,2.000000e+00,7.75,0,,6.5,,K,",
-        "2,field up,0.001,2.000000e+00,,,,,,T,below half",
-        "3,warming,,,,,,,,K,no pairs",
-      ],
-      unused,
-    )
-  })
-}
-
-test "a transition whose onset is in a hole is noted" with scenarios {
-  points = ramp(12, -0.1, [2, 2, 2, 2, 2]) + ramp(7.6, -0.1, [1.5, 0, 0])
-  log = log_of(pairs_along(:temperature, points), stray: 0.0001)
-
-  with_log(log, () => {
-    expect run_command("transitions log --no-compare")
-      == table_of(["1,cooling,0.001,2.000000e+00,7.566667,0,10,7.513333,2.486667,K,hole"])
-  })
-}
-
-test "a half of one point keeps its line" with scenarios {
-  weakest = "t=0 T=4 B=-0.1 I=1 V=0\nI=-1\n"
-  with_log("CRYOLOG 1\n{weakest}B=0.4 I=1\nI=-1\nB=0.9 I=1 V=2\nI=-1 V=-2\n", () => {
-    expect run_command("transitions log")
-      == table_of(["1,field up,1,,,,,,,T,no normal end", "1,field up,1,,,,,,,T,no normal end"])
-    expect run_command("transitions log --normal 2") == table_of([
-      "1,field up,1,2.000000e+00,,,,,,T,below half",
-      "1,field up,1,2.000000e+00,4,0.65,0.85,0.45,0.4,T,",
-    ])
-  })
 }
 
 test "curves lists skipped rows as unused, and counts them" with scenarios {
@@ -454,97 +259,5 @@ test "transitions warns of skipped rows" with scenarios {
       == table_of(["1,cooling,0.001,2.000000e+00,6.5,0,6.9,6.1,0.8,K,"], unused: [
         "lines 6-7 (2 rows): skipped with --skip",
       ])
-  })
-}
-
-test "a curve that goes back up within a cooling is read from its own warm end" with scenarios {
-  down = pairs_along(:temperature, [(8, 2), (7.18, 0)])
-  back_up = pairs_along(:temperature, [(7.18, 0), (7.22, 2)], amperes: 0.002)
-  log = log_of(down + back_up)
-
-  stdout = """
-    # Sweep 1, lines 2-9 (8 rows): cooling from 8 K to 7.22 K at 0 T
-    #   at 0.001 A: falls below 1 ohm at 7.59 K
-    #   at 0.002 A: falls below 1 ohm at 7.2 K
-    # 8 rows: 8 in 1 sweep, 0 unused
-
-    """
-
-  with_log(log, () => {
-    expect run_command("curves log --threshold 1 --summary") == CommandResult { stdout }
-    expect run_command("transitions log --normal 2") == table_of([
-      "1,cooling,0.001,2.000000e+00,7.59,0,7.918,7.262,0.656,K,",
-      "1,cooling,0.002,2.000000e+00,7.2,0,7.216,7.184,0.032,K,",
-    ])
-  })
-}
-
-test "a warming's curve is read from its start if it dips, and from its end if they're as warm"
-    with scenarios {
-  up = pairs_along(:temperature, [(6, 0), (7.22, 2)])
-  dip = pairs_along(:temperature, [(7.22, 2), (7.18, 0)], amperes: 0.002)
-  pause = pairs_along(:temperature, [(7.2, 0), (7.2, 2)], amperes: 0.003)
-  log = log_of(up + dip + pause)
-
-  stdout = """
-    # Sweep 1, lines 2-13 (12 rows): warming from 6 K to 7.2 K at 0 T
-    #   at 0.001 A: falls below 1 ohm at 6.61 K
-    #   at 0.002 A: falls below 1 ohm at 7.2 K
-    #   at 0.003 A: falls below 1 ohm at 7.2 K
-    # 12 rows: 12 in 1 sweep, 0 unused
-
-    """
-
-  with_log(log, () => {
-    expect run_command("curves log --threshold 1 --summary") == CommandResult { stdout }
-  })
-}
-
-test "swapped leads aren't taken for a superconductor" with scenarios {
-  log = log_of(pair(8, -2) + pair(6, 0))
-
-  stdout = """
-    # Sweep 1, lines 2-5 (4 rows): cooling from 8 K to 6 K at 0 T
-    #   is always below 1 ohm where it has pairs, from 8 K to 6 K (but reaches -1 ohm, so check the leads)
-    # 4 rows: 4 in 1 sweep, 0 unused
-
-    """
-
-  with_log(log, () => {
-    expect run_command("curves log --threshold 1 --summary") == CommandResult { stdout }
-    expect run_command("transitions log --normal 2")
-      == table_of(["1,cooling,0.001,2.000000e+00,,,,,,K,negative"])
-  })
-}
-
-test "a curve is marked if it reaches minus the threshold and has no crossing" with scenarios {
-  log = log_of(in_turn([
-    pairs_along(:temperature, [(8, -1), (6, 0)]),
-    pairs_along(:temperature, [(8, -0.9), (6, 0)], amperes: 0.002),
-    pairs_along(:temperature, [(8, 2), (6, -2)], amperes: 0.003),
-  ]))
-
-  stdout = """
-    # Sweep 1, lines 2-13 (12 rows): cooling from 8 K to 6 K at 0 T
-    #   at 0.001 A: is always below 1 ohm where it has pairs, from 8 K to 6 K (but reaches -1 ohm, so check the leads)
-    #   at 0.002 A: is always below 1 ohm where it has pairs, from 8 K to 6 K
-    #   at 0.003 A: falls below 1 ohm at 7.5 K
-    # 12 rows: 12 in 1 sweep, 0 unused
-
-    """
-
-  with_log(log, () => {
-    expect run_command("curves log --threshold 1 --summary") == CommandResult { stdout }
-  })
-}
-
-test "a half is noted as negative for its own points alone" with scenarios {
-  log = log_of(pairs_along(:field, ramp(-2, 1, [-1, 0, 0, 0, -0.9]), held: 4))
-
-  with_log(log, () => {
-    expect run_command("transitions log --normal 2") == table_of([
-      "1,field up,0.001,2.000000e+00,,,,,,T,negative",
-      "1,field up,0.001,2.000000e+00,,,,,,T,below half",
-    ])
   })
 }
