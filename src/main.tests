@@ -1,7 +1,7 @@
 // Loading a log, and `rows`. The other tests of whole commands are in end_to_end/, by subject.
 import server/scenarios { CommandResult, run_command }
-import ./old_reader { OldReader, OldRow }
 import ./end_to_end/harness { expect_refusal, table_of, with_log }
+import ./old_reader { OldReader, OldRow }
 
 const short_log = "CRYOLOG 1\nt=0 T=10 B=0 I=0.001 V=0.002003\nt=1.5 I=-0.001 V=OVER\n"
 
@@ -28,6 +28,26 @@ test "rows warns of an unfinished line" with scenarios {
   with_log(short_log + "t=2 T=9", () => {
     stderr = "untangle: line 4 is left out, since it has no line ending\n"
     expect run_command("rows log") == CommandResult { stdout: short_csv, stderr }
+  })
+}
+
+test "rows reads CR LF, comments, empty lines, unchanged rows and columns in any order"
+    with scenarios {
+  log = "CRYOLOG 1\r\n# Sample 7\r\nt=0 T=4.200 B=-0.5 I=0.001 V=0.002003\r\n\r\n"
+    + "I=-0.001 t=1.5 V=OVER\r\n=\r\nV=0 T=4.15\r\nt=3 T=4.1"
+
+  stdout = """
+    line,time_s,temperature_K,field_T,current_A,voltage_V
+    3,0,4.2,-0.5,0.001,0.002003
+    5,1.5,4.2,-0.5,-0.001,
+    6,1.5,4.2,-0.5,-0.001,
+    7,1.5,4.15,-0.5,-0.001,0
+
+    """
+
+  stderr = "untangle: line 8 is left out, since it has no line ending\n"
+  with_log(log, () => {
+    expect run_command("rows log") == CommandResult { stdout, stderr }
   })
 }
 

@@ -56,6 +56,27 @@ test "a wider tolerance gets back the pairs of a fast ramp with slow reversals" 
   })
 }
 
+test "a wider tolerance gets back the pairs if the field stands still at each rest" with scenarios {
+  log = """
+    CRYOLOG 1
+    t=0 T=4 B=3 I=0.001 V=0
+    t=1 I=0
+    t=2 B=3.025 I=-0.001
+    t=3 I=0
+    t=4 B=3.05 I=0.001 V=0.002
+    t=5 I=0 V=0
+    t=6 B=3.075 I=-0.001 V=-0.002
+    t=7 I=0 V=0
+
+    """
+
+  with_log(log, () => {
+    expect run_command("transitions log --normal 2") == table_of(["1,field up,,,,,,,,T,no pairs"])
+    expect run_command("transitions log --normal 2 --field-tolerance 0.03")
+      == table_of(["1,field up,0.001,2.000000e+00,4,3.0375,3.0575,3.0175,0.04,T,"])
+  })
+}
+
 test "a drifting stray voltage leaves less with more current, a slower ramp or steps"
     with scenarios {
   (microamperes, row_count, rows_per_step, ohms, side) = each(
@@ -84,11 +105,39 @@ test "a drifting stray voltage leaves less with more current, a slower ramp or s
 test "a flat end partway through a transition is taken for normal, unless it's given"
     with scenarios {
   log = log_of(pairs_along(:temperature, ramp(9, -1, [1, 1, 1, 1, 1, 0]), amperes: 1))
-
   with_log(log, () => {
     expect run_command("transitions log")
       == table_of(["1,cooling,1,1.000000e+00,4.5,0,4.9,4.1,0.8,K,"])
     expect run_command("transitions log --normal 1.6")
       == table_of(["1,cooling,1,1.600000e+00,4.8,0,,4.16,,K,"])
+  })
+}
+
+test "a long pause makes an even ramp's crossing a hole, unless it's skipped" with scenarios {
+  points = ramp(9, 0, [2, 2, 2, 2]) + ramp(9, -1, [2, 2, 0, 0])
+  with_log(log_of(pairs_along(:temperature, points)), () => {
+    expect run_command("transitions log --normal 2")
+      == table_of(["1,cooling,0.001,2.000000e+00,7.5,0,7.9,7.1,0.8,K,hole"])
+    expect run_command("transitions log --normal 2 --skip 2-9")
+      == table_of(["1,cooling,0.001,2.000000e+00,7.5,0,7.9,7.1,0.8,K,"], unused: [
+        "lines 2-9 (8 rows): skipped with --skip",
+      ])
+  })
+}
+
+test "a sharp transition's width comes from the spacing of its points" with scenarios {
+  points = ramp(9.5, -0.5, [2, 2, 2, 2, 2, 0, 0])
+  with_log(log_of(pairs_along(:temperature, points)), () => {
+    expect run_command("transitions log")
+      == table_of(["1,cooling,0.001,2.000000e+00,7.25,0,7.45,7.05,0.4,K,"])
+  })
+}
+
+test "swapped leads are only noted as negative if the normal resistance is given" with scenarios {
+  points = ramp(9.5, -0.5, [-2, -2, -2, -2, -2, 0, 0])
+  with_log(log_of(pairs_along(:temperature, points)), () => {
+    expect run_command("transitions log") == table_of(["1,cooling,0.001,,,,,,,K,no normal end"])
+    expect run_command("transitions log --normal 2")
+      == table_of(["1,cooling,0.001,2.000000e+00,,,,,,K,negative"])
   })
 }

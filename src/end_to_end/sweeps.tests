@@ -1,6 +1,7 @@
 // Sweeps, and how both commands list the rows that are in none.
 import server/scenarios { CommandResult, run_command }
 import ../sample_rows { ramp }
+import ../sample_rows { log_of, pairs_along }
 import ./harness { both_move, table_of, table_of_two_sweeps, two_sweeps, with_log }
 
 test "curves prints each sweep, and lists the unused rows" with scenarios {
@@ -61,6 +62,25 @@ test "by default, a sweep needs 0.05 K or 0.001 T, and 4 rows" with scenarios {
   })
 }
 
+test "a wobble just under the tolerance starts no sweep, and a turn of exactly it does"
+    with scenarios {
+  cooling = pairs_along(:temperature, [(9, 2), (8, 2), (8.199998, 2), (7, 0), (6, 0)])
+  warming = pairs_along(:temperature, [(6.2, 0), (8.2, 2)])
+  stdout = """
+    # Sweep 1, lines 2-11 (10 rows): cooling from 9 K to 6 K at 0 T
+    #   falls below 1 ohm at 7.599999 K
+    # Sweep 2, lines 12-15 (4 rows): warming from 6.2 K to 8.2 K at 0 T
+    #   falls below 1 ohm at 7.2 K
+    # 14 rows: 14 in 2 sweeps, 0 unused
+
+    """
+
+  with_log(log_of(cooling + warming), () => {
+    expect run_command("curves log --threshold 1 --summary --tolerance 0.2")
+      == CommandResult { stdout }
+  })
+}
+
 test "a log of one row lists it as unused" with scenarios {
   stdout = """
     # Unused, line 2: neither temperature nor field moves by its tolerance
@@ -70,6 +90,48 @@ test "a log of one row lists it as unused" with scenarios {
 
   with_log("CRYOLOG 1\nt=0 T=4 B=0 I=1 V=1\n", () => {
     expect run_command("curves log --threshold 1") == CommandResult { stdout }
+  })
+}
+
+test "curves gives each reason for unused rows, with the skipped and unfinished ones last"
+    with scenarios {
+  log = """
+    CRYOLOG 1
+    t=0 T=9 B=0 I=0.001 V=0.002
+    t=1 I=-0.001 V=-0.002
+    t=2 T=8 I=0.001 V=0.002
+    t=3 T=30
+    t=4 T=8 I=-0.001 V=-0.002
+    t=5 T=7 I=0.001 V=0
+    t=6 I=-0.001
+    t=7 T=6 B=1
+    t=8 T=5 B=2
+    t=9 T=4 B=3
+    t=10 B=4
+    t=11 B=5
+    t=12 B=6
+    t=13 T=2
+    t=14 T=2.01
+    t=15 T=40
+    t=16 T=2.
+    """
+
+  stdout = """
+    # Sweep 1, lines 2-8 (6 rows): cooling from 9 K to 7 K at 0 T
+    #   falls below 1 ohm at 7.5 K
+    # Unused, lines 9-10 (2 rows): temperature and field move together
+    # Unused, lines 11-14 (4 rows): too few rows for a sweep
+    # Unused, lines 15-16 (2 rows): neither temperature nor field moves by its tolerance
+    # Unused, line 5: skipped with --skip
+    # Unused, line 17: skipped with --skip
+    # Unused, line 18: it has no line ending, so it may be cut short
+    # 17 rows: 6 in 1 sweep, 11 unused
+
+    """
+
+  with_log(log, () => {
+    expect run_command("curves log --threshold 1 --summary --min-rows 5 --skip 17 --skip 5")
+      == CommandResult { stdout }
   })
 }
 

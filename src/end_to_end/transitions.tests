@@ -102,3 +102,12 @@ test "a half of one point keeps its line" with scenarios {
     ])
   })
 }
+
+test "a half of one point can be negative" with scenarios {
+  with_log(log_of(pairs_along(:field, ramp(-0.1, 0.5, [-1, 0, 2]), held: 4)), () => {
+    expect run_command("transitions log --normal 2") == table_of([
+      "1,field up,0.001,2.000000e+00,,,,,,T,negative",
+      "1,field up,0.001,2.000000e+00,4,0.65,0.85,0.45,0.4,T,",
+    ])
+  })
+}
