@@ -32,6 +32,7 @@ fn merge_unused(stretches: [Stretch]) -> List<Stretch> {
   claim every at in 0..row_count { roles_of(result, at) == roles_of(stretches, at) }
 
   var merged = List<Stretch>()
+  merged.reserve(stretches.size)
   for done, stretch in stretches {
     invariant sweeps.tile(merged, stretches[..done].last()?.end else 0)
     invariant only_sweeps(merged) == only_sweeps(stretches[..done])
@@ -65,6 +66,8 @@ fn stretches_of(rows: [Row], settings: Settings) -> List<Stretch> {
 
 pub fn entries(selection: Selection, settings: Settings) -> List<Entry> {
   spec listed = stretches_of(selection.kept.rows, settings)
+  claim never panics
+  claim terminates
 
   // Every row is listed exactly once: first those that are kept, and then those that are skipped.
   claim rows_of(result) == selection.kept.rows + selection.skipped.flat_map(run => run)
@@ -78,8 +81,10 @@ pub fn entries(selection: Selection, settings: Settings) -> List<Entry> {
 
   claim every i, run in selection.skipped { result[listed.size + i].stands_for_skipped(run) }
 
+  stretches = stretches_of(selection.kept.rows, settings)
   var all = List<Entry>(), sweep_count = 0
-  for done, stretch in stretches_of(selection.kept.rows, settings) {
+  all.reserve(stretches.size + selection.skipped.size)
+  for done, stretch in stretches {
     invariant all.size == done and sweep_count == only_sweeps(listed[..done]).size
     invariant rows_of(all) == selection.kept.rows[..listed[..done].last()?.end else 0]
     invariant every i in 0..done {
