@@ -22,7 +22,7 @@ None.
 ## Other rules
 
 ### Sweeps
-- A sweep is named for the first quantity to move by its tolerance. A move of exactly the tolerance counts, and time plays no part.
+- A move of exactly the tolerance isn't a wobble. Time plays no part in finding sweeps.
 - A sweep sets off from the last row before it has moved by its tolerance. Drift is measured from there, so settling in the pause before doesn't count. Within one pause or one sweep, settling and a wobble add up.
 - After a gradual turn, the next sweep begins after the farthest row. After a jump of at least the tolerance, backward or in the held quantity, it begins at the jump. A pause belongs to a sweep beside it.
 - A jump onward starts no new sweep, since it looks like a large step. If you warm to 6 K and next log a cooling from 12 K, the warming keeps the first readings at 12 K.
@@ -35,8 +35,7 @@ None.
 
 ### Curves
 - If a temperature curve's ends are equally warm, its normal end is its first point in a cooling and its last in a warming. If a magnet curve's ends have equally strong fields, it's the first.
-- A crossing is interpolated on a straight line. A point that's exactly at the threshold, or at 90%, 50% or 10% of the normal resistance, isn't below it. One that's exactly 10% from the median is within 10% of it.
-- A curve with no crossing is said to be always or never below the threshold from its first point to its last. That says nothing about unpaired rows.
+- A point that's exactly at the threshold, or at 90%, 50% or 10% of the normal resistance, isn't below it. One that's exactly 10% from the median is within 10% of it.
 - A crossing is in a hole if the two points that it's interpolated between have one, even if it lies right on one of them. A hole with no crossing isn't mentioned.
 - The median that decides holes is of all the curve's distances, including those under the tolerance. So a curve of two points has no hole, and a stepped sweep's steps are usually holes if it takes two or more pairs of one current at each.
 
