@@ -99,6 +99,7 @@ fn scan(points: [Point], threshold: PositiveOhms, spacing: Spacing) -> List<Cros
       hole: spacing.hole_between(a, b),
     }
 
+    // The code compares with the median, where the claim counts distances.
     prove is_rightly_marked(crossing, points, at, axis, spacing.tolerance) by {
       holes.median_decides_holes(
         (b.along(axis) - a.along(axis)).abs().units,

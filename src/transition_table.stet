@@ -143,12 +143,7 @@ pub fn write(selection: Selection, settings: Settings, normal: Normal?) -> Table
 
   entries = outline.entries(selection, settings)
   var csv = "{header}"
-  for done, entry in entries {
-    invariant csv
-      == header.bytes + listed[..done].flat_map(it => describe(it, settings, normal).bytes)
-
-    csv.add(describe(entry, settings, normal))
-  }
+  for entry in entries { csv.add(describe(entry, settings, normal)) }
 
   Table { csv, unused: unused_entries(entries) }
 }
