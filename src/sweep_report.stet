@@ -27,14 +27,13 @@ fn describe_side(curve: Curve, threshold: PositiveOhms) -> Text {
   (first, last) = (curve.points[0], curve.points[curve.points.size - 1])
   swept = curve.direction.swept
   (from, to) = (with_unit(first.along(swept), swept), with_unit(last.along(swept), swept))
-  span = "where it has pairs, from {from} to {to}"
   if not first.is_below(threshold) {
-    "is never below {threshold} ohm {span}"
-  } else if curves.reach_minus(curve.points, threshold) {
-    "is always below {threshold} ohm {span} (but reaches -{threshold} ohm, so check the leads)"
-  } else {
-    "is always below {threshold} ohm {span}"
+    return "is never below {threshold} ohm where it has pairs, from {from} to {to}"
   }
+
+  text = "is always below {threshold} ohm where it has pairs, from {from} to {to}"
+  if not curves.reach_minus(curve.points, threshold) { return text }
+  "{text} (but reaches -{threshold} ohm, so check the leads)"
 }
 
 fn describe_crossing(crossing: Crossing, threshold: PositiveOhms, swept: Axis) -> Text {
